@@ -1,0 +1,7 @@
+// A chase moves in equal ticks, so it doesn't depend on how fast the screen is.
+pub const ticks_per_second = 50
+pub const tick_seconds = 0.02
+
+pub fn seconds(ticks: Int) -> F64 { F64(ticks) / F64(ticks_per_second) }
+
+expect seconds(1) == tick_seconds
