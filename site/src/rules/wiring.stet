@@ -1,0 +1,98 @@
+// The wires that a player runs from the cheetah's eyes to its motors. They're all the brain it has.
+import ./sight { Level, Signal, Signals, full_level }
+
+pub table Motor | label: Str {
+  steering      | "Steering"
+  tail          | "Tail"
+  speed         | "Speed"
+}
+
+pub const max_wires = 6
+
+// In percent. A negative strength reverses the signal.
+pub const max_strength = 200
+pub type Strength = Int where -max_strength <= it <= max_strength
+
+// In ticks. No wire is instant.
+pub const min_delay = 2
+pub const max_delay = 20
+pub type Delay = Int where min_delay <= it <= max_delay
+
+pub data Route { signal: Signal, motor: Motor }
+pub data Wire { key route: Route, strength: Strength = 100, delay: Delay = 5 }
+
+pub fn Route.label(self) -> Text { "{@signal.label} → {@motor.label}" }
+
+// What is coming out of the wire's far end. `seen` has the signals of each tick up to now.
+pub fn Wire.output(self, seen: [Signals]) -> Int {
+  if seen.size <= @delay { return 0 }
+  seen[seen.size - 1 - @delay].level(@route.signal) * @strength / 100
+}
+
+pub type Wiring { pub readonly wires: List<Wire> = [] }
+  claim @wires.size <= max_wires
+  claim every later in 0..@wires.size {
+    every earlier in 0..later { @wires[earlier].route != @wires[later].route }
+  }
+
+pub fn Wiring.new() -> Wiring { Wiring {} }
+
+// The cheetah that a player starts with, which aims straight at its prey.
+pub fn Wiring.straight_aim() -> Wiring {
+  Wiring { wires: [Wire { route: Route { signal: :bearing, motor: :steering } }] }
+}
+
+pub fn Wiring.on(self, route: Route) -> Wire? { @wires.first_where(wire => wire.route == route) }
+
+// Adds the wire, or replaces the one on its route. Returns false if there's no room for it.
+pub fn Wiring.connect(edit self, wire: Wire) -> Bool {
+  claim result == (old @wires.size < max_wires or old @wires.any(it => it.route == wire.route))
+  claim if result { @wires.has(wire) } else { identical(self, old self) }
+  claim every other in old @wires { other.route == wire.route or @wires.has(other) }
+
+  if @wires.find_where(other => other.route == wire.route) is some(at) {
+    @wires[at] = wire
+    return true
+  }
+
+  if @wires.size == max_wires { return false }
+  @wires.push(wire)
+  true
+}
+
+pub fn Wiring.cut(edit self, route: Route) {
+  claim every wire in @wires { wire.route != route }
+  claim every wire in old @wires { wire.route == route or @wires.has(wire) }
+
+  at = @wires.find_where(wire => wire.route == route) else return
+  _ = @wires.remove(at)
+}
+
+// What the motors are told. At zero the cheetah runs straight on at its cruising pace.
+pub data Orders { steering: Level = 0, tail: Level = 0, speed: Level = 0 }
+
+pub fn Orders.level(self, motor: Motor) -> Level {
+  match motor {
+    :steering => @steering
+    :tail => @tail
+    :speed => @speed
+  }
+}
+
+pub fn Wiring.orders(self, seen: [Signals]) -> Orders {
+  // Once the last thing seen has left the longest wire, no motor is told anything.
+  spec is_dark = every at in max(0, seen.size - 1 - max_delay)..seen.size { seen[at] == Signals {} }
+  claim if is_dark { result == Orders {} }
+
+  Orders {
+    steering: @total(:steering, seen),
+    tail: @total(:tail, seen),
+    speed: @total(:speed, seen),
+  }
+}
+
+// Wires to the same motor add up, as far as the motor can go.
+fn Wiring.total(self, motor: Motor, seen: [Signals]) -> Level {
+  total = @wires.sum(wire => if wire.route.motor == motor { wire.output(seen) } else { 0 })
+  total.clamp(-full_level, full_level)
+}
