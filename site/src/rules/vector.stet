@@ -9,6 +9,7 @@ pub fn Vector.toward(angle: F64) -> Vector { Vector { x: angle.cos(), y: angle.s
 
 pub fn Vector.length(self) -> F64 { (@x * @x + @y * @y).sqrt() }
 pub fn Vector.angle(self) -> F64 { @y.atan2(@x) }
+pub fn Vector.dot(self, other: Vector) -> F64 { @x * other.x + @y * other.y }
 
 // The shortest turn from one direction to another.
 pub fn turn_between(from: F64, to: F64) -> F64 { (to - from + pi).floor_mod(tau) - pi }

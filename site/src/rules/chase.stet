@@ -1,0 +1,80 @@
+// One heat: the cheetah after one gazelle, recorded tick by tick.
+import ./cheetah { Cheetah }
+import ./frame { Frame, Plan }
+import ./gazelles { Gazelle, dust_of, start_of, surface_at }
+import ./runner { Runner }
+import ./ticks { ticks_per_second }
+import ./wiring { Wiring }
+
+// The cheetah tags a gazelle by coming within this many meters.
+pub const reach = 1.0
+
+// Its spring runs down after this many ticks.
+pub const max_ticks = 10 * ticks_per_second
+
+// It gives up after this many ticks without a sight of her.
+const patience = 60
+
+pub type Ending = tagged | lost | wound_down
+
+pub type Chase {
+  pub readonly gazelle: Gazelle,
+  pub readonly cheetah: Cheetah,
+  pub readonly frames: List<Frame>,
+}
+  claim @frames.size >= 1
+
+// Both animals at their marks.
+pub fn Chase.new(gazelle: Gazelle, wiring: Wiring) -> Chase {
+  claim result.gazelle == gazelle and result.frames.size == 1
+
+  prey = start_of(gazelle)
+  var cheetah = Cheetah(wiring)
+  cheetah.watch(prey.position)
+  first = snapshot(cheetah, prey, Plan { aim: prey.heading, pace: gazelle.pace })
+  Chase { gazelle, cheetah, frames: [first] }
+}
+
+pub fn Chase.played_out(gazelle: Gazelle, wiring: Wiring) -> Chase {
+  claim result.gazelle == gazelle and result.last_tick() <= max_ticks
+
+  // The first touch ends the chase, so there's no second one, and none goes unnoticed.
+  claim every tick in 0..result.last_tick() { not is_touch(result.frames[tick]) }
+
+  var chase = Chase(gazelle, wiring)
+  while chase.ending() is none { chase.advance() }
+  chase
+}
+
+pub fn Chase.last_tick(self) -> Int { @frames.size - 1 }
+
+// The frame of a tick. Once the chase is over, everything stays where it was.
+pub fn Chase.at(self, tick: Int) -> Frame { @frames[tick.clamp(0, @last_tick())] }
+
+pub fn is_touch(frame: Frame) -> Bool { frame.gap() <= reach }
+
+pub fn Chase.ending(self) -> Ending? {
+  claim (result == :tagged) == is_touch(@frames[@last_tick()])
+  claim if result is none { @last_tick() < max_ticks }
+
+  if is_touch(@frames[@last_tick()]) { return :tagged }
+  if @frames[max(0, @frames.size - patience)..].all(it => it.sighting is none) { return :lost }
+  if @last_tick() >= max_ticks { return :wound_down }
+  none
+}
+
+fn Chase.advance(edit self) {
+  claim @gazelle == old @gazelle and @frames.size == old @frames.size + 1
+  claim every tick in 0..old @frames.size { identical(@frames[tick], old @frames[tick]) }
+
+  now = @at(@last_tick())
+  dust = dust_of(@gazelle)
+  prey = now.gazelle.stride(surface_at(dust, now.gazelle.position), now.plan.pace, 0.0)
+  @cheetah.run(surface_at(dust, now.cheetah.position))
+  @cheetah.watch(prey.position)
+  @frames.push(snapshot(@cheetah, prey, now.plan))
+}
+
+fn snapshot(cheetah: Cheetah, gazelle: Runner, plan: Plan) -> Frame {
+  Frame { cheetah: cheetah.body, tail: cheetah.tail, sighting: cheetah.sighting, gazelle, plan }
+}

@@ -1,0 +1,28 @@
+// One tick of a chase, as it's recorded.
+import ./runner { Runner }
+import ./sight { Sighting }
+import ./vector { Vector }
+
+pub table Side | sign: F64 {
+  left         | -1.0
+  right        | 1.0
+}
+
+pub fn Side.opposite(self) -> Side {
+  if self == :left { :right } else { :left }
+}
+
+pub type Move = flee | bolt | swerve | feint | circle
+
+// What a gazelle has set out to do, since which tick. `aim` is the heading that she wants.
+pub data Plan { move: Move = :flee, side: Side = :left, since: Int = 0, aim: F64, pace: F64 }
+
+pub data Frame { cheetah: Runner, tail: F64, sighting: Sighting?, gazelle: Runner, plan: Plan }
+
+pub fn Frame.line(self) -> Vector { @gazelle.position - @cheetah.position }
+pub fn Frame.gap(self) -> F64 { @line().length() }
+
+// How fast the gap is shrinking, in meters a second.
+pub fn Frame.closing_speed(self) -> F64 {
+  (@cheetah.velocity() - @gazelle.velocity()).dot(Vector.toward(@line().angle()))
+}

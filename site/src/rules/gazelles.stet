@@ -1,0 +1,42 @@
+// The six clockwork gazelles, and the ground that each is chased over.
+import ./grip { Surface }
+import ./runner { Runner }
+import ./vector { Vector }
+
+// A pace is in meters a second.
+pub table Gazelle | label: Str | pace: F64 {
+  dash            | "Dash"     | 8.5
+  ziggy           | "Ziggy"    | 7.5
+  hook            | "Hook"     | 7.5
+  whirl           | "Whirl"    | 8.5
+  dusty           | "Dusty"    | 9.5
+  fibber          | "Fibber"   | 9.5
+}
+
+// The cheetah starts at the origin, facing along x.
+pub table start_of(gazelle: Gazelle) -> Runner {
+  :dash   => Runner(Vector { x: 10.0, y: 2.0 }, 0.25)
+  :ziggy  => Runner(Vector { x: 10.0, y: 1.0 }, 0.1)
+  :hook   => Runner(Vector { x: 10.0, y: -2.0 }, -0.1)
+  :whirl  => Runner(Vector { x: 10.0, y: 2.0 }, 0.1)
+  :dusty  => Runner(Vector { x: 10.0, y: -2.0 }, 0.25)
+  :fibber => Runner(Vector { x: 10.0, y: -1.0 }, -0.15)
+}
+
+// A round patch of dust.
+pub data Patch { center: Vector, radius: F64 }
+
+fn patch(x: F64, y: F64, radius: F64) -> Patch { Patch { center: Vector { x, y }, radius } }
+
+pub table dust_of(gazelle: Gazelle) -> List<Patch> {
+  :dash   => [patch(15.0, -4.5, 3.5), patch(19.5, -3.5, 2.5), patch(34.0, 15.0, 4.5)]
+  :ziggy  => [patch(13.0, 7.5, 3.5), patch(48.0, -6.0, 6.0)]
+  :hook   => [patch(16.0, 4.0, 3.5), patch(42.0, -4.0, 5.0), patch(46.0, 1.0, 4.0)]
+  :whirl  => [patch(14.0, -4.0, 3.0), patch(44.0, 8.0, 5.0)]
+  :dusty  => [patch(33.0, 4.0, 7.0), patch(40.0, 8.0, 5.0), patch(8.0, 6.0, 2.5)]
+  :fibber => [patch(17.0, 4.0, 4.0), patch(28.0, -11.0, 3.5), patch(68.0, -6.0, 6.0)]
+}
+
+pub fn surface_at(dust: [Patch], place: Vector) -> Surface {
+  if dust.any(it => (place - it.center).length() < it.radius) { :dust } else { :grass }
+}
