@@ -1,5 +1,6 @@
 // One heat: the cheetah after one gazelle, recorded tick by tick.
 import ./cheetah { Cheetah }
+import ./dodges { choose_plan }
 import ./frame { Frame, Plan }
 import ./gazelles { Gazelle, dust_of, start_of, surface_at }
 import ./runner { Runner }
@@ -41,6 +42,11 @@ pub fn Chase.played_out(gazelle: Gazelle, wiring: Wiring) -> Chase {
   // The first touch ends the chase, so there's no second one, and none goes unnoticed.
   claim every tick in 0..result.last_tick() { not is_touch(result.frames[tick]) }
 
+  // Each of the gazelle's plans follows from the frames before it, whatever the wiring is.
+  claim every tick in 1..result.frames.size {
+    identical(result.frames[tick].plan, choose_plan(gazelle, result.frames[..tick]))
+  }
+
   var chase = Chase(gazelle, wiring)
   while chase.ending() is none { chase.advance() }
   chase
@@ -66,13 +72,15 @@ pub fn Chase.ending(self) -> Ending? {
 fn Chase.advance(edit self) {
   claim @gazelle == old @gazelle and @frames.size == old @frames.size + 1
   claim every tick in 0..old @frames.size { identical(@frames[tick], old @frames[tick]) }
+  claim identical(@frames[@last_tick()].plan, choose_plan(@gazelle, old @frames))
 
   now = @at(@last_tick())
   dust = dust_of(@gazelle)
-  prey = now.gazelle.stride(surface_at(dust, now.gazelle.position), now.plan.pace, 0.0)
+  plan = choose_plan(@gazelle, @frames)
+  prey = plan.carried_out(now.gazelle, surface_at(dust, now.gazelle.position))
   @cheetah.run(surface_at(dust, now.cheetah.position))
   @cheetah.watch(prey.position)
-  @frames.push(snapshot(@cheetah, prey, now.plan))
+  @frames.push(snapshot(@cheetah, prey, plan))
 }
 
 fn snapshot(cheetah: Cheetah, gazelle: Runner, plan: Plan) -> Frame {

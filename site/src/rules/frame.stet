@@ -1,7 +1,8 @@
 // One tick of a chase, as it's recorded.
+import ./grip { Surface }
 import ./runner { Runner }
 import ./sight { Sighting }
-import ./vector { Vector }
+import ./vector { Vector, turn_between }
 
 pub table Side | sign: F64 {
   left         | -1.0
@@ -16,6 +17,11 @@ pub type Move = flee | bolt | swerve | feint | circle
 
 // What a gazelle has set out to do, since which tick. `aim` is the heading that she wants.
 pub data Plan { move: Move = :flee, side: Side = :left, since: Int = 0, aim: F64, pace: F64 }
+
+// The gazelle a tick later. She's light, so unlike the cheetah she turns as soon as she wants to.
+pub fn Plan.carried_out(self, gazelle: Runner, surface: Surface) -> Runner {
+  gazelle.stride(surface, @pace, (turn_between(gazelle.heading, @aim) * 8.0).clamp(-3.0, 3.0))
+}
 
 pub data Frame { cheetah: Runner, tail: F64, sighting: Sighting?, gazelle: Runner, plan: Plan }
 

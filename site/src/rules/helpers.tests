@@ -11,3 +11,13 @@ pub fn wired(wires: [Wire]) -> Wiring {
   for added in wires { _ = wiring.connect(added) }
   wiring
 }
+
+// One of the wirings that tag all six gazelles.
+pub fn champion() -> Wiring {
+  wired([
+    wire(:bearing, :steering, 120, delay: 3),
+    wire(:drift, :steering, 140),
+    wire(:drift, :tail, 150),
+    wire(:size, :speed, 50, delay: 2),
+  ])
+}
