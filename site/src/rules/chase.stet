@@ -69,6 +69,11 @@ pub fn Chase.ending(self) -> Ending? {
   none
 }
 
+// How it ended, if it had by this tick.
+pub fn Chase.ending_by(self, tick: Int) -> Ending? {
+  if tick >= @last_tick() { @ending() } else { none }
+}
+
 fn Chase.advance(edit self) {
   claim @gazelle == old @gazelle and @frames.size == old @frames.size + 1
   claim every tick in 0..old @frames.size { identical(@frames[tick], old @frames[tick]) }

@@ -1,0 +1,24 @@
+import ./helpers { champion, wire, wired }
+
+test "each idea earns another tag" {
+  aim = wire(:bearing, :steering, 100)
+  lead = wire(:drift, :steering, 100)
+  expect Hunt.played_out(Wiring()).score() == Score {}
+  expect Hunt.played_out(wired([aim])).score().tags == 1
+  expect Hunt.played_out(wired([aim, lead])).score().tags == 2
+  expect Hunt.played_out(wired([aim, lead, wire(:drift, :tail, 100)])).score().tags == 3
+  expect Hunt.played_out(champion()).score().tags == 6
+}
+
+test "a tag counts from the tick of the touch, and only once however long the clock runs" {
+  hunt = Hunt.played_out(Wiring.straight_aim())
+  touch = hunt.chase_of(:dash).last_tick()
+  expect hunt.score_at(touch - 1) == Score {}
+  expect hunt.score_at(touch + each(0, 1, 500)) == Score { tags: 1, ticks: touch }
+}
+
+test "more tags win, and then less time" {
+  expect Score { tags: 3, ticks: 900 }.beats(Score { tags: 2, ticks: 100 })
+  expect Score { tags: 2, ticks: 99 }.beats(Score { tags: 2, ticks: 100 })
+  expect not Score { tags: 2, ticks: 100 }.beats(Score { tags: 2, ticks: 100 })
+}
