@@ -1,0 +1,42 @@
+// Which part of the plain a picture shows. It follows from the clock alone, so a replay looks the
+// same whether it's played or dragged.
+import ../rules/chase { Chase }
+import ../rules/vector { Vector }
+import ./pose { poses_at }
+
+// `size` is the picture's, in pixels, and `scale` is pixels to a meter.
+pub data Camera { size: Vector, center: Vector, scale: F64 }
+
+// Shows all of the places, with `margin` meters to spare on every side.
+fn Camera.framing(places: [Vector], margin: F64, size: Vector) -> Camera {
+  var low = places[0], high = places[0]
+  for place in places {
+    low = Vector { x: min(low.x, place.x), y: min(low.y, place.y) }
+    high = Vector { x: max(high.x, place.x), y: max(high.y, place.y) }
+  }
+
+  span = high - low + Vector { x: margin, y: margin } * 2.0
+  Camera { size, center: (low + high) / 2.0, scale: min(size.x / span.x, size.y / span.y) }
+}
+
+// Keeps both animals close up. Averaging over the ticks around the clock steadies it.
+pub fn Camera.following(chase: Chase, clock: F64, size: Vector) -> Camera {
+  shots = List.filled_by(9, step => {
+    poses = poses_at(chase, clock + F64(step - 4) * 4.0)
+    Camera.framing([poses.cheetah.position, poses.gazelle.position], 5.0, size)
+  })
+
+  var center = Vector {}, scale = 0.0
+  for shot in shots {
+    center += shot.center / F64(shots.size)
+    scale += shot.scale / F64(shots.size)
+  }
+
+  Camera { size, center, scale }
+}
+
+pub fn Camera.pixel_of(self, place: Vector) -> Vector { (place - @center) * @scale + @size / 2.0 }
+pub fn Camera.place_of(self, pixel: Vector) -> Vector { (pixel - @size / 2.0) / @scale + @center }
+
+// How many meters that many pixels cover.
+pub fn Camera.meters(self, pixels: F64) -> F64 { pixels / @scale }
