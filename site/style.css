@@ -36,4 +36,42 @@ canvas { display: block; width: 100% }
   p { color: var(--muted-foreground) }
 }
 
-#field { height: 700px }
+.table-top {
+  display: grid;
+  grid-template-columns: minmax(0, 1fr) 24rem;
+  align-items: start;
+  gap: 1rem;
+}
+
+.arena, .bench { display: grid; grid-template-columns: minmax(0, 1fr); gap: 0.6rem }
+
+.plate {
+  overflow: hidden;
+  border: 1px solid var(--border);
+  border-radius: 0.75rem;
+  background: var(--card);
+}
+
+.launch {
+  display: flex;
+  align-items: center;
+  gap: 1rem;
+
+  button {
+    flex: 1;
+    min-height: 3rem;
+    background: var(--brass);
+    color: #2b2118;
+    font: 700 1.05rem var(--font-heading);
+    box-shadow: 0 3px 0 #a8372a;
+  }
+
+  button:hover { background: #ffcd57 }
+  button:active { translate: 0 2px; box-shadow: 0 1px 0 #a8372a }
+  b { color: var(--brass); font: 700 2rem/1 var(--font-heading) }
+}
+
+@media (width < 60rem) {
+  main { padding-inline: 0.6rem }
+  .table-top { grid-template-columns: minmax(0, 1fr) }
+}

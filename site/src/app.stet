@@ -1,7 +1,7 @@
-import ./paint/scene { paint_scene }
-import ./rules/chase { Chase }
-import ./rules/wiring { Wiring }
-import ./views/canvas { Canvas }
+import ./replay
+import ./rules/gazelles { Gazelle }
+import ./views/stage { Stage }
+import ./views/transport { Transport }
 
 view Page() {
   <main class="dark">
@@ -9,12 +9,22 @@ view Page() {
       <h1>"The Tin Cheetah"</h1>
       <p>"Wire its eyes to its legs and tail, then let it loose."</p>
     </header>
-    <Canvas
-      id="field"
-      shows={0}
-      on.paint={paint_scene(value, Chase(:dash, Wiring()), 0.0)}
-      role="img"
-      aria-label="The plain"
-    />
+    <div class="table-top">
+      <section class="arena" aria-label="The chase">
+        <div class="plate"><Stage/><Transport/></div>
+      </section>
+      <section class="bench" aria-label="The workbench">
+        <Launch/>
+      </section>
+    </div>
   </main>
+}
+
+view Launch() {
+  <div class="launch">
+    <button class="primary" on.click={replay.release()}>
+      if replay.is_released { "Watch it again" } else { "Release the cheetah" }
+    </button>
+    <p id="score" role="status"><b>"{replay.score.tags}"</b>" of {Gazelle.all.size} tagged"</p>
+  </div>
 }

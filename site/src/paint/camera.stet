@@ -2,7 +2,10 @@
 // same whether it's played or dragged.
 import ../rules/chase { Chase }
 import ../rules/vector { Vector }
-import ./pose { poses_at }
+import ./pose { mix, poses_at }
+
+// Once a chase is over, the camera takes this long to pull back and show all of it.
+pub const pull_back_ticks = 50
 
 // `size` is the picture's, in pixels, and `scale` is pixels to a meter.
 pub data Camera { size: Vector, center: Vector, scale: F64 }
@@ -20,7 +23,7 @@ fn Camera.framing(places: [Vector], margin: F64, size: Vector) -> Camera {
 }
 
 // Keeps both animals close up. Averaging over the ticks around the clock steadies it.
-pub fn Camera.following(chase: Chase, clock: F64, size: Vector) -> Camera {
+fn Camera.following(chase: Chase, clock: F64, size: Vector) -> Camera {
   shots = List.filled_by(9, step => {
     poses = poses_at(chase, clock + F64(step - 4) * 4.0)
     Camera.framing([poses.cheetah.position, poses.gazelle.position], 5.0, size)
@@ -33,6 +36,22 @@ pub fn Camera.following(chase: Chase, clock: F64, size: Vector) -> Camera {
   }
 
   Camera { size, center, scale }
+}
+
+pub fn Camera.over_all(chase: Chase, size: Vector) -> Camera {
+  tracks = chase.frames.map(it => it.cheetah.position) + chase.frames.map(it => it.gazelle.position)
+  Camera.framing(tracks, 5.0, size)
+}
+
+// Follows the chase, holds on its end for a moment, and then pulls back.
+pub fn Camera.directed(chase: Chase, clock: F64, size: Vector) -> Camera {
+  near = Camera.following(chase, clock, size)
+  share = ((clock - F64(chase.last_tick())) / F64(pull_back_ticks) * 1.6 - 0.6).clamp(0.0, 1.0)
+  if share == 0.0 { return near }
+  far = Camera.over_all(chase, size)
+  eased = share * share * (3.0 - 2.0 * share)
+  center = near.center + (far.center - near.center) * eased
+  Camera { size, center, scale: 1.0 / mix(1.0 / near.scale, 1.0 / far.scale, eased) }
 }
 
 pub fn Camera.pixel_of(self, place: Vector) -> Vector { (place - @center) * @scale + @size / 2.0 }

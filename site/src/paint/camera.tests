@@ -9,8 +9,8 @@ fn shows(camera: Camera, place: Vector) -> Bool {
 
 test "the camera never loses either animal" (gazelle: Gazelle, wires: List<Wire>) {
   chase = Chase.played_out(gazelle, wired(wires))
-  for tick in 0..=chase.last_tick() by 10 {
-    camera = Camera.following(chase, F64(tick), Vector { x: 360.0, y: 300.0 })
+  for tick in 0..=chase.last_tick() + pull_back_ticks by 10 {
+    camera = Camera.directed(chase, F64(tick), Vector { x: 360.0, y: 300.0 })
     expect shows(camera, chase.at(tick).cheetah.position)
     expect shows(camera, chase.at(tick).gazelle.position)
   }

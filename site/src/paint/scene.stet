@@ -6,14 +6,26 @@ import ../rules/vector { Vector }
 import ./animals { paint_cheetah, paint_gazelle }
 import ./camera { Camera }
 import ./ground { paint_ground }
-import ./pose { poses_at }
+import ./pose { poses_at, tick_of }
 import ./sheet { Sheet, at }
+import ./traces { paint_field_of_view, paint_sight_lines, paint_skids, paint_tracks }
 
-pub fn paint_scene(sheet: Sheet, chase: Chase, clock: F64) {
-  camera = Camera.following(chase, clock, at(sheet.width, sheet.height))
+pub fn paint_scene(sheet: Sheet, chase: Chase, clock: F64, shows_all: Bool) {
+  size = at(sheet.width, sheet.height)
+  camera = if shows_all {
+    Camera.over_all(chase, size)
+  } else {
+    Camera.directed(chase, clock, size)
+  }
+
   poses = poses_at(chase, clock)
+  so_far = chase.frames[..=min(tick_of(clock), chase.last_tick())]
   in_meters(sheet, camera, () => {
     paint_ground(sheet, camera, dust_of(chase.gazelle))
+    paint_field_of_view(sheet, camera, poses.cheetah)
+    paint_skids(sheet, so_far, clock)
+    paint_sight_lines(sheet, camera, so_far, poses)
+    paint_tracks(sheet, camera, so_far, chase.gazelle)
     paint_gazelle(sheet, poses.gazelle, chase.gazelle)
     paint_cheetah(sheet, poses.cheetah, poses.tail)
   })

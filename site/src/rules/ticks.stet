@@ -5,3 +5,7 @@ pub const tick_seconds = 0.02
 pub fn seconds(ticks: Int) -> F64 { F64(ticks) / F64(ticks_per_second) }
 
 expect seconds(1) == tick_seconds
+
+pub fn time_text(ticks: Int) -> Text { "{seconds(ticks).to_fixed(2)} s" }
+
+expect time_text(259) == "5.18 s"

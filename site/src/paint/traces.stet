@@ -1,0 +1,78 @@
+// The marks that explain a chase: what the cheetah could see, where it looked, and where it ran.
+import browser
+import math { tau }
+import ../rules/frame { Frame }
+import ../rules/gazelles { Gazelle }
+import ../rules/sight { half_view, view_range }
+import ../rules/vector { Vector }
+import ./animals { coat_of, gold }
+import ./camera { Camera }
+import ./ground { noise }
+import ./pose { Pose, Poses }
+import ./sheet { Sheet, at }
+
+const ticks_between_sight_lines = 8
+const puff_ticks = 22.0
+
+// Shades all that the cheetah can't see.
+pub fn paint_field_of_view(sheet: Sheet, camera: Camera, eyes: Pose) {
+  pen = sheet.pen
+  beyond_picture = (camera.center - eyes.position).length() + camera.meters(camera.size.length())
+  sheet.placed(eyes.position, eyes.heading, () => {
+    cone = Path2D()
+    cone.move_to(0, 0)
+    cone.arc(0, 0, view_range, -half_view, half_view)
+    cone.close_path()
+
+    unseen = Path2D()
+    unseen.arc(0, 0, beyond_picture + view_range, 0, tau)
+    unseen.add_path(cone)
+    pen.fill_style = "rgb(10 35 45 / 0.34)"
+    pen.fill(unseen, :evenodd)
+    pen.stroke_style = "rgb(255 250 210 / 0.45)"
+    pen.line_width = camera.meters(1.5)
+    pen.stroke(cone)
+  })
+}
+
+// Lines that stay parallel mean a collision course, and lines that fan out mean an overshoot.
+pub fn paint_sight_lines(sheet: Sheet, camera: Camera, so_far: [Frame], now: Poses) {
+  for tick in 0..so_far.size by ticks_between_sight_lines {
+    frame = so_far[tick]
+    if frame.sighting is none { continue }
+    ends = [frame.cheetah.position, frame.gazelle.position]
+    sheet.line(ends, camera.meters(1.0), "rgb(255 255 240 / 0.38)")
+  }
+
+  if so_far[so_far.size - 1].sighting is none { return }
+  sheet.line([now.cheetah.position, now.gazelle.position], camera.meters(2.5), "white")
+}
+
+pub fn paint_tracks(sheet: Sheet, camera: Camera, so_far: [Frame], gazelle: Gazelle) {
+  width = camera.meters(if camera.scale > 6.0 { 3.5 } else { 2.0 })
+  sheet.line(so_far.map(frame => frame.gazelle.position), width, coat_of(gazelle))
+  sheet.line(so_far.map(frame => frame.cheetah.position), width, gold)
+}
+
+// Where the cheetah asked for more grip than there was, it scores the ground and kicks up a cloud.
+pub fn paint_skids(sheet: Sheet, so_far: [Frame], clock: F64) {
+  for tick in 1..so_far.size {
+    (from, to) = (so_far[tick - 1].cheetah, so_far[tick].cheetah)
+    if not to.push.is_skidding { continue }
+    for side in [-0.26, 0.26] {
+      paw = Vector.toward(to.heading + tau / 4.0) * side
+      sheet.line([from.position + paw, to.position + paw], 0.11, "#4a3320")
+    }
+
+    age = (clock - F64(tick)) / puff_ticks
+    if age < 1.0 {
+      paint_puff(sheet, to.position - Vector.toward(to.heading) * 0.8, age)
+    }
+  }
+}
+
+fn paint_puff(sheet: Sheet, source: Vector, age: F64) {
+  wind = at(noise(source, 1.0) - 0.5, noise(source, 2.0) - 0.5)
+  color = "rgb(245 228 190 / {(0.3 * (1.0 - age)).to_fixed(3)})"
+  sheet.dot(source + wind * (0.6 + age * 2.0), 0.15 + age * 0.5, color)
+}

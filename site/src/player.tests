@@ -1,0 +1,16 @@
+// What the page tests do again and again.
+import test_tabs { BrowserTab, css, open_tab }
+
+pub fn open_page(address: Str = "/") -> BrowserTab {
+  tab = open_tab(address)
+  tab.set_frame_rate(5)
+  tab
+}
+
+pub fn text_of(tab: BrowserTab, selector: Str) -> Text { tab.texts(css(selector)).join(" | ") }
+
+// Releases the cheetah, and drags the replay to its end.
+pub fn run_to_the_end(tab: BrowserTab) {
+  tab.click("Release the cheetah")
+  tab.press_in("Replay time", "end")
+}

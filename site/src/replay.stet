@@ -1,0 +1,91 @@
+// The hunt that's on show, and the clock that plays it.
+import ./paint/camera { pull_back_ticks }
+import ./paint/pose { tick_of }
+import ./rules/chase { max_ticks }
+import ./rules/gazelles { Gazelle }
+import ./rules/hunt { Hunt }
+import ./rules/ticks { tick_seconds }
+import ./rules/wiring { Wiring }
+
+pub table Rate | label: Str | factor: F64 {
+  quarter      | "¼×"       | 0.25
+  half         | "½×"       | 0.5
+  full         | "1×"       | 1.0
+}
+
+// A hunt is worked out in full when the cheetah is released, and then only played back.
+pub var shown = Hunt(Wiring.straight_aim())
+pub var watched = Gazelle.dash
+
+// In ticks, and parts of one.
+pub var clock = 0.0
+pub var is_playing = false
+pub var rate = Rate.half
+pub var shows_whole_chase = false
+
+// The furthest tick that the player has seen. Results beyond it are kept back, and winding the
+// replay back doesn't take any away.
+pub var revealed = 0
+
+// This changes with `shown`, and is much quicker to compare.
+pub var edition = 0
+
+pub live is_released = @shown.last_tick() > 0
+pub live is_settled = @is_released and @revealed >= @shown.last_tick()
+pub live heat = @shown.chase_of(@watched)
+pub live tick = min(tick_of(@clock), @heat.last_tick())
+pub live score = @shown.score_at(@revealed)
+
+// The clock runs on a little after the heat, while the camera pulls back.
+live clock_end = F64(@heat.last_tick() + pull_back_ticks)
+
+pub fn release() {
+  if not @is_released {
+    @shown = Hunt.played_out(@shown.wiring)
+    @edition += 1
+  }
+
+  play_from_start()
+}
+
+fn play_from_start() {
+  @clock = 0.0
+  @is_playing = @is_released
+}
+
+pub fn play_or_pause() {
+  if not @is_playing and @tick == @heat.last_tick() { return play_from_start() }
+  @is_playing = not @is_playing
+}
+
+pub fn seek(to: Int) {
+  if not @is_released { return }
+  @is_playing = false
+  set_clock(F64(to.clamp(0, @heat.last_tick())))
+}
+
+pub fn set_rate(chosen: Rate) { @rate = chosen }
+pub fn switch_camera() { @shows_whole_chase = not @shows_whole_chase }
+
+fn set_clock(to: F64) {
+  @clock = to
+
+  // Nobody has to wait for the other heats once the one that they're watching is over.
+  @revealed = if @tick == @heat.last_tick() { max_ticks } else { max(@revealed, @tick) }
+}
+
+task play {
+  run while @is_playing
+
+  var last_frame = await Window.next_frame()
+  while @clock < @clock_end {
+    now = await Window.next_frame()
+
+    // A hidden tab gets no frames, so a long gap counts as a short one.
+    elapsed = min(now - last_frame, 250.0) / 1000.0
+    last_frame = now
+    set_clock(min(@clock + elapsed * @rate.factor / tick_seconds, @clock_end))
+  }
+
+  @is_playing = false
+}

@@ -1,0 +1,63 @@
+import test_tabs { BrowserTab, TestColor, css, wait }
+import ./paint/camera { Camera }
+import ./player { open_page, run_to_the_end, text_of }
+import ./rules/chase { Chase }
+import ./rules/vector { Vector }
+
+with test_tabs
+
+test "a release plays at half speed, and the tag counts when it lands" {
+  tab = open_page()
+  expect tab.is_disabled("Play") and tab.is_disabled("Replay time")
+  tab.click("Release the cheetah")
+  wait(10s)
+  expect text_of(tab, "#score") == "0 of 6 tagged"
+  wait(4s)
+  expect text_of(tab, "#score") == "1 of 6 tagged"
+  expect text_of(tab, "#time") == "5.18 s" and tab.is_visible("Play")
+}
+
+test "winding back and watching a tag again doesn't change the score" {
+  tab = open_page()
+  run_to_the_end(tab)
+  tab.type("Replay time", "100")
+  expect text_of(tab, "#time") == "2.00 s" and text_of(tab, "#score") == "1 of 6 tagged"
+  tab.click("1×")
+  tab.click("Watch it again")
+  wait(7s)
+  expect text_of(tab, "#time") == "5.18 s" and text_of(tab, "#score") == "1 of 6 tagged"
+}
+
+test "a paused replay stays put, and Play at the end starts it over" {
+  tab = open_page()
+  run_to_the_end(tab)
+  tab.click("Play")
+  wait(1s)
+  tab.click("Pause")
+  paused_at = text_of(tab, "#time")
+  wait(2s)
+  expect text_of(tab, "#time") == paused_at and "0.00 s" < paused_at < "0.60 s"
+}
+
+// The color of a place on the plain, in the picture of the whole chase.
+fn color_of(tab: BrowserTab, chase: Chase, place: Vector) -> TestColor {
+  box = tab.bounding_box(css("#field"))
+  pixel = Camera.over_all(chase, Vector { x: box.width, y: box.height }).pixel_of(place)
+  tab.color_at(css("#field"), pixel.x, pixel.y)
+}
+
+test "the picture has the sight line, the dust, and shade outside the field of view" {
+  chase = Chase.played_out(:dash, Wiring.straight_aim())
+  tab = open_page()
+  run_to_the_end(tab)
+  tab.click("Whole chase")
+  tab.type("Replay time", "0")
+  expect color_of(tab, chase, Vector { x: 5.0, y: 1.0 }).b > 230
+  expect color_of(tab, chase, Vector { x: 15.0, y: -3.0 }).r > 190
+  expect color_of(tab, chase, Vector.toward(70.0.to_radians()) * 6.0).g > 130
+  expect color_of(tab, chase, Vector.toward(80.0.to_radians()) * 6.0).g < 130
+
+  // By now that dust is behind the cheetah.
+  tab.type("Replay time", "200")
+  expect color_of(tab, chase, Vector { x: 15.0, y: -3.0 }).r < 170
+}

@@ -1,0 +1,42 @@
+// The replay's controls.
+import icons { Icon }
+import ../replay { Rate }
+import ../rules/ticks { time_text }
+
+pub view Transport() {
+  <div class="transport">
+    <button
+      class="icon"
+      aria-label={if replay.is_playing { "Pause" } else { "Play" }}
+      disabled={not replay.is_released}
+      on.click={replay.play_or_pause()}
+    >
+      <Icon name={if replay.is_playing { icons.pause } else { icons.play }}/>
+    </button>
+    <span id="time" class="number">{time_text(replay.tick)}</span>
+    <input
+      type="range"
+      aria-label="Replay time"
+      aria-valuetext={time_text(replay.tick)}
+      min="0"
+      max={replay.heat.last_tick()}
+      disabled={not replay.is_released}
+      value={replay.tick}
+      on.input={replay.seek(value)}
+    />
+    <div class="segmented" role="group" aria-label="Replay speed">
+      for rate in Rate.all {
+        <button aria-pressed={replay.rate == rate} on.click={replay.set_rate(rate)}>
+          {rate.label}
+        </button>
+      }
+    </div>
+    <button
+      aria-label="Whole chase"
+      aria-pressed={replay.shows_whole_chase}
+      on.click={replay.switch_camera()}
+    >
+      <Icon name={icons.map}/><span class="wide-only">"Whole chase"</span>
+    </button>
+  </div>
+}
