@@ -46,6 +46,7 @@ canvas { display: block; width: 100% }
 .arena, .bench { display: grid; grid-template-columns: minmax(0, 1fr); gap: 0.6rem }
 
 .plate {
+  padding: 0;
   overflow: hidden;
   border: 1px solid var(--border);
   border-radius: 0.75rem;

@@ -1,5 +1,7 @@
+import widgets/tabs
 import ./replay
 import ./rules/gazelles { Gazelle }
+import ./views/heats { Heats }
 import ./views/stage { Stage }
 import ./views/transport { Transport }
 
@@ -11,7 +13,8 @@ view Page() {
     </header>
     <div class="table-top">
       <section class="arena" aria-label="The chase">
-        <div class="plate"><Stage/><Transport/></div>
+        <Heats/>
+        <tabs.Panel id="heats" class="plate"><Stage/><Transport/></tabs.Panel>
       </section>
       <section class="bench" aria-label="The workbench">
         <Launch/>

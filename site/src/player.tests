@@ -14,3 +14,5 @@ pub fn run_to_the_end(tab: BrowserTab) {
   tab.click("Release the cheetah")
   tab.press_in("Replay time", "end")
 }
+
+pub fn watch_heat(tab: BrowserTab, name: Str) { tab.click(css("[role=tab] b", text: name)) }

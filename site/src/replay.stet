@@ -48,6 +48,11 @@ pub fn release() {
   play_from_start()
 }
 
+pub fn watch(gazelle: Gazelle) {
+  @watched = gazelle
+  play_from_start()
+}
+
 fn play_from_start() {
   @clock = 0.0
   @is_playing = @is_released

@@ -13,11 +13,11 @@ const steel = "#b8c6cc"
 const shadow = "rgb(20 35 20 / 0.25)"
 
 pub table coat_of(gazelle: Gazelle) -> Literal {
-  :dash   => "#f2604c"
+  :dash   => "#ff7563"
   :ziggy  => "#5fd4e6"
   :hook   => "#f792c4"
   :whirl  => "#b69cf7"
-  :dusty  => "#d9743a"
+  :dusty  => "#f0904f"
   :fibber => "#6f9cff"
 }
 

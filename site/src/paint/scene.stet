@@ -3,7 +3,7 @@ import browser
 import ../rules/chase { Chase }
 import ../rules/gazelles { dust_of }
 import ../rules/vector { Vector }
-import ./animals { paint_cheetah, paint_gazelle }
+import ./animals { coat_of, gold, ink, paint_cheetah, paint_gazelle }
 import ./camera { Camera }
 import ./ground { paint_ground }
 import ./pose { poses_at, tick_of }
@@ -19,7 +19,7 @@ pub fn paint_scene(sheet: Sheet, chase: Chase, clock: F64, shows_all: Bool) {
   }
 
   poses = poses_at(chase, clock)
-  so_far = chase.frames[..=min(tick_of(clock), chase.last_tick())]
+  so_far = chase.until(tick_of(clock))
   in_meters(sheet, camera, () => {
     paint_ground(sheet, camera, dust_of(chase.gazelle))
     paint_field_of_view(sheet, camera, poses.cheetah)
@@ -28,6 +28,31 @@ pub fn paint_scene(sheet: Sheet, chase: Chase, clock: F64, shows_all: Bool) {
     paint_tracks(sheet, camera, so_far, chase.gazelle)
     paint_gazelle(sheet, poses.gazelle, chase.gazelle)
     paint_cheetah(sheet, poses.cheetah, poses.tail)
+  })
+}
+
+// A small map of the chase up to a tick.
+pub fn paint_map(sheet: Sheet, chase: Chase, tick: Int) {
+  camera = Camera.over_all(chase, at(sheet.width, sheet.height))
+  now = chase.at(tick)
+  in_meters(sheet, camera, () => {
+    paint_ground(sheet, camera, dust_of(chase.gazelle))
+    paint_tracks(sheet, camera, chase.until(tick), chase.gazelle)
+    for (runner, color) in [(now.gazelle, coat_of(chase.gazelle)), (now.cheetah, gold)] {
+      sheet.dot(runner.position, camera.meters(4.5), ink)
+      sheet.dot(runner.position, camera.meters(3.2), color)
+    }
+  })
+}
+
+// A gazelle close up, while she waits for her heat.
+pub fn paint_portrait(sheet: Sheet, chase: Chase) {
+  pose = poses_at(chase, 0.0).gazelle
+  scale = min(sheet.width / 2.0, sheet.height / 1.1)
+  camera = Camera { size: at(sheet.width, sheet.height), center: pose.position, scale }
+  in_meters(sheet, camera, () => {
+    paint_ground(sheet, camera, [])
+    paint_gazelle(sheet, pose, chase.gazelle)
   })
 }
 

@@ -1,6 +1,8 @@
 // The big picture of the heat that's being watched.
+import ../paint/animals { coat_of }
 import ../paint/scene { paint_scene }
 import ../replay
+import ../words/labels { habit_of }
 import ./canvas { Canvas }
 
 pub view Stage() {
@@ -12,5 +14,9 @@ pub view Stage() {
       shows={(replay.edition, replay.watched, replay.clock, replay.shows_whole_chase)}
       on.paint={paint_scene(value, replay.heat, replay.clock, replay.shows_whole_chase)}
     />
+    <p class="caption">
+      <b style.color={coat_of(replay.watched)}>{replay.watched.label}</b>
+      " {habit_of(replay.watched)}"
+    </p>
   </div>
 }
