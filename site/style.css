@@ -9,6 +9,7 @@
   --card: #1a2f2c;
   --popover: #1f3734;
   --muted: #24403c;
+  --secondary: #2b4a46;
   --accent: #2b4a46;
   --border: #33524d;
   --foreground: #f8efd9;
@@ -53,6 +54,8 @@ canvas { display: block; width: 100% }
   background: var(--card);
 }
 
+.padded { padding: 0.75rem }
+
 .launch {
   display: flex;
   align-items: center;
@@ -75,4 +78,5 @@ canvas { display: block; width: 100% }
 @media (width < 60rem) {
   main { padding-inline: 0.6rem }
   .table-top { grid-template-columns: minmax(0, 1fr) }
+  .bench { width: min(100%, 30rem); margin-inline: auto }
 }

@@ -1,9 +1,12 @@
 import widgets/tabs
+import widgets/toasts
 import ./replay
 import ./rules/gazelles { Gazelle }
+import ./views/board { Board }
 import ./views/heats { Heats }
 import ./views/stage { Stage }
 import ./views/transport { Transport }
+import ./views/tuner { Tuner }
 
 view Page() {
   <main class="dark">
@@ -18,8 +21,10 @@ view Page() {
       </section>
       <section class="bench" aria-label="The workbench">
         <Launch/>
+        <div class="plate padded"><Board/><Tuner/></div>
       </section>
     </div>
+    <toasts.ToastList/>
   </main>
 }
 

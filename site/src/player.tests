@@ -16,3 +16,10 @@ pub fn run_to_the_end(tab: BrowserTab) {
 }
 
 pub fn watch_heat(tab: BrowserTab, name: Str) { tab.click(css("[role=tab] b", text: name)) }
+
+pub fn add_wire(tab: BrowserTab, signal: Str, motor: Str) {
+  tab.click(signal)
+  tab.click(motor)
+}
+
+pub fn wires_of(tab: BrowserTab) -> List<Text> { tab.texts(css(".wires button")) }

@@ -39,6 +39,15 @@ pub live score = @shown.score_at(@revealed)
 // The clock runs on a little after the heat, while the camera pulls back.
 live clock_end = F64(@heat.last_tick() + pull_back_ticks)
 
+// Calls everyone back to their marks, for a cheetah with other wires.
+pub fn line_up(wiring: Wiring) {
+  @shown = Hunt(wiring)
+  @edition += 1
+  @clock = 0.0
+  @revealed = 0
+  @is_playing = false
+}
+
 pub fn release() {
   if not @is_released {
     @shown = Hunt.played_out(@shown.wiring)

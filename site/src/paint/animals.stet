@@ -3,23 +3,12 @@ import browser
 import math { tau }
 import ../rules/gazelles { Gazelle }
 import ../rules/vector { Vector }
+import ./colors { coat_of, cream, gold, ink }
 import ./pose { Pose }
 import ./sheet { Sheet, at }
 
-pub const ink = "#2b2118"
-pub const gold = "#f7b92e"
-const cream = "#fff3d6"
 const steel = "#b8c6cc"
 const shadow = "rgb(20 35 20 / 0.25)"
-
-pub table coat_of(gazelle: Gazelle) -> Literal {
-  :dash   => "#ff7563"
-  :ziggy  => "#5fd4e6"
-  :hook   => "#f792c4"
-  :whirl  => "#b69cf7"
-  :dusty  => "#f0904f"
-  :fibber => "#6f9cff"
-}
 
 const cheetah_body =
   "M.62 0C.62 -.26 .3 -.29 .1 -.22C-.1 -.15 -.2 -.16 -.36 -.22C-.75 -.3 -.78 -.05 -.78 0"

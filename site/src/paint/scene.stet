@@ -3,8 +3,9 @@ import browser
 import ../rules/chase { Chase }
 import ../rules/gazelles { dust_of }
 import ../rules/vector { Vector }
-import ./animals { coat_of, gold, ink, paint_cheetah, paint_gazelle }
+import ./animals { paint_cheetah, paint_gazelle }
 import ./camera { Camera }
+import ./colors { coat_of, gold, ink }
 import ./ground { paint_ground }
 import ./pose { poses_at, tick_of }
 import ./sheet { Sheet, at }

@@ -5,8 +5,8 @@ import ../rules/frame { Frame }
 import ../rules/gazelles { Gazelle }
 import ../rules/sight { half_view, view_range }
 import ../rules/vector { Vector }
-import ./animals { coat_of, gold }
 import ./camera { Camera }
+import ./colors { coat_of, gold }
 import ./ground { noise }
 import ./pose { Pose, Poses }
 import ./sheet { Sheet, at }

@@ -1,7 +1,7 @@
 // A tab for each gazelle, with her heat in miniature.
 import icons { Icon }
 import widgets/tabs
-import ../paint/animals { coat_of }
+import ../paint/colors { coat_of }
 import ../paint/scene { paint_map, paint_portrait }
 import ../paint/sheet { Sheet }
 import ../replay

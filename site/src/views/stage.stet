@@ -1,5 +1,5 @@
 // The big picture of the heat that's being watched.
-import ../paint/animals { coat_of }
+import ../paint/colors { coat_of }
 import ../paint/scene { paint_scene }
 import ../replay
 import ../words/labels { habit_of }

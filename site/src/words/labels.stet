@@ -1,7 +1,9 @@
 // What the page calls things.
 import ../rules/chase { Chase }
 import ../rules/gazelles { Gazelle }
+import ../rules/sight { Signal }
 import ../rules/ticks { time_text }
+import ../rules/wiring { Motor, Wire }
 
 // Each of these follows the gazelle's name.
 pub table habit_of(gazelle: Gazelle) -> Str {
@@ -26,4 +28,33 @@ pub table style_of(gazelle: Gazelle) -> Str {
 pub fn result_text(chase: Chase) -> Text {
   if chase.ending() == :tagged { return "Tagged in {time_text(chase.last_tick())}" }
   "Missed by {((chase.shortfall() * 10.0).ceil() / 10.0).to_fixed(1)} m"
+}
+
+pub fn signed_percent(percent: Int) -> Text {
+  if percent > 0 { "+{percent}%" } else if percent < 0 { "−{-percent}%" } else { "0%" }
+}
+
+// What a wire does, in a sentence.
+pub fn effect_of(wire: Wire) -> Text {
+  if wire.strength == 0 { return "At no strength, this wire does nothing." }
+  response = response_of(wire.route.motor, wire.strength > 0)
+  mirror = if wire.route.signal is :bearing | :drift { ", and vice versa" } else { "" }
+  "When {cause_of(wire.route.signal)}, {response}{mirror}."
+}
+
+table cause_of(signal: Signal) -> Str {
+  :bearing    => "she's to the right"
+  :drift      => "she slides right"
+  :size       => "she looks big"
+  :looming    => "she's growing fast"
+  :off_center => "she's off to either side"
+}
+
+table response_of(motor: Motor, is_positive: Bool) -> Str {
+  :steering | true  => "steer right"
+  :steering | false => "steer left"
+  :tail     | true  => "swing the tail right"
+  :tail     | false => "swing the tail left"
+  :speed    | true  => "speed up"
+  :speed    | false => "slow down"
 }

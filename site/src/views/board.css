@@ -1,0 +1,44 @@
+header {
+  display: flex;
+  align-items: baseline;
+  justify-content: space-between;
+  margin-bottom: 0.25rem;
+}
+
+h2 { font-size: 1rem }
+#prompt { color: var(--muted-foreground); font-size: 0.8rem }
+
+#board { position: relative; user-select: none }
+
+svg { position: absolute; inset: 0; width: 100%; overflow: visible; pointer-events: none }
+path { fill: none }
+
+.terminal {
+  position: absolute;
+  left: 0;
+  display: grid;
+  align-content: center;
+  gap: 0;
+  height: 18%;
+  padding: 0 0.6rem;
+  translate: 0 -50%;
+  border: 1px solid var(--border);
+  border-radius: 0.5rem;
+  background: var(--well);
+  line-height: 1.15;
+  cursor: grab;
+  touch-action: none;
+}
+
+.terminal.motor { right: 0; left: auto; padding-left: 0.9rem }
+.terminal:hover { background: var(--muted) }
+.terminal.inviting { border: 1px dashed var(--brass) }
+.terminal[aria-pressed="true"] { border-color: var(--brass); background: var(--accent) }
+
+.socket { fill: var(--well); stroke: #c99a3c; stroke-width: 3 }
+.loose { stroke: var(--foreground); stroke-width: 3; stroke-linecap: round }
+
+/* The sleeve is wider than the wire, to be easy to hit. */
+.sleeve { stroke: transparent; stroke-width: 14; pointer-events: stroke; cursor: pointer }
+.cable:hover .sleeve, .selected .sleeve { stroke: rgb(255 255 255 / 0.12) }
+.reversed { stroke-dasharray: 7 4 }
