@@ -4,6 +4,7 @@ import ./dodges { choose_plan }
 import ./frame { Frame, Plan }
 import ./gazelles { Gazelle, dust_of, start_of, surface_at }
 import ./runner { Runner }
+import ./sight { Signals }
 import ./ticks { ticks_per_second }
 import ./wiring { Wiring }
 
@@ -58,6 +59,8 @@ pub fn Chase.last_tick(self) -> Int { @frames.size - 1 }
 pub fn Chase.at(self, tick: Int) -> Frame { @frames[tick.clamp(0, @last_tick())] }
 
 pub fn Chase.until(self, tick: Int) -> [Frame] { @frames[..=tick.clamp(0, @last_tick())] }
+
+pub fn Chase.seen_by(self, tick: Int) -> [Signals] { @cheetah.seen[..=tick.clamp(0, @last_tick())] }
 
 // How many meters the cheetah was short of a tag, at its nearest.
 pub fn Chase.shortfall(self) -> F64 {

@@ -23,11 +23,14 @@ pub data Wire { key route: Route, strength: Strength = 100, delay: Delay = 5 }
 
 pub fn Route.label(self) -> Text { "{@signal.label} → {@motor.label}" }
 
-// What is coming out of the wire's far end. `seen` has the signals of each tick up to now.
-pub fn Wire.output(self, seen: [Signals]) -> Int {
-  if seen.size <= @delay { return 0 }
-  seen[seen.size - 1 - @delay].level(@route.signal) * @strength / 100
+// What went into the wire `age` ticks ago. `seen` has the signals of each tick up to now.
+pub fn Wire.carried(self, seen: [Signals], age: Size) -> Int {
+  if seen.size <= age { return 0 }
+  seen[seen.size - 1 - age].level(@route.signal) * @strength / 100
 }
+
+// What is coming out of its far end.
+pub fn Wire.output(self, seen: [Signals]) -> Int { @carried(seen, @delay) }
 
 pub type Wiring { pub readonly wires: List<Wire> = [] }
   claim @wires.size <= max_wires

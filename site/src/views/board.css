@@ -37,8 +37,3 @@ path { fill: none }
 
 .socket { fill: var(--well); stroke: #c99a3c; stroke-width: 3 }
 .loose { stroke: var(--foreground); stroke-width: 3; stroke-linecap: round }
-
-/* The sleeve is wider than the wire, to be easy to hit. */
-.sleeve { stroke: transparent; stroke-width: 14; pointer-events: stroke; cursor: pointer }
-.cable:hover .sleeve, .selected .sleeve { stroke: rgb(255 255 255 / 0.12) }
-.reversed { stroke-dasharray: 7 4 }

@@ -2,7 +2,7 @@
 import ../bench
 import ../paint/colors { color_of }
 import ../rules/vector { Vector }
-import ../rules/wiring { Wire, max_wires }
+import ./activity { Cable, Reading }
 import ./board_layout { Curve, Terminal, route_between, terminal_at, terminals }
 
 // A press that moves less than this far is a click.
@@ -118,21 +118,6 @@ view TerminalButton(terminal: Terminal) {
     <b style.color={if terminal is :eye(signal) { color_of(signal) } else { "inherit" }}>
       {terminal.label()}
     </b>
+    <Reading terminal={terminal}/>
   </button>
-}
-
-// A stronger wire is thicker, and a reversed one is dashed.
-view Cable(wire: Wire) {
-  path = Curve.of_route(wire.route).path()
-
-  <g class="cable" class.selected={bench.selected == wire} on.click={bench.select(wire.route)}>
-    <path class="sleeve" d={path}/>
-    <path
-      class="core"
-      class.reversed={wire.strength < 0}
-      d={path}
-      stroke={color_of(wire.route.signal)}
-      stroke-width={1.5 + F64(wire.strength.abs()) / 70.0}
-    />
-  </g>
 }

@@ -55,3 +55,11 @@ pub fn Curve.path(self) -> Text {
   middle = (@from.x + @to.x) / 2.0
   "M{@from.x} {@from.y}C{middle} {@from.y} {middle} {@to.y} {@to.x} {@to.y}"
 }
+
+// The point that's `share` of the way along that path.
+pub fn Curve.point(self, share: F64) -> Vector {
+  rest = 1.0 - share
+  across = 1.5 * share * rest + share * share * share
+  down = share * share * (3.0 - 2.0 * share)
+  Vector { x: @from.x + (@to.x - @from.x) * across, y: @from.y + (@to.y - @from.y) * down }
+}
