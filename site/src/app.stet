@@ -5,6 +5,7 @@ import ./rules/gazelles { Gazelle }
 import ./views/board { Board }
 import ./views/heats { Heats }
 import ./views/stage { Stage }
+import ./views/timeline { Timeline }
 import ./views/transport { Transport }
 import ./views/tuner { Tuner }
 
@@ -17,7 +18,7 @@ view Page() {
     <div class="table-top">
       <section class="arena" aria-label="The chase">
         <Heats/>
-        <tabs.Panel id="heats" class="plate"><Stage/><Transport/></tabs.Panel>
+        <tabs.Panel id="heats" class="plate"><Stage/><Transport/><Timeline/></tabs.Panel>
       </section>
       <section class="bench" aria-label="The workbench">
         <Launch/>

@@ -48,6 +48,18 @@ pub fn Sheet.line(self, points: [Vector], width: F64, color: Str) {
   @pen.stroke()
 }
 
+pub fn Sheet.box(self, corner: Vector, size: Vector, color: Str) {
+  @pen.fill_style = color
+  @pen.fill_rect(corner.x, corner.y, size.x, size.y)
+}
+
+pub fn Sheet.polygon(self, corners: [Vector], color: Str) {
+  @pen.fill_style = color
+  @pen.begin_path()
+  for corner in corners { @pen.line_to(corner.x, corner.y) }
+  @pen.fill()
+}
+
 // Fills an outline that's written as an SVG path.
 pub fn Sheet.shape(self, outline: Str, color: Str) {
   @pen.fill_style = color

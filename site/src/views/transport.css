@@ -5,4 +5,9 @@
   padding: 0.5rem 0.75rem;
 }
 
-#time { min-width: 3.2rem; white-space: nowrap }
+#time { margin-right: auto; white-space: nowrap }
+
+.legend { color: var(--muted-foreground); font-size: 0.75rem }
+.legend span { margin-right: 0.75rem; padding-left: 0.35rem; border-left: 0.85rem solid }
+.legend .skidding { border-color: #ff6b57 }
+.legend .unseen { border-color: #2c3550 }

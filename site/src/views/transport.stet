@@ -14,16 +14,10 @@ pub view Transport() {
       <Icon name={if replay.is_playing { icons.pause } else { icons.play }}/>
     </button>
     <span id="time" class="number">{time_text(replay.tick)}</span>
-    <input
-      type="range"
-      aria-label="Replay time"
-      aria-valuetext={time_text(replay.tick)}
-      min="0"
-      max={replay.heat.last_tick()}
-      disabled={not replay.is_released}
-      value={replay.tick}
-      on.input={replay.seek(value)}
-    />
+    <p class="legend wide-only">
+      <span class="skidding">"Skidding"</span>
+      <span class="unseen">"Out of view"</span>
+    </p>
     <div class="segmented" role="group" aria-label="Replay speed">
       for rate in Rate.all {
         <button aria-pressed={replay.rate == rate} on.click={replay.set_rate(rate)}>

@@ -1,0 +1,42 @@
+// The wires' activity over the whole heat. It's also the replay's slider.
+import ../paint/timeline { paint_timeline }
+import ../replay
+import ../rules/ticks { time_text }
+import ../rules/wiring { Motor }
+import ./canvas { Canvas }
+
+pub view Timeline() {
+  <div class="timeline">
+    <div class="lanes" aria-hidden="true">
+      for motor in Motor.all { <span>{motor.label}</span> }
+      <span>"Grip used"</span>
+    </div>
+    <div class="chart">
+      <Canvas
+        id="timeline"
+        role="img"
+        aria-label="What each motor was told, and the grip used, over time"
+        shows={(replay.edition, replay.watched, replay.revealed)}
+        on.paint={if replay.is_released { paint_timeline(value, replay.heat, replay.revealed) }}
+      />
+      if replay.is_released {
+        <span
+          class="playhead"
+          style.left="{100.0 * F64(replay.tick) / F64(replay.heat.last_tick())}%"
+        ></span>
+      } else {
+        <p>"Release the cheetah, and its wires are charted here. Drag across them to replay."</p>
+      }
+      <input
+        type="range"
+        aria-label="Replay time"
+        aria-valuetext={time_text(replay.tick)}
+        min="0"
+        max={replay.heat.last_tick()}
+        disabled={not replay.is_released}
+        value={replay.tick}
+        on.input={replay.seek(value)}
+      />
+    </div>
+  </div>
+}

@@ -1,0 +1,40 @@
+import test_tabs { BrowserTab, TestColor, css }
+import ../player { open_page, run_to_the_end, text_of, watch_heat }
+import ../rules/chase { Chase }
+import ../rules/wiring { Wiring }
+
+with test_tabs
+
+test "a press halfway along the chart goes to the middle of the heat" {
+  tab = open_page()
+  watch_heat(tab, "Hook")
+  run_to_the_end(tab)
+  tab.point_at("Replay time", tab.bounding_box(css("#timeline")).width / 2.0, 100.0)
+  tab.pointer_down()
+  tab.pointer_up()
+  expect text_of(tab, "#time") == "1.84 s"
+}
+
+fn color_at_tick(tab: BrowserTab, chase: Chase, tick: Int, y: F64) -> TestColor {
+  width = tab.bounding_box(css("#timeline")).width
+  tab.color_at(css("#timeline"), width * F64(tick) / F64(chase.last_tick()), y)
+}
+
+test "the chart has the wire's output, the skid and the blind stretch at their times" {
+  chase = Chase.played_out(:dusty, Wiring.straight_aim())
+  skid = chase.frames.find_where(it => it.cheetah.push.is_skidding) else panic("it should skid")
+  lost = chase.frames.find_where(it => it.sighting is none) else panic("it should lose her")
+  tab = open_page()
+  watch_heat(tab, "Dusty")
+  run_to_the_end(tab)
+
+  // Each lane is 30 pixels high.
+  expect color_at_tick(tab, chase, skid - 2, 110.0).r < 120
+  expect color_at_tick(tab, chase, skid + 1, 110.0).r == 255
+  expect color_at_tick(tab, chase, lost - 2, 65.0).a == 0
+  expect color_at_tick(tab, chase, lost + 1, 65.0).a == 255
+
+  // She was at the right edge of the view when it lost her, and the wire takes five ticks.
+  expect color_at_tick(tab, chase, lost + 3, 2.0).r > 150
+  expect color_at_tick(tab, chase, lost + 8, 2.0).r < 60
+}
