@@ -24,6 +24,8 @@ main {
   padding: 0.75rem 1.25rem 3rem;
 }
 
+h1, h2, h3, p { margin: 0 }
+h2 { font-family: var(--font-heading) }
 canvas { display: block; width: 100% }
 
 .masthead {

@@ -17,7 +17,7 @@ path { fill: none }
   position: absolute;
   left: 0;
   display: grid;
-  align-content: center;
+  place-content: center start;
   gap: 0;
   height: 18%;
   padding: 0 0.6rem;

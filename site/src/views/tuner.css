@@ -16,6 +16,7 @@
 .effect { display: flex; align-items: center; justify-content: space-between; gap: 0.5rem; min-height: 2lh }
 .effect button { flex: none }
 
-label { grid-template-columns: 4rem minmax(0, 1fr) 3.2rem; align-items: center }
+label { display: grid; grid-template-columns: 4rem minmax(0, 1fr) 3.2rem; align-items: center }
+label > * { grid-column: auto }
 input { width: 100% }
 .number { text-align: end }
