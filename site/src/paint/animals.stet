@@ -10,6 +10,9 @@ import ./sheet { Sheet, at }
 const steel = "#b8c6cc"
 const shadow = "rgb(20 35 20 / 0.25)"
 
+// The width of the ink around each piece of tin.
+const edge = 0.06
+
 const cheetah_body =
   "M.62 0C.62 -.26 .3 -.29 .1 -.22C-.1 -.15 -.2 -.16 -.36 -.22C-.75 -.3 -.78 -.05 -.78 0"
     + "C-.78 .05 -.75 .3 -.36 .22C-.2 .16 -.1 .15 .1 .22C.3 .29 .62 .26 .62 0Z"
@@ -41,7 +44,7 @@ pub fn paint_cheetah(sheet: Sheet, pose: Pose, tail: F64) {
     sheet.pen.scale(1.0 + 0.06 * gallop(pose, 4.0), 1)
     paint_legs(sheet, at(0.42, 0.2), gallop(pose, 4.0), 0.1, gold)
     paint_tail(sheet, tail)
-    paint_plate(sheet, cheetah_body, gold)
+    sheet.outlined(cheetah_body, edge, gold)
     sheet.line([at(-0.74, 0.0), at(0.58, 0.0)], 0.018, "#b9791a")
     for (x, y) in cheetah_spots { paint_pair(sheet, at(x, y), 0.036, ink) }
     paint_key(sheet, pose, gold)
@@ -53,7 +56,7 @@ pub fn paint_cheetah(sheet: Sheet, pose: Pose, tail: F64) {
 fn paint_cheetah_head(sheet: Sheet) {
   paint_pair(sheet, at(-0.17, 0.19), 0.085, ink)
   paint_pair(sheet, at(-0.16, 0.19), 0.045, gold)
-  paint_plate(sheet, cheetah_head, gold)
+  sheet.outlined(cheetah_head, edge, gold)
   sheet.oval(at(0.17, 0.0), 0.07, 0.075, cream)
   for side in [-1.0, 1.0] {
     sheet.line([at(0.04, 0.09 * side), at(0.2, 0.08 * side)], 0.025, ink)
@@ -85,7 +88,7 @@ pub fn paint_gazelle(sheet: Sheet, pose: Pose, gazelle: Gazelle) {
     paint_legs(sheet, at(0.32, 0.16), gallop(pose, 2.6), 0.055, cream)
     sheet.line([at(-0.6, 0.0), at(-0.74, 0.0)], 0.08, ink)
     paint_limb(sheet, [at(0.3, 0.0), at(0.52, 0.0)], 0.12, coat)
-    paint_plate(sheet, gazelle_body, coat)
+    sheet.outlined(gazelle_body, edge, coat)
     sheet.shape(gazelle_rump, cream)
     for side in [-1.0, 1.0] {
       sheet.line([at(-0.32, 0.16 * side), at(0.18, 0.14 * side)], 0.035, cream)
@@ -97,7 +100,7 @@ pub fn paint_gazelle(sheet: Sheet, pose: Pose, gazelle: Gazelle) {
 }
 
 fn paint_gazelle_head(sheet: Sheet, coat: Str) {
-  paint_plate(sheet, gazelle_head, coat)
+  sheet.outlined(gazelle_head, edge, coat)
   sheet.dot(at(0.34, 0.0), 0.03, ink)
   for side in [-1.0, 1.0] {
     horn = [
@@ -132,15 +135,8 @@ fn paint_key(sheet: Sheet, pose: Pose, coat: Str) {
   })
 }
 
-fn paint_plate(sheet: Sheet, outline: Str, color: Str) {
-  sheet.pen.stroke_style = ink
-  sheet.pen.line_width = 0.06
-  sheet.pen.stroke(Path2D(outline))
-  sheet.shape(outline, color)
-}
-
 fn paint_limb(sheet: Sheet, joints: [Vector], width: F64, color: Str) {
-  sheet.line(joints, width + 0.055, ink)
+  sheet.line(joints, width + edge, ink)
   sheet.line(joints, width, color)
 }
 

@@ -2,6 +2,7 @@
 import browser
 import math { tau }
 import ../rules/vector { Vector }
+import ./colors { ink }
 
 // The width and height are in CSS pixels.
 pub data Sheet { pen: CanvasRenderingContext2D, width: F64, height: F64 }
@@ -64,6 +65,14 @@ pub fn Sheet.polygon(self, corners: [Vector], color: Str) {
 pub fn Sheet.shape(self, outline: Str, color: Str) {
   @pen.fill_style = color
   @pen.fill(Path2D(outline), :nonzero)
+}
+
+// The same, with a line of ink around it.
+pub fn Sheet.outlined(self, outline: Str, width: F64, color: Str) {
+  @pen.stroke_style = ink
+  @pen.line_width = width
+  @pen.stroke(Path2D(outline))
+  @shape(outline, color)
 }
 
 pub fn at(x: F64, y: F64) -> Vector { Vector { x, y } }

@@ -4,6 +4,7 @@ import ../paint/scene { paint_scene }
 import ../replay
 import ../words/labels { habit_of }
 import ./canvas { Canvas }
+import ./instruments { Instruments }
 
 pub view Stage() {
   <div class="stage">
@@ -18,5 +19,6 @@ pub view Stage() {
       <b style.color={coat_of(replay.watched)}>{replay.watched.label}</b>
       " {habit_of(replay.watched)}"
     </p>
+    <Instruments/>
   </div>
 }
