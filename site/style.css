@@ -25,7 +25,7 @@ main {
 }
 
 h1, h2, h3, p { margin: 0 }
-h2 { font-family: var(--font-heading) }
+h2 { font-family: var(--font-heading); font-size: 1rem }
 canvas { display: block; width: 100% }
 
 .masthead {
@@ -42,11 +42,13 @@ canvas { display: block; width: 100% }
 .table-top {
   display: grid;
   grid-template-columns: minmax(0, 1fr) 24rem;
+  grid-template-rows: auto 1fr;
   align-items: start;
-  gap: 1rem;
+  gap: 0.6rem 1rem;
 }
 
-.arena, .bench { display: grid; grid-template-columns: minmax(0, 1fr); gap: 0.6rem }
+.bench { grid-row: span 2 }
+.arena, .bench, .records { display: grid; grid-template-columns: minmax(0, 1fr); gap: 0.6rem }
 
 .plate {
   padding: 0;
@@ -57,6 +59,7 @@ canvas { display: block; width: 100% }
 }
 
 .padded { padding: 0.75rem }
+.padded > h2 { margin-bottom: 0.4rem }
 
 .launch {
   display: flex;

@@ -3,6 +3,7 @@ import widgets/toasts
 import ./replay
 import ./rules/gazelles { Gazelle }
 import ./views/board { Board }
+import ./views/commentary { Commentary }
 import ./views/heats { Heats }
 import ./views/stage { Stage }
 import ./views/timeline { Timeline }
@@ -24,6 +25,7 @@ view Page() {
         <Launch/>
         <div class="plate padded"><Board/><Tuner/></div>
       </section>
+      <div class="records"><Commentary/></div>
     </div>
     <toasts.ToastList/>
   </main>

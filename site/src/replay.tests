@@ -10,11 +10,11 @@ test "a release plays at half speed, and the tag counts when it lands" {
   tab = open_page()
   expect tab.is_disabled("Play") and tab.is_disabled("Replay time")
   tab.click("Release the cheetah")
-  wait(10s)
+  wait(8s)
   expect text_of(tab, "#score") == "0 of 6 tagged"
   wait(4s)
   expect text_of(tab, "#score") == "1 of 6 tagged"
-  expect text_of(tab, "#time") == "5.18 s" and tab.is_visible("Play")
+  expect text_of(tab, "#time") == "4.28 s" and tab.is_visible("Play")
 }
 
 test "winding back and watching a tag again doesn't change the score" {
@@ -25,7 +25,7 @@ test "winding back and watching a tag again doesn't change the score" {
   tab.click("1×")
   tab.click("Watch it again")
   wait(7s)
-  expect text_of(tab, "#time") == "5.18 s" and text_of(tab, "#score") == "1 of 6 tagged"
+  expect text_of(tab, "#time") == "4.28 s" and text_of(tab, "#score") == "1 of 6 tagged"
 }
 
 test "a paused replay stays put, and Play at the end starts it over" {

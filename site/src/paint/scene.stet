@@ -9,6 +9,7 @@ import ./colors { coat_of, gold, ink }
 import ./ground { paint_ground }
 import ./pose { poses_at, tick_of }
 import ./sheet { Sheet, at }
+import ./signs { paint_signs }
 import ./traces { paint_field_of_view, paint_sight_lines, paint_skids, paint_tracks }
 
 pub fn paint_scene(sheet: Sheet, chase: Chase, clock: F64, shows_all: Bool) {
@@ -30,6 +31,8 @@ pub fn paint_scene(sheet: Sheet, chase: Chase, clock: F64, shows_all: Bool) {
     paint_gazelle(sheet, poses.gazelle, chase.gazelle)
     paint_cheetah(sheet, poses.cheetah, poses.tail)
   })
+
+  paint_signs(sheet, camera, chase, clock)
 }
 
 // A small map of the chase up to a tick.

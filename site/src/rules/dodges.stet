@@ -33,8 +33,8 @@ pub fn choose_plan(gazelle: Gazelle, so_far: [Frame]) -> Plan {
 // Dash never swerves. She sprints when it's near, and is slower once she has.
 fn Situation.bolt(self) -> Plan? {
   match @now.plan.move {
-    :flee if @held() > 1.5 and @now.gap() < 4.0 => @begin(:bolt, @away(), degrees: 0.0, pace: 12.5)
-    :bolt if @held() > 1.2 => Plan { ..@run_on(), pace: 7.5 }
+    :flee if @held() > 1.5 and @now.gap() < 6.0 => @begin(:bolt, @away(), degrees: 0.0, pace: 12.5)
+    :bolt if @held() > 0.8 => Plan { ..@run_on(), pace: 6.5 }
     else => none
   }
 }

@@ -5,7 +5,6 @@ header {
   margin-bottom: 0.25rem;
 }
 
-h2 { font-size: 1rem }
 #prompt { color: var(--muted-foreground); font-size: 0.8rem }
 
 #board { position: relative; user-select: none }

@@ -3,11 +3,21 @@ import ../player { add_wire, open_page, run_to_the_end, text_of, wires_of }
 
 with test_tabs
 
-test "a drift wire earns a second tag, however it's made" {
-  set_time_limit(120s)
+test "a drag either way makes a drift wire, which earns a second tag" {
   tab = open_page()
   (from, to) = each(("Drift", "Steering"), ("Steering", "Drift"))
-  if each(true, false) { tab.drag(from, to) } else { add_wire(tab, from, to) }
+  tab.drag(from, to)
+  expect_a_working_drift_wire(tab)
+}
+
+test "so do two clicks, in either order" {
+  tab = open_page()
+  (from, to) = each(("Drift", "Steering"), ("Steering", "Drift"))
+  add_wire(tab, from, to)
+  expect_a_working_drift_wire(tab)
+}
+
+fn expect_a_working_drift_wire(tab: BrowserTab) {
   expect wires_of(tab) == ["Bearing → Steering", "Drift → Steering"]
   expect text_of(tab, "#prompt") == "Drag or click to add a wire"
   run_to_the_end(tab)

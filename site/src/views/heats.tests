@@ -20,7 +20,7 @@ test "a miss is the nearest that the cheetah came, less its meter of reach" {
   tab = open_page()
   run_to_the_end(tab)
   results = tab.texts(css(".result"))
-  expect results[0] == "Tagged in 5.18 s" and tab.count(css(".rosette")) == 1
+  expect results[0] == "Tagged in 4.28 s" and tab.count(css(".rosette")) == 1
   for at in 1..6 {
     frames = Chase.played_out(Gazelle.all[at], Wiring.straight_aim()).frames
     ["Missed", "by", number, "m"] = results[at].words().list() else panic("it should be a miss")

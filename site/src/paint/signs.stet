@@ -1,0 +1,71 @@
+// Words on the picture. These are painted in pixels, so they stay the same size as the camera
+// moves.
+import browser
+import math { pi }
+import ../rules/chase { Chase }
+import ../rules/vector { Vector }
+import ../words/story { story_of }
+import ./camera { Camera }
+import ./colors { coat_of, cream, gold, ink }
+import ./pose { tick_of }
+import ./sheet { Sheet, at }
+
+const sign_height = 19.0
+const post_height = 38.0
+
+// Puts a sign where each beat happened. The latest come first, and one that they'd cover is left
+// out.
+pub fn paint_signs(sheet: Sheet, camera: Camera, chase: Chase, clock: F64) {
+  sheet.pen.text_align = :center
+  sheet.pen.text_baseline = :middle
+  var taken = List<Vector>()
+  for beat in story_of(chase, tick_of(clock)).reversed() {
+    frame = chase.at(beat.tick)
+    is_hers = beat.happening is :dodge(_, _)
+    foot = camera.pixel_of(if is_hers { frame.gazelle.position } else { frame.cheetah.position })
+
+    // Each sign stands on the side away from the other animal.
+    is_below = is_hers == (frame.line().y > 0.0)
+    top = foot + at(0.0, if is_below { post_height } else { -post_height })
+    if taken.any(it => (it.x - top.x).abs() < 96.0 and (it.y - top.y).abs() < 30.0) { continue }
+    taken.push(top)
+    if beat.happening == :end(:tagged) {
+      paint_tag(sheet, top + (top - foot) * 0.6, clock - F64(beat.tick))
+    } else {
+      paint_sign(
+        sheet,
+        foot,
+        top,
+        beat.happening.label(),
+        if is_hers { coat_of(chase.gazelle) } else { gold },
+      )
+    }
+  }
+}
+
+fn paint_sign(sheet: Sheet, foot: Vector, top: Vector, words: Str, color: Str) {
+  sheet.pen.font = "600 12px system-ui, sans-serif"
+  half = at(sheet.pen.measure_text(words).width / 2.0, 0.0)
+  sheet.line([foot, top], 1.0, ink)
+  sheet.dot(foot, 2.5, ink)
+  sheet.line([top - half, top + half], sign_height, "#16241f")
+  sheet.pen.fill_style = color
+  sheet.pen.fill_text(words, top.x, top.y)
+}
+
+// A star that wobbles as it lands. `age` is in ticks.
+fn paint_tag(sheet: Sheet, center: Vector, age: F64) {
+  size = 1.0 + 0.45 * (-age / 6.0).exp() * (age * 0.7).sin()
+  star = List.filled_by(
+    25,
+    point => Vector.toward(F64(point) * pi / 12.0) * (if point % 2 == 0 { 36.0 } else { 27.0 }),
+  )
+  sheet.placed(center, -0.15, () => {
+    sheet.pen.scale(size, size)
+    sheet.line(star, 4.0, cream)
+    sheet.polygon(star, "#c93b2b")
+    sheet.pen.font = "700 17px Rockwell, Georgia, serif"
+    sheet.pen.fill_style = cream
+    sheet.pen.fill_text("TAG!", 0, 1)
+  })
+}

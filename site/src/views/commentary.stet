@@ -1,0 +1,27 @@
+// The beats of the heat so far, each of which takes the replay to its moment.
+import ../replay
+import ../rules/ticks { time_text }
+import ../words/story { story_of }
+
+pub view Commentary() {
+  live beats = story_of(replay.heat, replay.revealed)
+
+  <section class="plate padded">
+    <h2>"How {replay.watched.label}'s heat went"</h2>
+    if @beats.is_empty() { <p class="muted">"Nothing has happened yet."</p> }
+    <ol id="story">
+      for index, beat in @beats key index {
+        <li>
+          <button
+            class="ghost small"
+            aria-current={beat.tick == replay.tick}
+            on.click={replay.seek(beat.tick)}
+          >
+            <span class="number muted">"{time_text(beat.tick)} "</span>
+            {beat.happening.sentence(replay.watched)}
+          </button>
+        </li>
+      }
+    </ol>
+  </section>
+}

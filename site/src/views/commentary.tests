@@ -1,0 +1,34 @@
+import test_tabs { css }
+import ../player { open_page, run_to_the_end, text_of, watch_heat }
+
+with test_tabs
+
+test "the story of Dusty's heat is told in order, and each beat goes to its very tick" {
+  tab = open_page()
+  watch_heat(tab, "Dusty")
+  expect tab.is_visible("Nothing has happened yet.")
+  run_to_the_end(tab)
+  beats = tab.texts(css("#story button"))
+  expect beats.map(beat => beat.cut_text(" s ").1 else "") == [
+    "Dusty swerves right",
+    "The cheetah skids on dust",
+    "The cheetah loses sight",
+    "The cheetah gives up",
+  ]
+
+  tab.click(beats[1])
+  expect text_of(tab, ".grip span") == "Skidding | on dust"
+  tab.click(beats[2])
+  expect beats[2].starts_with(text_of(tab, "#time")) and text_of(tab, ".eye") == "It can't see her"
+  tab.press_in("Replay time", "left")
+  expect text_of(tab, ".eye") == "What it sees"
+}
+
+test "the story doesn't give the ending away" {
+  tab = open_page()
+  tab.click("Release the cheetah")
+  tab.type("Replay time", "213")
+  expect text_of(tab, "#story button").ends_with("Dash bolts")
+  tab.type("Replay time", "214")
+  expect text_of(tab, "#story button").ends_with("4.28 s The cheetah tags her")
+}
