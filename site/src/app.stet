@@ -5,6 +5,7 @@ import ./rules/gazelles { Gazelle }
 import ./views/board { Board }
 import ./views/commentary { Commentary }
 import ./views/heats { Heats }
+import ./views/note { Note }
 import ./views/stage { Stage }
 import ./views/timeline { Timeline }
 import ./views/transport { Transport }
@@ -24,6 +25,7 @@ view Page() {
       <section class="bench" aria-label="The workbench">
         <Launch/>
         <div class="plate padded"><Board/><Tuner/></div>
+        <Note/>
       </section>
       <div class="records"><Commentary/></div>
     </div>

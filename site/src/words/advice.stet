@@ -1,0 +1,70 @@
+// What went wrong in a heat, and what to try next.
+import ../rules/chase { Chase }
+import ../rules/sight { Signal }
+import ../rules/ticks { time_text }
+import ../rules/wiring { Motor, Route, Wiring }
+
+// A signal is plain at a quarter of its range.
+const plain_level = 250
+
+// Says only what the recording shows.
+pub fn finding_of(chase: Chase) -> Text {
+  name = chase.gazelle.label
+  if chase.ending() == :tagged { return "It tagged {name} in {time_text(chase.last_tick())}." }
+  dodge = chase.frames.find_where(it => it.plan.move != :flee)
+    else return "It never got near enough to make {name} dodge."
+
+  if not feeds(chase.cheetah.wiring, :drift, :steering)
+      and head_start(chase, dodge) is some(ticks) {
+    return "{name} was sliding sideways {time_text(ticks)} before her bearing showed it. "
+      + "Aiming at where she is means turning too late."
+  }
+
+  ending = if chase.ending() == :lost {
+    "she left its field of view"
+  } else {
+    "its spring ran down"
+  }
+
+  skidding = chase.frames[dodge..].count(it => it.cheetah.push.is_skidding)
+  if skidding == 0 {
+    return "After {name}'s first dodge it had grip to spare, but {ending}."
+  }
+
+  "After {name}'s first dodge it skidded for {time_text(skidding)} in all, and {ending}."
+}
+
+// By how many ticks the drift became plain before the bearing did, counting from a dodge.
+fn head_start(chase: Chase, dodge: Size) -> Int? {
+  seen = chase.cheetah.seen[dodge..]
+  drift = try seen.find_where(it => it.drift.abs() >= plain_level)
+  bearing = try seen.find_where(it => it.bearing.abs() >= plain_level)
+  if bearing > drift { bearing - drift } else { none }
+}
+
+pub table Hint | text: Str {
+  aim          | "Wire Bearing to Steering, with a positive strength, so that it turns toward her."
+  lead         | "Wire Drift to Steering, with a positive strength. Turning until she stops sliding heads her off."
+  flick        | "The body is slow to start a turn. Wire Drift to Tail, and a flick will throw it in sooner."
+  pounce       | "Give her less time. Wire Size to Speed, so that it sprints as she gets near."
+  brake        | "A slower cheetah turns tighter. Wire Off-center to Speed, with a negative strength."
+  sharpen      | "You have the right wires. Try shorter delays, more drift, and a gentler sprint."
+}
+
+// The first idea that the wiring doesn't use yet.
+pub fn hint_for(wiring: Wiring) -> Hint {
+  if not feeds(wiring, :bearing, :steering) { return :aim }
+  if not feeds(wiring, :drift, :steering) { return :lead }
+  if not feeds(wiring, :drift, :tail) { return :flick }
+  if not feeds(wiring, :size, :speed) { return :pounce }
+  if strength_of(wiring, :off_center, :speed) >= 0 { return :brake }
+  :sharpen
+}
+
+fn feeds(wiring: Wiring, signal: Signal, motor: Motor) -> Bool {
+  strength_of(wiring, signal, motor) > 0
+}
+
+fn strength_of(wiring: Wiring, signal: Signal, motor: Motor) -> Int {
+  wiring.on(Route { signal, motor })?.strength else 0
+}

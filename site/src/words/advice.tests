@@ -1,0 +1,42 @@
+import ../rules/helpers { wire, wired }
+import ../rules/hunt { Hunt }
+import ../rules/wiring { Wire }
+
+fn follow(hint: Hint) -> List<Wire> {
+  match hint {
+    :aim => [wire(:bearing, :steering, 100)]
+    :lead => [wire(:drift, :steering, 100)]
+    :flick => [wire(:drift, :tail, 100)]
+    :pounce => [wire(:size, :speed, 100)]
+    :brake => [wire(:off_center, :speed, -100)]
+    :sharpen => [
+      wire(:drift, :steering, 130, delay: 3),
+      wire(:drift, :tail, 130, delay: 3),
+      wire(:size, :speed, 60, delay: 3),
+    ]
+  }
+}
+
+test "a player who follows the hints never scores less, and ends with all six" {
+  var wiring = Wiring(), scores = List<Int>()
+  for hint in Hint.all {
+    expect hint_for(wiring) == hint
+    wiring = wired(wiring.wires + follow(hint))
+    scores.push(Hunt.played_out(wiring).score().tags)
+  }
+
+  expect scores == [1, 2, 3, 3, 5, 6]
+}
+
+test "a finding names what happened" {
+  // Counting from Ziggy's swerve, her drift is plain at tick 9 and her bearing at tick 26.
+  late = finding_of(Chase.played_out(:ziggy, Wiring.straight_aim()))
+  expect late.starts_with("Ziggy was sliding sideways 0.34 s before")
+
+  shy = Chase.played_out(:hook, wired([wire(:bearing, :steering, -100)]))
+  expect finding_of(shy) == "It never got near enough to make Hook dodge."
+
+  sliding = Chase.played_out(:dusty, wired(follow(:aim) + follow(:lead)))
+  expect finding_of(sliding).starts_with("After Dusty's first dodge it skidded for")
+  expect finding_of(sliding).ends_with("she left its field of view.")
+}
