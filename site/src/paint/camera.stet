@@ -26,7 +26,7 @@ fn Camera.framing(places: [Vector], margin: F64, size: Vector) -> Camera {
 fn Camera.following(chase: Chase, clock: F64, size: Vector) -> Camera {
   shots = List.filled_by(9, step => {
     poses = poses_at(chase, clock + F64(step - 4) * 4.0)
-    Camera.framing([poses.cheetah.position, poses.gazelle.position], 5.0, size)
+    Camera.framing([poses.cheetah.position, poses.gazelle.position], 4.2, size)
   })
 
   var center = Vector {}, scale = 0.0

@@ -28,11 +28,13 @@ pub fn paint_scene(sheet: Sheet, chase: Chase, clock: F64, shows_all: Bool) {
     paint_skids(sheet, so_far, clock)
     paint_sight_lines(sheet, camera, so_far, poses)
     paint_tracks(sheet, camera, so_far, chase.gazelle)
-    paint_gazelle(sheet, poses.gazelle, chase.gazelle)
-    paint_cheetah(sheet, poses.cheetah, poses.tail)
   })
 
   paint_signs(sheet, camera, chase, clock)
+  in_meters(sheet, camera, () => {
+    paint_gazelle(sheet, poses.gazelle, chase.gazelle)
+    paint_cheetah(sheet, poses.cheetah, poses.tail)
+  })
 }
 
 // A small map of the chase up to a tick.

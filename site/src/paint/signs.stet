@@ -3,6 +3,7 @@
 import browser
 import math { pi }
 import ../rules/chase { Chase }
+import ../rules/frame { Frame }
 import ../rules/vector { Vector }
 import ../words/story { story_of }
 import ./camera { Camera }
@@ -11,36 +12,36 @@ import ./pose { tick_of }
 import ./sheet { Sheet, at }
 
 const sign_height = 19.0
-const post_height = 38.0
+const post_heights = [42.0, 68.0]
 
-// Puts a sign where each beat happened. The latest come first, and one that they'd cover is left
-// out.
+// Puts a sign where each beat happened, unless earlier signs have left no room for it.
 pub fn paint_signs(sheet: Sheet, camera: Camera, chase: Chase, clock: F64) {
   sheet.pen.text_align = :center
   sheet.pen.text_baseline = :middle
   var taken = List<Vector>()
-  for beat in story_of(chase, tick_of(clock)).reversed() {
+  for beat in story_of(chase, tick_of(clock)) {
     frame = chase.at(beat.tick)
     is_hers = beat.happening is :dodge(_, _)
+    color = if is_hers { coat_of(chase.gazelle) } else { gold }
     foot = camera.pixel_of(if is_hers { frame.gazelle.position } else { frame.cheetah.position })
-
-    // Each sign stands on the side away from the other animal.
-    is_below = is_hers == (frame.line().y > 0.0)
-    top = foot + at(0.0, if is_below { post_height } else { -post_height })
-    if taken.any(it => (it.x - top.x).abs() < 96.0 and (it.y - top.y).abs() < 30.0) { continue }
-    taken.push(top)
+    tops = post_heights.map(height => foot + outside_of_turn(frame) * height)
     if beat.happening == :end(:tagged) {
-      paint_tag(sheet, top + (top - foot) * 0.6, clock - F64(beat.tick))
-    } else {
-      paint_sign(
-        sheet,
-        foot,
-        top,
-        beat.happening.label(),
-        if is_hers { coat_of(chase.gazelle) } else { gold },
-      )
+      paint_tag(sheet, foot - at(0.0, 64.0), clock - F64(beat.tick))
+    } else if tops.first_where(it => is_clear(it, taken)) is some(top) {
+      taken.push(top)
+      paint_sign(sheet, foot, top, beat.happening.label(), color)
     }
   }
+}
+
+// Straight up or down. The sight lines cross the inside of the gazelle's turn, so signs keep off
+// it.
+fn outside_of_turn(frame: Frame) -> Vector {
+  at(0.0, if frame.plan.side.sign * frame.cheetah.heading.cos() > 0.0 { -1.0 } else { 1.0 })
+}
+
+fn is_clear(place: Vector, signs: [Vector]) -> Bool {
+  signs.all(sign => (sign.x - place.x).abs() > 110.0 or (sign.y - place.y).abs() > sign_height)
 }
 
 fn paint_sign(sheet: Sheet, foot: Vector, top: Vector, words: Str, color: Str) {

@@ -11,7 +11,11 @@ import ./ground { noise }
 import ./pose { Pose, Poses }
 import ./sheet { Sheet, at }
 
-const ticks_between_sight_lines = 8
+const ticks_between_sight_lines = 5
+
+// A past sight line runs on this many meters beyond the gazelle, so that its angle is easy to see.
+const overrun = 2.5
+
 const puff_ticks = 22.0
 
 // Shades all that the cheetah can't see.
@@ -39,9 +43,9 @@ pub fn paint_field_of_view(sheet: Sheet, camera: Camera, eyes: Pose) {
 pub fn paint_sight_lines(sheet: Sheet, camera: Camera, so_far: [Frame], now: Poses) {
   for tick in 0..so_far.size by ticks_between_sight_lines {
     frame = so_far[tick]
-    if frame.sighting is none { continue }
-    ends = [frame.cheetah.position, frame.gazelle.position]
-    sheet.line(ends, camera.meters(1.0), "rgb(255 255 240 / 0.38)")
+    seen = frame.sighting else continue
+    end = frame.gazelle.position + Vector.toward(seen.direction) * overrun
+    sheet.line([frame.cheetah.position, end], camera.meters(1.0), "rgb(255 255 240 / 0.42)")
   }
 
   if so_far[so_far.size - 1].sighting is none { return }

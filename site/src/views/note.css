@@ -6,6 +6,7 @@
   border-radius: 0.75rem;
   background: #f6e9c8;
   color: #2b2118;
+  --muted-foreground: #9b2f23;
 }
 
 .triumph { background: linear-gradient(135deg, #fff0b8, var(--brass)) }
