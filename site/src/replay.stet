@@ -15,6 +15,9 @@ pub table Rate | label: Str | factor: F64 {
 
 // A hunt is worked out in full when the cheetah is released, and then only played back.
 pub var shown = Hunt(Wiring.straight_aim())
+
+// The hunt before it, whose tracks stay on the ground for comparison.
+pub var previous = Hunt(Wiring())
 pub var watched = Gazelle.dash
 
 // In ticks, and parts of one.
@@ -41,6 +44,7 @@ live clock_end = F64(@heat.last_tick() + pull_back_ticks)
 
 // Calls everyone back to their marks, for a cheetah with other wires.
 pub fn line_up(wiring: Wiring) {
+  if @is_settled { @previous = @shown }
   @shown = Hunt(wiring)
   @edition += 1
   @clock = 0.0

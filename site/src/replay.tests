@@ -1,6 +1,6 @@
 import test_tabs { BrowserTab, TestColor, css, wait }
 import ./paint/camera { Camera }
-import ./player { open_page, run_to_the_end, text_of }
+import ./player { open_page, run_to_the_end, text_of, watch_heat }
 import ./rules/chase { Chase }
 import ./rules/vector { Vector }
 
@@ -60,4 +60,16 @@ test "the picture has the sight line, the dust, and shade outside the field of v
   // By now that dust is behind the cheetah.
   tab.type("Replay time", "200")
   expect color_of(tab, chase, Vector { x: 15.0, y: -3.0 }).r < 170
+}
+
+test "the previous cheetah's track stays on the ground after a change of wires" {
+  before = Chase.played_out(:hook, Wiring.straight_aim())
+  after = Chase.played_out(:hook, Wiring())
+  tab = open_page()
+  watch_heat(tab, "Hook")
+  run_to_the_end(tab)
+  tab.click("Cut Bearing → Steering")
+  run_to_the_end(tab)
+  tab.click("Whole chase")
+  expect color_of(tab, after, before.at(150).cheetah.position).g < 50
 }

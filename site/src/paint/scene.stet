@@ -10,9 +10,11 @@ import ./ground { paint_ground }
 import ./pose { poses_at, tick_of }
 import ./sheet { Sheet, at }
 import ./signs { paint_signs }
-import ./traces { paint_field_of_view, paint_sight_lines, paint_skids, paint_tracks }
+import ./traces {
+  paint_field_of_view, paint_old_track, paint_sight_lines, paint_skids, paint_tracks,
+}
 
-pub fn paint_scene(sheet: Sheet, chase: Chase, clock: F64, shows_all: Bool) {
+pub fn paint_scene(sheet: Sheet, chase: Chase, previous: Chase, clock: F64, shows_all: Bool) {
   size = at(sheet.width, sheet.height)
   camera = if shows_all {
     Camera.over_all(chase, size)
@@ -25,6 +27,7 @@ pub fn paint_scene(sheet: Sheet, chase: Chase, clock: F64, shows_all: Bool) {
   in_meters(sheet, camera, () => {
     paint_ground(sheet, camera, dust_of(chase.gazelle))
     paint_field_of_view(sheet, camera, poses.cheetah)
+    paint_old_track(sheet, camera, previous.frames)
     paint_skids(sheet, so_far, clock)
     paint_sight_lines(sheet, camera, so_far, poses)
     paint_tracks(sheet, camera, so_far, chase.gazelle)

@@ -6,7 +6,7 @@ import ../rules/gazelles { Gazelle }
 import ../rules/sight { half_view, view_range }
 import ../rules/vector { Vector }
 import ./camera { Camera }
-import ./colors { coat_of, gold }
+import ./colors { coat_of, gold, ink }
 import ./ground { noise }
 import ./pose { Pose, Poses }
 import ./sheet { Sheet, at }
@@ -56,6 +56,12 @@ pub fn paint_tracks(sheet: Sheet, camera: Camera, so_far: [Frame], gazelle: Gaze
   width = camera.meters(if camera.scale > 6.0 { 3.5 } else { 2.0 })
   sheet.line(so_far.map(frame => frame.gazelle.position), width, coat_of(gazelle))
   sheet.line(so_far.map(frame => frame.cheetah.position), width, gold)
+}
+
+pub fn paint_old_track(sheet: Sheet, camera: Camera, frames: [Frame]) {
+  for tick in 2..frames.size by 2 {
+    sheet.dot(frames[tick].cheetah.position, camera.meters(2.0), ink)
+  }
 }
 
 // Where the cheetah asked for more grip than there was, it scores the ground and kicks up a cloud.

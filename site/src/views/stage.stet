@@ -1,10 +1,16 @@
 // The big picture of the heat that's being watched.
 import ../paint/colors { coat_of }
 import ../paint/scene { paint_scene }
+import ../paint/sheet { Sheet }
 import ../replay
 import ../words/labels { habit_of }
 import ./canvas { Canvas }
 import ./instruments { Instruments }
+
+fn paint(sheet: Sheet) {
+  previous = replay.previous.chase_of(replay.watched)
+  paint_scene(sheet, replay.heat, previous, replay.clock, replay.shows_whole_chase)
+}
 
 pub view Stage() {
   <div class="stage">
@@ -13,7 +19,7 @@ pub view Stage() {
       role="img"
       aria-label="The cheetah and {replay.watched.label}, from above"
       shows={(replay.edition, replay.watched, replay.clock, replay.shows_whole_chase)}
-      on.paint={paint_scene(value, replay.heat, replay.clock, replay.shows_whole_chase)}
+      on.paint={paint(value)}
     />
     <p class="caption">
       <b style.color={coat_of(replay.watched)}>{replay.watched.label}</b>

@@ -11,3 +11,5 @@
 .legend span { margin-right: 0.75rem; padding-left: 0.35rem; border-left: 0.85rem solid }
 .legend .skidding { border-color: #ff6b57 }
 .legend .unseen { border-color: #2c3550 }
+.legend .previous { border: 0 }
+.legend .previous::before { content: "••• " }
