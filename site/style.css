@@ -36,7 +36,7 @@ canvas { display: block; width: 100% }
   margin-bottom: 0.75rem;
 
   h1 { color: var(--brass); font-size: 1.75rem; text-shadow: 2px 2px 0 #a8372a }
-  p { color: var(--muted-foreground) }
+  p { flex: 1; color: var(--muted-foreground) }
 }
 
 .table-top {

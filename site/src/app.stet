@@ -5,6 +5,7 @@ import ./rules/gazelles { Gazelle }
 import ./views/board { Board }
 import ./views/commentary { Commentary }
 import ./views/heats { Heats }
+import ./views/masthead { Masthead }
 import ./views/note { Note }
 import ./views/stage { Stage }
 import ./views/timeline { Timeline }
@@ -13,10 +14,7 @@ import ./views/tuner { Tuner }
 
 view Page() {
   <main class="dark">
-    <header class="masthead">
-      <h1>"The Tin Cheetah"</h1>
-      <p>"Wire its eyes to its legs and tail, then let it loose."</p>
-    </header>
+    <Masthead/>
     <div class="table-top">
       <section class="arena" aria-label="The chase">
         <Heats/>

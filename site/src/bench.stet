@@ -1,9 +1,14 @@
 // The workbench, where wires are added, tuned and cut.
+import router
+import storage
 import widgets/toasts
 import ./replay
+import ./rules/blueprint
 import ./rules/wiring { Route, Wire, Wiring, max_wires }
 
 var chosen: Route? = none
+
+live saved = storage.slot("wiring", blueprint.write(Wiring.straight_aim()))
 
 pub live wiring = replay.shown.wiring
 
@@ -34,6 +39,29 @@ pub fn cut(route: Route) {
   fit(changed)
 }
 
-pub fn fit(changed: Wiring) {
-  if changed != @wiring { replay.line_up(changed) }
+fn fit(changed: Wiring) {
+  if changed == @wiring { return }
+  replay.line_up(changed)
+  @saved.set(blueprint.write(changed))
+}
+
+// Replaces all the wires, and offers the old ones back.
+pub action swap_in(other: Wiring, notice: Text) {
+  restart if running
+
+  before = copy @wiring
+  fit(other)
+  if await toasts.show_with_button(notice, "Undo") { fit(before) }
+}
+
+task open_up {
+  replay.line_up(blueprint.parse(@saved.value) else Wiring.straight_aim())
+  link = router.query("wires") else return
+
+  // With the link left in the address, a reload would undo the player's changes to it.
+  router.replace("/")
+  match blueprint.parse(link) {
+    some(shared) => swap_in(shared, "This cheetah was wired by whoever sent you the link.")
+    none => toasts.show("The wiring in that link couldn't be read.", kind: :warning)
+  }
 }

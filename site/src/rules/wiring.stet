@@ -11,6 +11,7 @@ pub const max_wires = 6
 
 // In percent. A negative strength reverses the signal.
 pub const max_strength = 200
+pub const strength_step = 10
 pub type Strength = Int where -max_strength <= it <= max_strength
 
 // In ticks. No wire is instant.

@@ -3,7 +3,7 @@ import icons { Icon }
 import ../bench
 import ../paint/colors { color_of }
 import ../rules/ticks { time_text }
-import ../rules/wiring { Wire, max_delay, max_strength, max_wires, min_delay }
+import ../rules/wiring { Wire, max_delay, max_strength, max_wires, min_delay, strength_step }
 import ../words/labels { effect_of, signed_percent }
 
 pub view Tuner() {
@@ -49,7 +49,7 @@ view Sliders(wire: Wire) {
       aria-valuetext={signed_percent(wire.strength)}
       min={-max_strength}
       max={max_strength}
-      step="10"
+      step={strength_step}
       value={wire.strength}
       on.input={bench.solder(Wire { ..wire, strength: value })}
     />

@@ -1,0 +1,39 @@
+import test_tabs { css }
+import ./player { add_wire, open_page, text_of, wires_of }
+
+with test_tabs
+
+test "the wires outlast a reload, even when there are none" {
+  tab = open_page()
+  tab.type("Strength", "70")
+  tab.reload()
+  expect tab.value("Strength") == "70"
+  tab.click("Cut Bearing → Steering")
+  tab.reload()
+  expect wires_of(tab).is_empty()
+}
+
+test "a friend who opens a link gets that cheetah, and can go on to change it" {
+  tab = open_page()
+  add_wire(tab, "Off-center", "Speed")
+  tab.type("Strength", "-40")
+  tab.click("Share")
+  query = (tab.copied() else "").cut('?').1 else panic("a link should be copied")
+
+  friend = test_tabs.open_tab("/?{query}", browser: "friend")
+  expect wires_of(friend) == ["Bearing → Steering", "Off-center → Speed"]
+  friend.type("Delay", "10")
+  friend.reload()
+  expect text_of(friend, ".tuner .number") == "−40% | 0.20 s"
+}
+
+test "neither a link nor a broken one costs a player their own wires" {
+  tab = open_page()
+  add_wire(tab, "Drift", "Tail")
+  tab.visit("/?wires=size.speed.100.5")
+  expect wires_of(tab) == ["Size → Speed"]
+  tab.click("Undo")
+  tab.visit("/?wires=size.spe")
+  expect tab.has_text(css(".toast"), "couldn't be read")
+  expect wires_of(tab) == ["Bearing → Steering", "Drift → Tail"]
+}

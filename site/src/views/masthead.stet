@@ -1,0 +1,39 @@
+import browser
+import icons { Icon }
+import widgets/dialog
+import widgets/toasts
+import ../bench
+import ../rules/blueprint
+
+pub view Masthead() {
+  <header class="masthead">
+    <h1>"The Tin Cheetah"</h1>
+    <p>"Wire its eyes to its legs and tail, then let it loose."</p>
+    <Share/>
+  </header>
+}
+
+view Share() {
+  // A link that the browser wouldn't copy is shown instead.
+  var uncopied: Text? = none
+
+  fn share() {
+    page = window.location.origin + window.location.pathname
+    link = "{page}?wires={blueprint.write(bench.wiring)}"
+    if await Clipboard.write(link) {
+      toasts.show("Copied a link to this cheetah.", kind: :success)
+    } else {
+      @uncopied = link
+    }
+  }
+
+  <button class="ghost" aria-label="Share" on.click={await share()}>
+    <Icon name={icons.link}/><span class="wide-only">"Share"</span>
+  </button>
+  if @uncopied is some(link) {
+    <dialog.Dialog aria-label="Share this cheetah" on.close={@uncopied = none}>
+      <label>"Copy this link" <input readonly value={link}/></label>
+      <footer><button on.click={@uncopied = none}>"Close"</button></footer>
+    </dialog.Dialog>
+  }
+}
