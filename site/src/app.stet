@@ -7,6 +7,7 @@ import ./views/commentary { Commentary }
 import ./views/heats { Heats }
 import ./views/masthead { Masthead }
 import ./views/note { Note }
+import ./views/runs { Runs }
 import ./views/stage { Stage }
 import ./views/timeline { Timeline }
 import ./views/transport { Transport }
@@ -25,7 +26,7 @@ view Page() {
         <div class="plate padded"><Board/><Tuner/></div>
         <Note/>
       </section>
-      <div class="records"><Commentary/></div>
+      <div class="records"><Commentary/><Runs/></div>
     </div>
     <toasts.ToastList/>
   </main>

@@ -1,4 +1,5 @@
 // One release of the cheetah: a heat against each gazelle, all on one clock, and their score.
+import json { Json }
 import ./chase { Chase, is_touch }
 import ./gazelles { Gazelle }
 import ./wiring { Wiring }
@@ -27,6 +28,7 @@ pub fn Hunt.last_tick(self) -> Int { @chases.map(chase => chase.last_tick()).max
 
 // `ticks` adds up how long the tags took, and settles a tie.
 pub data Score { tags: Int = 0, ticks: Int = 0 }
+pub Score is Json
 
 pub fn Score.beats(self, other: Score) -> Bool {
   @tags > other.tags or (@tags == other.tags and @ticks < other.ticks)

@@ -1,0 +1,36 @@
+import test_tabs { css }
+import ../player { add_wire, open_page, run_to_the_end, text_of, wires_of }
+
+with test_tabs
+
+test "a finished run is logged once, kept after a reload, and can be refitted" {
+  tab = open_page()
+  tab.click("Release the cheetah")
+  expect tab.is_visible("Each wiring that you run to the end is kept here.")
+  tab.press_in("Replay time", "end")
+  expect text_of(tab, "#logbook td")
+    == "1 Best | Bearing → Steering +100%, 0.10 s | 1 | 4.28 s | Refit"
+
+  add_wire(tab, "Drift", "Steering")
+  run_to_the_end(tab)
+  tab.reload()
+  tab.click("Refit run 1")
+  expect wires_of(tab) == ["Bearing → Steering"] and tab.is_disabled("Refit run 1")
+  run_to_the_end(tab)
+  expect text_of(tab, "#logbook td:first-child") == "2 Best | 1"
+}
+
+test "a clean sweep's time is the sum of its six tags" {
+  tab = open_page(
+    "/?wires=bearing.steering.120.3~drift.steering.140.5~drift.tail.150.5~size.speed.50.2"
+  )
+  run_to_the_end(tab)
+  var total = 0.0
+  for result in tab.texts(css(".result")) {
+    total += result.words().list()[2].to_float() else panic("it should be a time")
+  }
+
+  expect text_of(tab, "#score") == "6 of 6 tagged"
+  expect text_of(tab, "#note").starts_with("All six, in {total.to_fixed(2)} s")
+  expect tab.texts(css("#logbook td"))[2..4] == ["6", "{total.to_fixed(2)} s"]
+}
