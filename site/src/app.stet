@@ -1,5 +1,6 @@
 import widgets/tabs
 import widgets/toasts
+import ./keys
 import ./replay
 import ./rules/gazelles { Gazelle }
 import ./views/board { Board }
@@ -14,7 +15,7 @@ import ./views/transport { Transport }
 import ./views/tuner { Tuner }
 
 view Page() {
-  <main class="dark">
+  <main class="dark" on.keydown={keys.press(event)}>
     <Masthead/>
     <div class="table-top">
       <section class="arena" aria-label="The chase">

@@ -82,6 +82,12 @@ pub fn seek(to: Int) {
   set_clock(F64(to.clamp(0, @heat.last_tick())))
 }
 
+pub fn skip_to_end() {
+  if not @is_released { return }
+  @is_playing = false
+  set_clock(@clock_end)
+}
+
 pub fn set_rate(chosen: Rate) { @rate = chosen }
 pub fn switch_camera() { @shows_whole_chase = not @shows_whole_chase }
 

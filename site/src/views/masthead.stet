@@ -4,13 +4,20 @@ import widgets/dialog
 import widgets/toasts
 import ../bench
 import ../rules/blueprint
+import ./manual { Manual }
 
 pub view Masthead() {
+  var shows_manual = false
+
   <header class="masthead">
     <h1>"The Tin Cheetah"</h1>
     <p>"Wire its eyes to its legs and tail, then let it loose."</p>
+    <button class="ghost" aria-label="How it works" on.click={@shows_manual = true}>
+      <Icon name={icons.book_open}/><span class="wide-only">"How it works"</span>
+    </button>
     <Share/>
   </header>
+  if @shows_manual { <Manual on.close={@shows_manual = false}/> }
 }
 
 view Share() {

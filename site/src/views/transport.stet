@@ -13,6 +13,14 @@ pub view Transport() {
     >
       <Icon name={if replay.is_playing { icons.pause } else { icons.play }}/>
     </button>
+    <button
+      class="icon"
+      aria-label="Skip to the end"
+      disabled={not replay.is_released}
+      on.click={replay.skip_to_end()}
+    >
+      <Icon name={icons.skip_forward}/>
+    </button>
     <span id="time" class="number">{time_text(replay.tick)}</span>
     <p class="legend wide-only">
       if replay.previous.last_tick() > 0 { <span class="previous">"Previous track"</span> }

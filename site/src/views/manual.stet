@@ -1,0 +1,55 @@
+// The leaflet that comes in the box.
+import widgets/dialog
+import widgets/shortcuts
+import ../keys
+
+pub view Manual(on.close) {
+  <dialog.Dialog class="manual" aria-label="How it works" on.close={on.close()}>
+    <h2 tabindex="-1" autofocus>"How it works"</h2>
+    <p>
+      "You don't drive the cheetah. You wire it, and let go. It runs one heat against each gazelle, "
+      "and tags her by getting within a meter before its spring runs down, in ten seconds. Each "
+      "gazelle counts once, and chooses her dodge from how the chase has gone."
+    </p>
+    <div class="columns"><Eyes/><Motors/></div>
+    <h3>"Wires"</h3>
+    <p>
+      "A wire multiplies its signal by its strength, and delivers it after its delay. Wires to one "
+      "motor add up. In a replay, the beads swell with what they carry, and are hollow for left or less."
+    </p>
+    <h3>"Grip"</h3>
+    <p>
+      "Turning, speeding up and braking all draw on the same grip, which is the circle on the dial. "
+      "Ask for more and the cheetah skids. Dust has less than half the grip of grass."
+    </p>
+    <h3>"Keys"</h3>
+    <shortcuts.Sheet commands={keys.commands}/>
+    <footer><button on.click={on.close()}>"Close"</button></footer>
+  </dialog.Dialog>
+}
+
+view Eyes() {
+  <div>
+    <h3>"Eyes"</h3>
+    <p>"They see 75° to each side, for 30 m. Outside that, every signal is zero."</p>
+    <ul>
+      <li><b>"Bearing"</b>" is how far left or right of its nose she is."</li>
+      <li><b>"Drift"</b>" is how fast she slides across the hills behind her."</li>
+      <li><b>"Size"</b>" is how big she looks."</li>
+      <li><b>"Looming"</b>" is how fast she's growing."</li>
+      <li><b>"Off-center"</b>" is her bearing, without the side."</li>
+    </ul>
+  </div>
+}
+
+view Motors() {
+  <div>
+    <h3>"Motors"</h3>
+    <p>"Left alone, they run it straight ahead at 12 m/s."</p>
+    <ul>
+      <li><b>"Steering"</b>" turns its heavy body, which is slow to follow."</li>
+      <li><b>"Tail"</b>" throws it into a turn at once, but only while it's swinging."</li>
+      <li><b>"Speed"</b>" sets its pace, from 6 to 18 m/s."</li>
+    </ul>
+  </div>
+}
