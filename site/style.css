@@ -2,18 +2,20 @@
 
 @palette { color: #f7b92e }
 
-/* The page is a tin toy's box: dark green enamel, cream lettering and brass. */
+/* The page is a tin toy's box: dark green enamel, cream lettering and brass. It's light only on paper. */
 :root, .dark {
   --font-heading: "Rockwell", "Roboto Slab", Georgia, "DejaVu Serif", serif;
-  --background: #12211f;
-  --card: #1a2f2c;
-  --popover: #1f3734;
-  --muted: #24403c;
-  --secondary: #2b4a46;
-  --accent: #2b4a46;
+  --background: light-dark(white, #12211f);
+  --card: light-dark(white, #1a2f2c);
+  --popover: light-dark(white, #1f3734);
+  --muted: light-dark(white, #24403c);
+  --secondary: light-dark(white, #2b4a46);
+  --accent: light-dark(white, #2b4a46);
   --border: #33524d;
-  --foreground: #f8efd9;
-  --muted-foreground: #adc2b9;
+  --foreground: light-dark(black, #f8efd9);
+  --muted-foreground: light-dark(black, #adc2b9);
+  --input: light-dark(#555, #8fa9a0);
+  --primary-text: light-dark(#7a5200, #f7b92e);
   --brass: #f7b92e;
   --well: #0d1918;
 }
@@ -84,4 +86,10 @@ canvas { display: block; width: 100% }
   main { padding-inline: 0.6rem }
   .table-top { grid-template-columns: minmax(0, 1fr) }
   .bench { width: min(100%, 30rem); margin-inline: auto }
+}
+
+@media (width < 44rem) {
+  .masthead { column-gap: 0 }
+  .masthead h1 { flex: 1; font-size: 1.5rem }
+  .masthead p { flex-basis: 100%; order: 1 }
 }

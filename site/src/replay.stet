@@ -69,7 +69,11 @@ pub fn watch(gazelle: Gazelle) {
 fn play_from_start() {
   @clock = 0.0
   @is_playing = @is_released
+  bring_into_view()
 }
+
+// On a phone, the workbench is a long way below the picture.
+pub fn bring_into_view() { Window.scroll_into_view("field") }
 
 pub fn play_or_pause() {
   if not @is_playing and @tick == @heat.last_tick() { return play_from_start() }

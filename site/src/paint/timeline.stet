@@ -18,7 +18,8 @@ pub fn paint_timeline(sheet: Sheet, chase: Chase, revealed: Int) {
   height = sheet.height / lane_count
   frames = chase.until(revealed)
   for tick, frame in frames {
-    left = (F64(tick) - 0.5) * step
+    // On whole pixels, the bars meet without a seam.
+    left = ((F64(tick) - 0.5) * step).floor()
     if frame.sighting is none {
       sheet.box(at(left, 0.0), at(step + 1.0, sheet.height), "#2c3550")
     }

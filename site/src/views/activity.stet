@@ -13,6 +13,7 @@ pub view Cable(wire: Wire) {
 
   <g
     class="cable"
+    role="presentation"
     class.selected={bench.selected == wire}
     style.color={color_of(wire.route.signal)}
     on.click={bench.select(wire.route)}

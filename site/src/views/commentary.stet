@@ -15,7 +15,10 @@ pub view Commentary() {
           <button
             class="ghost small"
             aria-current={beat.tick == replay.tick}
-            on.click={replay.seek(beat.tick)}
+            on.click={
+              replay.seek(beat.tick)
+              replay.bring_into_view()
+            }
           >
             <span class="number muted">"{time_text(beat.tick)} "</span>
             {beat.happening.sentence(replay.watched)}

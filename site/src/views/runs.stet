@@ -33,7 +33,7 @@ task record_run {
 
 pub view Runs() {
   live columns = [
-    data_table.column("number", "Run"),
+    data_table.column("number", "Run", width: 96),
     data_table.column("wires", "Wires", sortable: false),
     data_table.column("tags", "Tags", numeric: true),
     data_table.column("ticks", "Time to tag", numeric: true),
@@ -54,7 +54,7 @@ pub view Runs() {
           "number" => {
             "{run.number} "
             if run.tags > 0 and run.number == @book.value.best()?.number {
-              <span class="badge primary">"Best"</span>
+              <span class="best">"Best"</span>
             }
           }
           "wires" => <Wires run={run}/>

@@ -13,6 +13,10 @@ fn paint(sheet: Sheet) {
 }
 
 pub view Stage() {
+  <p class="caption">
+    <b style.color={coat_of(replay.watched)}>{replay.watched.label}</b>
+    " {habit_of(replay.watched)}"
+  </p>
   <div class="stage">
     <Canvas
       id="field"
@@ -21,10 +25,6 @@ pub view Stage() {
       shows={(replay.edition, replay.watched, replay.clock, replay.shows_whole_chase)}
       on.paint={paint(value)}
     />
-    <p class="caption">
-      <b style.color={coat_of(replay.watched)}>{replay.watched.label}</b>
-      " {habit_of(replay.watched)}"
-    </p>
     <Instruments/>
   </div>
 }

@@ -1,7 +1,8 @@
 .transport {
   display: flex;
   align-items: center;
-  gap: 0.6rem;
+  flex-wrap: wrap;
+  gap: 0.35rem;
   padding: 0.5rem 0.75rem;
 }
 
@@ -13,3 +14,7 @@
 .legend .unseen { border-color: #2c3550 }
 .legend .previous { border: 0 }
 .legend .previous::before { content: "••• " }
+
+@media (width < 72rem) {
+  .legend { flex-basis: 100%; order: 1 }
+}

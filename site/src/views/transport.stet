@@ -22,7 +22,7 @@ pub view Transport() {
       <Icon name={icons.skip_forward}/>
     </button>
     <span id="time" class="number">{time_text(replay.tick)}</span>
-    <p class="legend wide-only">
+    <p class="legend">
       if replay.previous.last_tick() > 0 { <span class="previous">"Previous track"</span> }
       <span class="skidding">"Skidding"</span>
       <span class="unseen">"Out of view"</span>
