@@ -3,11 +3,10 @@ import browser
 import math { tau }
 import ../rules/gazelles { Gazelle }
 import ../rules/vector { Vector }
-import ./colors { coat_of, cream, gold, ink }
+import ./colors { coat_of, cream, gold, ink, steel }
 import ./pose { Pose }
 import ./sheet { Sheet, at }
 
-const steel = "#b8c6cc"
 const shadow = "rgb(20 35 20 / 0.25)"
 
 // The width of the ink around each piece of tin.
@@ -84,10 +83,11 @@ fn paint_tail(sheet: Sheet, swing: F64) {
 pub fn paint_gazelle(sheet: Sheet, pose: Pose, gazelle: Gazelle) {
   coat = coat_of(gazelle)
   sheet.placed(pose.position, pose.heading, () => {
+    sheet.pen.scale(1, 0.82)
     sheet.oval(at(0.0, 0.14), 0.76, 0.3, shadow)
-    paint_legs(sheet, at(0.32, 0.16), gallop(pose, 2.6), 0.055, cream)
+    paint_legs(sheet, at(0.3, 0.11), gallop(pose, 2.6), 0.055, cream)
     sheet.line([at(-0.6, 0.0), at(-0.74, 0.0)], 0.08, ink)
-    paint_limb(sheet, [at(0.3, 0.0), at(0.52, 0.0)], 0.12, coat)
+    paint_limb(sheet, [at(0.3, 0.0), at(0.66, 0.0)], 0.11, coat)
     sheet.outlined(gazelle_body, edge, coat)
     sheet.shape(gazelle_rump, cream)
     for side in [-1.0, 1.0] {
@@ -95,7 +95,7 @@ pub fn paint_gazelle(sheet: Sheet, pose: Pose, gazelle: Gazelle) {
     }
 
     sheet.placed(at(-0.12, 0.0), 0.0, () => paint_key(sheet, pose, coat))
-    sheet.placed(at(0.5, 0.0), pose.turn_rate * 0.2, () => paint_gazelle_head(sheet, coat))
+    sheet.placed(at(0.64, 0.0), pose.turn_rate * 0.2, () => paint_gazelle_head(sheet, coat))
   })
 }
 

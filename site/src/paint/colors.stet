@@ -5,6 +5,7 @@ import ../rules/sight { Signal }
 pub const ink = "#2b2118"
 pub const gold = "#f7b92e"
 pub const cream = "#fff3d6"
+pub const steel = "#b8c6cc"
 pub const alarm = "#ff6b57"
 
 pub table coat_of(gazelle: Gazelle) -> Literal {

@@ -4,13 +4,9 @@ import ../rules/frame { Frame }
 import ../rules/gazelles { Gazelle }
 import ../rules/grip { Push, Surface }
 import ../rules/sight { half_view }
-import ./colors { alarm, coat_of, cream, gold, ink }
+import ./colors { alarm, cream, gold, ink }
+import ./profile { paint_profile }
 import ./sheet { Sheet, at }
-
-// A gazelle from the side, one unit long, standing on the origin.
-const silhouette =
-  "M-.5 0L-.36 -.26L-.38 -.48L-.48 -.56L-.3 -.54L.14 -.54L.24 -.76L.12 -1.02L.3 -.8"
-    + "L.5 -.68L.34 -.66L.26 -.36L.42 -.2L.44 0L.36 -.18L.14 -.3L-.2 -.32L-.3 -.22Z"
 
 // The field of view, unrolled from its left edge to its right.
 pub fn paint_eye(sheet: Sheet, frame: Frame, gazelle: Gazelle) {
@@ -31,9 +27,9 @@ pub fn paint_eye(sheet: Sheet, frame: Frame, gazelle: Gazelle) {
 
   seen = frame.sighting else return
   length = seen.size * pixels_per_radian
-  sheet.placed(at(middle + seen.bearing * pixels_per_radian, horizon + length * 0.43), 0.0, () => {
+  sheet.placed(at(middle + seen.bearing * pixels_per_radian, horizon + length * 0.04), 0.0, () => {
     sheet.pen.scale(length, length)
-    sheet.outlined(silhouette, 2.0 / length, coat_of(gazelle))
+    paint_profile(sheet, gazelle)
   })
 }
 

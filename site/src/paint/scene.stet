@@ -54,17 +54,6 @@ pub fn paint_map(sheet: Sheet, chase: Chase, tick: Int) {
   })
 }
 
-// A gazelle close up, while she waits for her heat.
-pub fn paint_portrait(sheet: Sheet, chase: Chase) {
-  pose = poses_at(chase, 0.0).gazelle
-  scale = min(sheet.width / 2.0, sheet.height / 1.1)
-  camera = Camera { size: at(sheet.width, sheet.height), center: pose.position, scale }
-  in_meters(sheet, camera, () => {
-    paint_ground(sheet, camera, [])
-    paint_gazelle(sheet, pose, chase.gazelle)
-  })
-}
-
 fn in_meters(sheet: Sheet, camera: Camera, paint: fn()) {
   sheet.placed(camera.pixel_of(Vector {}), 0.0, () => {
     sheet.pen.scale(camera.scale, camera.scale)

@@ -65,11 +65,11 @@ fn reading_of(terminal: Terminal, percent: Int) -> Text {
 
 table purpose_of(terminal: Terminal) -> Str {
   :eye(:bearing)    => "where she is"
-  :eye(:drift)      => "how she slides"
+  :eye(:drift)      => "sliding aside"
   :eye(:size)       => "how big she is"
-  :eye(:looming)    => "how she grows"
+  :eye(:looming)    => "getting bigger"
   :eye(:off_center) => "how far aside"
-  :motor(:steering) => "legs, slow"
+  :motor(:steering) => "a slow turn"
   :motor(:tail)     => "a quick flick"
   :motor(:speed)    => "sprint or brake"
 }

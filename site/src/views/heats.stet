@@ -2,7 +2,8 @@
 import icons { Icon }
 import widgets/tabs
 import ../paint/colors { coat_of }
-import ../paint/scene { paint_map, paint_portrait }
+import ../paint/profile { paint_portrait }
+import ../paint/scene { paint_map }
 import ../paint/sheet { Sheet }
 import ../replay
 import ../rules/gazelles { Gazelle }
@@ -28,7 +29,11 @@ view Heat(gazelle: Gazelle) {
   live ending = @chase.ending_by(@tick)
 
   fn paint(sheet: Sheet) {
-    if replay.is_released { paint_map(sheet, @chase, @tick) } else { paint_portrait(sheet, @chase) }
+    if replay.is_released {
+      paint_map(sheet, @chase, @tick)
+    } else {
+      paint_portrait(sheet, gazelle)
+    }
   }
 
   <Canvas class="map" aria-hidden="true" shows={(replay.edition, @tick)} on.paint={paint(value)}/>

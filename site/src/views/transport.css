@@ -6,7 +6,7 @@
   padding: 0.5rem 0.75rem;
 }
 
-#time { margin-right: auto; white-space: nowrap }
+#time { margin-inline: 0.25rem auto; white-space: nowrap }
 
 .legend { color: var(--muted-foreground); font-size: 0.75rem }
 .legend span { margin-right: 0.75rem; padding-left: 0.35rem; border-left: 0.85rem solid }
