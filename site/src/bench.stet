@@ -30,12 +30,18 @@ pub fn solder(wire: Wire) {
   }
 
   select(wire.route)
-  fit(changed)
+  fit_by_hand(changed)
 }
 
 pub fn cut(route: Route) {
   var changed = copy @wiring
   changed.cut(route)
+  fit_by_hand(changed)
+}
+
+// An Undo that's still on offer would throw this change away too, so it's withdrawn.
+fn fit_by_hand(changed: Wiring) {
+  swap_in.stop()
   fit(changed)
 }
 

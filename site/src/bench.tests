@@ -37,3 +37,21 @@ test "neither a link nor a broken one costs a player their own wires" {
   expect tab.has_text(css(".toast"), "couldn't be read")
   expect wires_of(tab) == ["Bearing → Steering", "Drift → Tail"]
 }
+
+test "Undo is withdrawn once the swapped-in wires have been changed" {
+  tab = open_page("/?wires=size.speed.100.5")
+  expect tab.is_visible("Undo")
+  tab.type("Strength", "50")
+  expect not tab.is_visible("Undo")
+}
+
+test "two tabs write in the same logbook, and neither disturbs the other's wires" {
+  (first, second) = (open_page(), open_page())
+  first.click("Release the cheetah")
+  add_wire(second, "Drift", "Steering")
+  second.click("Release the cheetah")
+  first.click("Skip to the end")
+  second.click("Skip to the end")
+  expect wires_of(first) == ["Bearing → Steering"]
+  expect text_of(second, "#logbook td:first-child") == "2 Best | 1"
+}
