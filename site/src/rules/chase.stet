@@ -4,7 +4,7 @@ import ./dodges { choose_plan }
 import ./frame { Frame, Plan }
 import ./gazelles { Gazelle, dust_of, start_of, surface_at }
 import ./runner { Runner }
-import ./sight { Signals }
+import ./sight { Signals, is_in_view }
 import ./ticks { ticks_per_second }
 import ./wiring { Wiring }
 
@@ -24,7 +24,12 @@ pub type Chase {
   pub readonly cheetah: Cheetah,
   pub readonly frames: List<Frame>,
 }
-  claim @frames.size >= 1
+  claim @frames.size >= 1 and @cheetah.seen.size == @frames.size
+  // Whenever the gazelle was outside the field of view, nothing went into the wires.
+  claim every tick in 0..@frames.size {
+    is_in_view(@frames[tick].cheetah, @frames[tick].gazelle.position)
+      or @cheetah.seen[tick] == Signals {}
+  }
 
 // Both animals at their marks.
 pub fn Chase.new(gazelle: Gazelle, wiring: Wiring) -> Chase {
