@@ -7,15 +7,14 @@
   --font-heading: "Rockwell", "Roboto Slab", Georgia, "DejaVu Serif", serif;
   --background: light-dark(white, #12211f);
   --card: light-dark(white, #1a2f2c);
-  --popover: light-dark(white, #1f3734);
-  --muted: light-dark(white, #24403c);
-  --secondary: light-dark(white, #2b4a46);
-  --accent: light-dark(white, #2b4a46);
+  --popover: light-dark(white, #1a2f2c);
+  --muted: light-dark(white, #1a2f2c);
+  --secondary: light-dark(white, #223d39);
+  --accent: light-dark(white, #223d39);
   --border: #33524d;
   --foreground: light-dark(black, #f8efd9);
   --muted-foreground: light-dark(black, #adc2b9);
-  --input: light-dark(#555, #8fa9a0);
-  --primary-text: light-dark(#7a5200, #f7b92e);
+  --input: light-dark(#767676, #748c84);
   --brass: #f7b92e;
   --well: #0d1918;
 }

@@ -9,12 +9,16 @@ import ./sheet { Sheet, at }
 const grass = "#6f9a55"
 const dust = "#e2c592"
 
-// From further off than this many pixels to a meter, tufts and ripples would only be noise.
+// From further off than these many pixels to a meter, the scenery would only be noise.
+const meadow_scale = 4.0
 const detail_scale = 9.0
 
 pub fn paint_ground(sheet: Sheet, camera: Camera, patches: [Patch]) {
   sheet.dot(camera.center, camera.meters(camera.size.length()), grass)
-  for place in scattered(camera, 9.0) { paint_meadow(sheet, place) }
+  if camera.scale > meadow_scale {
+    for place in scattered(camera, 9.0) { paint_meadow(sheet, place) }
+  }
+
   if camera.scale > detail_scale {
     for place in scattered(camera, 2.4) { paint_tuft(sheet, place) }
   }

@@ -30,7 +30,7 @@ path { fill: none }
 }
 
 .terminal.motor { right: 0; left: auto; padding-left: 0.9rem }
-.terminal:hover { background: var(--muted) }
+.terminal:hover { background: var(--accent) }
 .terminal.inviting { border: 1px dashed var(--brass) }
 .terminal[aria-pressed="true"] { border-color: var(--brass); background: var(--accent) }
 

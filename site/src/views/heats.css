@@ -20,7 +20,7 @@
   text-align: start;
 }
 
-.heats :global([role="tab"]:hover) { background: var(--muted) }
+.heats :global([role="tab"]:hover) { background: var(--accent) }
 
 .heats :global([role="tab"][aria-selected="true"]) {
   border-color: var(--foreground);

@@ -31,7 +31,9 @@ pub view Manual(on.close) {
 view Eyes() {
   <div>
     <h3>"Eyes"</h3>
-    <p>"They see 75° to each side, for 30 m. Outside that, every signal is zero."</p>
+    <p>
+      "They see 75° to each side, for 30 m. Outside that every signal is zero, and it soon gives up."
+    </p>
     <ul>
       <li><b>"Bearing"</b>" is how far left or right of its nose she is."</li>
       <li><b>"Drift"</b>" is how fast she slides across the hills behind her."</li>
