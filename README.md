@@ -20,7 +20,7 @@ Four wires are enough to tag all six. The browser keeps your wiring and a logboo
 ## The rules, and how they're checked
 
 **The cheetah acts only on signals from inside its field of view,** which is 75° to each side and 30 m deep. A signal that's already in a wire still arrives, up to 0.4 s later.
-- Proved: at each tick of any chase, if the gazelle is out of view then every signal is zero, and if she's in view the eyes register her. Drift and looming never use a place where she wasn't seen. Once the signals have been zero for longer than the longest delay, no motor is told anything.
+- Proved: at each tick of any chase, if the gazelle is out of view then every signal is zero, and if she's in view the eyes register her. Once the signals have been zero for longer than the longest delay, no motor is told anything.
 - Tested: that the formula for "in view" is that wedge, the signals' values, the wires' strengths and delays, and that the body follows its orders.
 
 **Turning and acceleration share one limit of grip,** which is 14 m/s² on grass and 6 on dust. The gazelles have the same limit, and the tail adds nothing to it.

@@ -73,3 +73,15 @@ test "the previous cheetah's track stays on the ground after a change of wires" 
   tab.click("Whole chase")
   expect color_of(tab, after, before.at(150).cheetah.position).g < 50
 }
+
+test "each animal's track is drawn where it ran, in its own color" {
+  chase = Chase.played_out(:hook, Wiring.straight_aim())
+  tab = open_page()
+  watch_heat(tab, "Hook")
+  run_to_the_end(tab)
+  tab.click("Whole chase")
+  gold = color_of(tab, chase, chase.at(160).cheetah.position)
+  pink = color_of(tab, chase, chase.at(160).gazelle.position)
+  expect (gold.r, gold.g, gold.b) == (0xf7, 0xb9, 0x2e)
+  expect (pink.r, pink.g, pink.b) == (0xf7, 0x92, 0xc4)
+}

@@ -42,3 +42,8 @@ test "a chase records a sighting just when the gazelle is inside the cone" (
     expect (frame.sighting is not none) == is_inside
   }
 }
+
+test "a tag comes at the first tick within a meter" {
+  chase = Chase.played_out(:dash, Wiring.straight_aim())
+  expect chase.at(chase.last_tick()).gap() <= 1.0 < chase.at(chase.last_tick() - 1).gap()
+}

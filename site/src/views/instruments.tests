@@ -28,3 +28,14 @@ test "off the mark, the cheetah spends 9 of its 14 units of grip on speeding up"
   expect tab.color_at(css("#grip"), 32.0, 14.0).r > 230
   expect tab.color_at(css("#grip"), 32.0, 49.0).r < 120
 }
+
+test "in a skid to the right on dust, the needle is at the right of a smaller circle" {
+  tab = open_page()
+  watch_heat(tab, "Dusty")
+  run_to_the_end(tab)
+  tab.click(css("#story li:nth-child(2) button"))
+
+  // Dust has 6 of grass's 14 units, which is 11.6 pixels.
+  expect tab.color_at(css("#grip"), 41.0, 32.0).r == 255
+  expect tab.color_at(css("#grip"), 23.0, 32.0).r < 200
+}

@@ -37,6 +37,8 @@ test "a finding names what happened" {
   expect finding_of(shy) == "It never got near enough to make Hook dodge."
 
   sliding = Chase.played_out(:dusty, wired(follow(:aim) + follow(:lead)))
-  expect finding_of(sliding).starts_with("After Dusty's first dodge it skidded for")
+  ticks = sliding.frames.count(it => it.plan.since > 0 and it.cheetah.push.load() > 0.999999)
+  expect finding_of(sliding)
+    .starts_with("After Dusty's first dodge it skidded for {time_text(ticks)}")
   expect finding_of(sliding).ends_with("she left its field of view.")
 }
