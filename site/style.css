@@ -15,6 +15,7 @@
   --foreground: light-dark(black, #f8efd9);
   --muted-foreground: light-dark(black, #adc2b9);
   --input: light-dark(#767676, #748c84);
+  --chart-4: light-dark(#555, #adc2b9);
   --brass: #f7b92e;
   --well: #0d1918;
 }

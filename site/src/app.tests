@@ -1,5 +1,5 @@
 import test_tabs { css, open_blank_tab }
-import ./player { open_page, wires_of }
+import ./player { open_page, run_to_the_end, wires_of }
 
 with test_tabs
 
@@ -20,6 +20,13 @@ test "on a phone, a finger makes a wire, a release shows the chase, and nothing 
   tab.tap("Skip to the end")
   expect not tab.overflows_horizontally(css("html"))
   expect not tab.overflows_horizontally(css(".transport"))
+}
+
+test "in a small window, no heat's result is cut off" {
+  tab = open_page()
+  tab.resize(1000, 700)
+  run_to_the_end(tab)
+  expect not tab.overflows_horizontally(css(".result.tagged"))
 }
 
 test "nothing that a person does at random breaks the page" {

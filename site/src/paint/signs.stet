@@ -14,11 +14,13 @@ import ./sheet { Sheet, at }
 const sign_height = 19.0
 const post_heights = [42.0, 68.0]
 
+type Sign { foot: Vector, top: Vector, words: Text, color: Text }
+
 // Puts a sign where each beat happened, unless earlier signs have left no room for it.
 pub fn paint_signs(sheet: Sheet, camera: Camera, chase: Chase, clock: F64) {
   sheet.pen.text_align = :center
   sheet.pen.text_baseline = :middle
-  var taken = List<Vector>()
+  var signs = List<Sign>()
   for beat in story_of(chase, tick_of(clock)) {
     frame = chase.at(beat.tick)
     is_hers = beat.happening is :dodge(_, _)
@@ -27,11 +29,13 @@ pub fn paint_signs(sheet: Sheet, camera: Camera, chase: Chase, clock: F64) {
     tops = post_heights.map(height => foot + outside_of_turn(frame) * height)
     if beat.happening == :end(:tagged) {
       paint_tag(sheet, foot - at(0.0, 64.0), clock - F64(beat.tick))
-    } else if tops.first_where(it => is_clear(it, taken)) is some(top) {
-      taken.push(top)
-      paint_sign(sheet, foot, top, beat.happening.label(), color)
+    } else if tops.first_where(it => is_clear(it, signs)) is some(top) {
+      signs.push(Sign { foot, top, words: beat.happening.label(), color })
     }
   }
+
+  // A later sign may have a taller post, which has to pass behind the earlier sign.
+  for sign in signs.reversed() { paint_sign(sheet, sign) }
 }
 
 // Straight up or down. The sight lines cross the inside of the gazelle's turn, so signs keep off
@@ -40,11 +44,14 @@ fn outside_of_turn(frame: Frame) -> Vector {
   at(0.0, if frame.plan.side.sign * frame.cheetah.heading.cos() > 0.0 { -1.0 } else { 1.0 })
 }
 
-fn is_clear(place: Vector, signs: [Vector]) -> Bool {
-  signs.all(sign => (sign.x - place.x).abs() > 110.0 or (sign.y - place.y).abs() > sign_height)
+fn is_clear(place: Vector, signs: [Sign]) -> Bool {
+  signs.all(
+    sign => (sign.top.x - place.x).abs() > 110.0 or (sign.top.y - place.y).abs() > sign_height
+  )
 }
 
-fn paint_sign(sheet: Sheet, foot: Vector, top: Vector, words: Str, color: Str) {
+fn paint_sign(sheet: Sheet, sign: Sign) {
+  Sign { foot, top, words, color } = sign
   sheet.pen.font = "600 12px system-ui, sans-serif"
   half = at(sheet.pen.measure_text(words).width / 2.0, 0.0)
   sheet.line([foot, top], 1.0, ink)

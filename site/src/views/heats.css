@@ -9,7 +9,10 @@
 
 .heats :global([role="tab"]) {
   position: relative;
-  display: block;
+  display: grid;
+  grid-template-columns: minmax(0, 1fr);
+  align-content: start;
+  gap: 0;
   height: auto;
   margin: 0;
   padding: 0 0 0.35rem;
@@ -31,7 +34,7 @@
 
 b, small { display: block; padding-inline: 0.5rem; line-height: 1.25 }
 b { font-family: var(--font-heading) }
-small { color: var(--muted-foreground) }
+small { padding-right: 0; color: var(--muted-foreground); font-size: 0.78rem; white-space: normal }
 .tagged { color: var(--brass) }
 
 .rosette {
