@@ -16,6 +16,7 @@
   --muted-foreground: light-dark(black, #adc2b9);
   --input: light-dark(#767676, #748c84);
   --chart-4: light-dark(#555, #adc2b9);
+  --chart-5: light-dark(#555, #f8efd9);
   --brass: #f7b92e;
   --well: #0d1918;
 }

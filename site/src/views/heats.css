@@ -34,7 +34,7 @@
 
 b, small { display: block; padding-inline: 0.5rem; line-height: 1.25 }
 b { font-family: var(--font-heading) }
-small { padding-right: 0; color: var(--muted-foreground); font-size: 0.78rem; white-space: normal }
+small { padding-right: 0; color: var(--muted-foreground); font-size: 0.78rem; text-wrap: balance }
 .tagged { color: var(--brass) }
 
 .rosette {
