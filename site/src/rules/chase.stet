@@ -3,7 +3,8 @@ import ./cheetah { Cheetah }
 import ./dodges { choose_plan }
 import ./frame { Frame, Plan }
 import ./gazelles { Gazelle, dust_of, start_of, surface_at }
-import ./runner { Runner }
+import ./grip { Surface }
+import ./runner { Runner, is_one_stride }
 import ./sight { Signals, is_in_view }
 import ./ticks { ticks_per_second }
 import ./wiring { Wiring }
@@ -30,6 +31,18 @@ pub type Chase {
     is_in_view(@frames[tick].cheetah, @frames[tick].gazelle.position)
       or @cheetah.seen[tick] == Signals {}
   }
+  claim identical(@frames[@frames.size - 1].cheetah, @cheetah.body)
+  // Each animal takes exactly one stride a tick, on the surface that's under it.
+  claim every tick in 1..@frames.size { both_stride(@gazelle, @frames[tick - 1], @frames[tick]) }
+
+spec fn under(runner: Runner, gazelle: Gazelle) -> Surface {
+  surface_at(dust_of(gazelle), runner.position)
+}
+
+spec fn both_stride(gazelle: Gazelle, before: Frame, after: Frame) -> Bool {
+  is_one_stride(before.cheetah, after.cheetah, under(before.cheetah, gazelle))
+    and is_one_stride(before.gazelle, after.gazelle, under(before.gazelle, gazelle))
+}
 
 // Both animals at their marks.
 pub fn Chase.new(gazelle: Gazelle, wiring: Wiring) -> Chase {

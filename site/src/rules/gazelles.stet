@@ -38,5 +38,7 @@ pub table dust_of(gazelle: Gazelle) -> List<Patch> {
 }
 
 pub fn surface_at(dust: [Patch], place: Vector) -> Surface {
+  claim (result == :dust) == any it in dust { (place - it.center).length() < it.radius }
+
   if dust.any(it => (place - it.center).length() < it.radius) { :dust } else { :grass }
 }

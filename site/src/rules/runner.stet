@@ -22,17 +22,28 @@ pub type Runner {
 }
 
 pub fn Runner.new(position: Vector, heading: F64) -> Runner {
+  claim identical(result.position, position) and identical(result.heading, heading)
+  claim result.speed == 0.0
+
   Runner { position, heading, push: share_grip(:grass, 0.0, 0.0) }
 }
 
 pub fn Runner.velocity(self) -> Vector { Vector.toward(@heading) * @speed }
 
+// Whether one push on this surface accounts for all that changed in a tick. The push sets the speed
+// and the heading, and those set the position.
+pub spec fn is_one_stride(before: Runner, after: Runner, surface: Surface) -> Bool {
+  step = Vector.toward(after.heading) * (after.speed * tick_seconds)
+  after.push.surface == surface
+    and identical(after.speed, before.speed + after.push.forward * tick_seconds)
+    and identical(after.turn_rate, after.push.sideways / max(max(before.speed, after.speed), 1.0))
+    and identical(after.heading, before.heading + after.turn_rate * tick_seconds)
+    and identical(after.position, before.position + step)
+}
+
 // The runner a tick later, having tried for this pace and this rate of turn.
 pub fn Runner.stride(self, surface: Surface, pace: F64, wanted_turn: F64) -> Runner {
-  claim result.push.surface == surface
-  claim identical(result.speed, @speed + result.push.forward * tick_seconds)
-  claim identical(result.turn_rate, result.push.sideways / max(max(@speed, result.speed), 1.0))
-  claim identical(result.heading, @heading + result.turn_rate * tick_seconds)
+  claim is_one_stride(self, result, surface)
 
   forward = ((pace - @speed) * eagerness).clamp(-hardest_braking, hardest_drive)
   push = share_grip(surface, forward, (wanted_turn * @speed).clamp(-100.0, 100.0))
