@@ -1,13 +1,14 @@
 // One heat: the cheetah after one gazelle, recorded tick by tick.
-import ./cheetah { Cheetah }
+import ./cheetah { Cheetah, obey }
 import ./dodges { choose_plan }
 import ./frame { Frame, Plan }
 import ./gazelles { Gazelle, dust_of, start_of, surface_at }
 import ./grip { Surface }
 import ./runner { Runner, is_one_stride }
-import ./sight { Signals, is_in_view }
+import ./sight { Signals, is_in_view, look }
 import ./ticks { ticks_per_second }
-import ./wiring { Wiring }
+import ./vector { Vector }
+import ./wiring { Orders, Wiring }
 
 // The cheetah tags a gazelle by coming within this many meters.
 pub const reach = 1.0
@@ -31,7 +32,23 @@ pub type Chase {
     is_in_view(@frames[tick].cheetah, @frames[tick].gazelle.position)
       or @cheetah.seen[tick] == Signals {}
   }
+  // The last frame is of the cheetah as it is now.
   claim identical(@frames[@frames.size - 1].cheetah, @cheetah.body)
+  claim identical(@frames[@frames.size - 1].tail, @cheetah.tail)
+  claim identical(@frames[@frames.size - 1].sighting, @cheetah.sighting)
+  // A tick's signals come from that tick's look and the one before it.
+  claim every frame in @frames {
+    identical(frame.sighting, look(frame.cheetah, frame.gazelle.position))
+  }
+  claim @cheetah.seen[0] == Signals.between(none, @frames[0].sighting)
+  claim every tick in 1..@frames.size {
+    @cheetah.seen[tick] == Signals.between(@frames[tick - 1].sighting, @frames[tick].sighting)
+  }
+  // The cheetah starts alike wherever she is, and after that it only does as its wires say.
+  claim identical(@frames[0].cheetah, Runner(Vector {}, 0.0)) and @frames[0].tail == 0.0
+  claim every tick in 1..@frames.size {
+    obeys(@cheetah.wiring.orders(@cheetah.seen[..tick]), @gazelle, @frames[tick - 1], @frames[tick])
+  }
   // Each animal takes exactly one stride a tick, on the surface that's under it.
   claim every tick in 1..@frames.size { both_stride(@gazelle, @frames[tick - 1], @frames[tick]) }
 
@@ -39,9 +56,25 @@ spec fn under(runner: Runner, gazelle: Gazelle) -> Surface {
   surface_at(dust_of(gazelle), runner.position)
 }
 
+spec fn obeys(orders: Orders, gazelle: Gazelle, before: Frame, after: Frame) -> Bool {
+  moved = obey(orders, before.cheetah, before.tail, under(before.cheetah, gazelle))
+  identical((after.cheetah, after.tail), moved)
+}
+
 spec fn both_stride(gazelle: Gazelle, before: Frame, after: Frame) -> Bool {
   is_one_stride(before.cheetah, after.cheetah, under(before.cheetah, gazelle))
     and is_one_stride(before.gazelle, after.gazelle, under(before.gazelle, gazelle))
+}
+
+// A gazelle that has been out of view for more than 0.4 s can't be followed. Whatever its wires
+// are, the cheetah moves as if it had none.
+pub proof fn cannot_follow_the_unseen(chase: Chase, tick: Int) {
+  require 1 <= tick < chase.frames.size
+  require every earlier in max(0, tick - 21)..tick {
+    not is_in_view(chase.frames[earlier].cheetah, chase.frames[earlier].gazelle.position)
+  }
+
+  claim obeys(Orders {}, chase.gazelle, chase.frames[tick - 1], chase.frames[tick])
 }
 
 // Both animals at their marks.

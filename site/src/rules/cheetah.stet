@@ -43,6 +43,8 @@ pub fn Cheetah.watch(edit self, prey: Vector) {
   }
 
   claim if is_in_view(old @body, prey) { @sighting is not none }
+  claim identical(@sighting, look(old @body, prey))
+  claim @seen == old @seen + [Signals.between(old @sighting, @sighting)]
   claim identical(self, Cheetah { ..old self, sighting: @sighting, seen: @seen })
 
   sighting = look(@body, prey)
@@ -55,13 +57,20 @@ pub fn Cheetah.orders(self) -> Orders { @wiring.orders(@seen) }
 // Runs for one tick, as the wires say.
 pub fn Cheetah.run(edit self, surface: Surface) {
   claim @body.push.surface == surface
+  claim identical((@body, @tail), obey(old @orders(), old @body, old @tail, surface))
+  claim identical(self, Cheetah { ..old self, body: @body, tail: @tail })
 
-  orders = @orders()
-  swing = ((fraction(orders.tail) - @tail) * tail_agility).clamp(-fastest_swing, fastest_swing)
-  @tail += swing
+  (body, tail) = obey(@orders(), @body, @tail, surface)
+  @body = body
+  @tail = tail
+}
+
+// The body and the tail a tick later. It mustn't be given anything about the prey.
+pub fn obey(orders: Orders, body: Runner, tail: F64, surface: Surface) -> (Runner, F64) {
+  swing = ((fraction(orders.tail) - tail) * tail_agility).clamp(-fastest_swing, fastest_swing)
 
   // The tail only helps while it's moving. It starts a turn sooner, but adds no grip.
-  steering_gap = fraction(orders.steering) * full_steering - @body.turn_rate
-  turn = @body.turn_rate + steering_gap * tick_seconds / steering_lag + swing * tail_leverage
-  @body = @body.stride(surface, cruising_pace + fraction(orders.speed) * pace_range, turn)
+  steering_gap = fraction(orders.steering) * full_steering - body.turn_rate
+  turn = body.turn_rate + steering_gap * tick_seconds / steering_lag + swing * tail_leverage
+  (body.stride(surface, cruising_pace + fraction(orders.speed) * pace_range, turn), tail + swing)
 }
