@@ -53,6 +53,7 @@ pub fn Wiring.connect(edit self, wire: Wire) -> Bool {
   claim result == (old @wires.size < max_wires or old @wires.any(it => it.route == wire.route))
   claim if result { @wires.has(wire) } else { identical(self, old self) }
   claim every other in old @wires { other.route == wire.route or @wires.has(other) }
+  claim every other in @wires { other == wire or (old @wires).has(other) }
 
   if @wires.find_where(other => other.route == wire.route) is some(at) {
     @wires[at] = wire
@@ -65,7 +66,7 @@ pub fn Wiring.connect(edit self, wire: Wire) -> Bool {
 }
 
 pub fn Wiring.cut(edit self, route: Route) {
-  claim every wire in @wires { wire.route != route }
+  claim every wire in @wires { wire.route != route and (old @wires).has(wire) }
   claim every wire in old @wires { wire.route == route or @wires.has(wire) }
 
   at = @wires.find_where(wire => wire.route == route) else return
@@ -83,10 +84,32 @@ pub fn Orders.level(self, motor: Motor) -> Level {
   }
 }
 
+// As the manual has it: a wire multiplies its signal by its strength, and delivers it after its
+// delay. Wires to one motor add up.
+spec fn delivered(wires: [Wire], motor: Motor, seen: [Signals]) -> Int {
+  wires.sum(wire => delivered_by(wire, motor, seen)).clamp(-1000, 1000)
+}
+
+spec fn delivered_by(wire: Wire, motor: Motor, seen: [Signals]) -> Int {
+  sent = seen.size - 1 - wire.delay
+  if wire.route.motor != motor or sent < 0 { return 0 }
+  seen[sent].level(wire.route.signal) * wire.strength / 100
+}
+
+// A blueprint sorts the wires, so a link or a refit must drive the motors as the board did.
+pub proof fn order_of_wires_is_ignored(one: Wiring, other: Wiring, seen: [Signals]) {
+  require is_permutation(one.wires, other.wires)
+
+  claim one.orders(seen) == other.orders(seen)
+}
+
 pub fn Wiring.orders(self, seen: [Signals]) -> Orders {
   // Once the last thing seen has left the longest wire, no motor is told anything.
   spec is_dark = every at in max(0, seen.size - 1 - max_delay)..seen.size { seen[at] == Signals {} }
   claim if is_dark { result == Orders {} }
+  claim result.steering == delivered(@wires, :steering, seen)
+  claim result.tail == delivered(@wires, :tail, seen)
+  claim result.speed == delivered(@wires, :speed, seen)
 
   Orders {
     steering: @total(:steering, seen),
