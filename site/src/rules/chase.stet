@@ -49,6 +49,9 @@ pub type Chase {
   claim every tick in 1..@frames.size {
     obeys(@cheetah.wiring.orders(@cheetah.seen[..tick]), @gazelle, @frames[tick - 1], @frames[tick])
   }
+  // The gazelle starts from her mark, and runs by the plan that's recorded for each tick.
+  claim identical(@frames[0].gazelle, start_of(@gazelle))
+  claim every tick in 1..@frames.size { runs_by_plan(@gazelle, @frames[tick - 1], @frames[tick]) }
   // Each animal takes exactly one stride a tick, on the surface that's under it.
   claim every tick in 1..@frames.size { both_stride(@gazelle, @frames[tick - 1], @frames[tick]) }
 
@@ -59,6 +62,10 @@ spec fn under(runner: Runner, gazelle: Gazelle) -> Surface {
 spec fn obeys(orders: Orders, gazelle: Gazelle, before: Frame, after: Frame) -> Bool {
   moved = obey(orders, before.cheetah, before.tail, under(before.cheetah, gazelle))
   identical((after.cheetah, after.tail), moved)
+}
+
+spec fn runs_by_plan(gazelle: Gazelle, before: Frame, after: Frame) -> Bool {
+  identical(after.gazelle, after.plan.carried_out(before.gazelle, under(before.gazelle, gazelle)))
 }
 
 spec fn both_stride(gazelle: Gazelle, before: Frame, after: Frame) -> Bool {

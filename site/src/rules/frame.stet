@@ -1,5 +1,5 @@
 // One tick of a chase, as it's recorded.
-import ./grip { Surface }
+import ./grip { Surface, is_not_reversed }
 import ./runner { Runner }
 import ./sight { Sighting }
 import ./vector { Vector, turn_between }
@@ -20,6 +20,12 @@ pub data Plan { move: Move = :flee, side: Side = :left, since: Int = 0, aim: F64
 
 // The gazelle a tick later. She's light, so unlike the cheetah she turns as soon as she wants to.
 pub fn Plan.carried_out(self, gazelle: Runner, surface: Surface) -> Runner {
+  // She's never pushed away from her pace, or from her aim.
+  claim is_not_reversed(@pace - gazelle.speed, result.push.forward)
+  claim if gazelle.speed >= 0.0 {
+    is_not_reversed(turn_between(gazelle.heading, @aim), result.push.sideways)
+  }
+
   gazelle.stride(surface, @pace, (turn_between(gazelle.heading, @aim) * 8.0).clamp(-3.0, 3.0))
 }
 

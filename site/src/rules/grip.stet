@@ -6,6 +6,8 @@ pub table Surface | grip: F64 {
   dust            | 6.0
 }
 
+claim Surface.grass.grip == 14.0 and Surface.dust.grip == 6.0
+
 // What legs may ask of the ground in one direction. It's far more than any surface gives.
 pub type Effort = F64 where -100.0 <= it <= 100.0
 
@@ -31,6 +33,7 @@ pub fn share_grip(surface: Surface, forward: Effort, sideways: Effort) -> Push {
   spec used = result.forward * result.forward + result.sideways * result.sideways
   claim if result.is_skidding { used >= surface.grip * surface.grip - 1e-9 }
   claim (result.forward * sideways - result.sideways * forward).abs() <= 1e-9
+  claim is_not_reversed(forward, result.forward) and is_not_reversed(sideways, result.sideways)
 
   asked = (forward * forward + sideways * sideways).sqrt()
   if asked <= surface.grip {
@@ -43,6 +46,10 @@ pub fn share_grip(surface: Surface, forward: Effort, sideways: Effort) -> Push {
     sideways: sideways / asked * surface.grip,
     is_skidding: true,
   }
+}
+
+pub spec fn is_not_reversed(wanted: F64, given: F64) -> Bool {
+  not (wanted >= 0.0 and given < 0.0) and not (wanted <= 0.0 and given > 0.0)
 }
 
 // How much of the grip is in use, from 0 to 1.
