@@ -5,6 +5,8 @@ import ./gazelles { Gazelle }
 import ./ticks { seconds }
 import ./vector { turn_between }
 
+part habits
+
 // Any gazelle dodges when the cheetah is this many meters away, however slowly it crept up.
 const too_close = 2.0
 

@@ -16,7 +16,7 @@ pub fn Side.opposite(self) -> Side {
 pub type Move = flee | bolt | swerve | feint | circle
 
 // What a gazelle has set out to do, since which tick. `aim` is the heading that she wants.
-pub data Plan { move: Move = :flee, side: Side = :left, since: Int = 0, aim: F64, pace: F64 }
+pub data Plan { move: Move = :flee, side: Side = :left, since: Size = 0, aim: F64, pace: F64 }
 
 // The gazelle a tick later. She's light, so unlike the cheetah she turns as soon as she wants to.
 pub fn Plan.carried_out(self, gazelle: Runner, surface: Surface) -> Runner {
