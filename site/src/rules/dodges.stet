@@ -71,7 +71,7 @@ fn Situation.whirl(self) -> Plan? {
   }
 }
 
-// Dusty holds her turn until the cheetah's paws are on dust.
+// Dusty holds her turn until the cheetah's paws are on dust, unless it's about to tag her.
 fn Situation.lure_onto_dust(self) -> Plan? {
   is_trapped = @now.cheetah.push.surface == :dust and @now.gap() < 6.0
   match @now.plan.move {

@@ -1,6 +1,8 @@
+import ./blueprint
 import ./chase { Chase }
 import ./helpers { champion, wire, wired }
-import ./wiring { Wiring }
+import ./vector { Vector }
+import ./wiring { Wire, Wiring }
 
 // The plans of a chase, once each, leaving out plain running.
 fn dodges(chase: Chase) -> List<Plan> {
@@ -61,6 +63,15 @@ test "Dusty turns once the cheetah is on dust" {
   expect chase.at(dodges(chase)[0].since).cheetah.push.surface == :dust
 }
 
+test "Dusty turns on grass too, but not before the cheetah is within two meters" {
+  sprinter = blueprint.parse("bearing.steering.90.5~drift.steering.80.5~size.speed.190.5")
+    else panic("it should be readable")
+  chase = Chase.played_out(:dusty, sprinter)
+  turn = dodges(chase)[0].since
+  expect chase.at(turn).cheetah.push.surface == :grass
+  expect chase.at(turn).gap() < 2.0 <= chase.at(turn - 1).gap()
+}
+
 test "Fibber goes back on her feint if it's believed, and carries on if it isn't" {
   chase = Chase.played_out(:fibber, Wiring.straight_aim())
   feint = dodges(chase)[0]
@@ -78,4 +89,39 @@ test "Fibber goes back on her feint if it's believed, and carries on if it isn't
 
   swerve = choose_plan(:fibber, chase.frames[..tick] + [now])
   expect swerve.move == :swerve and (swerve.side != feint.side) == is_believed
+}
+
+// Most wirings never get near her, so these start from one that does.
+fn pursued(gazelle: Gazelle, wires: [Wire]) -> Chase {
+  Chase.played_out(gazelle, wired([wire(:bearing, :steering, 100)] + wires))
+}
+
+test "Dash's track is straight, whatever chases her" (wires: List<Wire>) {
+  frames = pursued(:dash, wires).frames
+  start = frames[0].gazelle
+  across = Vector.toward(start.heading + 90.0.to_radians())
+  expect frames.all(it => (it.gazelle.position - start.position).dot(across).abs() < 1e-9)
+}
+
+test "a dodge that's kept up for 0.4 s has turned her to the side that it names" (
+  wires: List<Wire>,
+) {
+  for gazelle in Gazelle.all.filter(it => it != :dash) {
+    chase = pursued(gazelle, wires)
+    for tick, frame in chase.frames {
+      if frame.plan.move == :flee or tick - frame.plan.since < 20 { continue }
+      turned = frame.gazelle.heading - chase.at(frame.plan.since).gazelle.heading
+      expect turned * frame.plan.side.sign > 5.0.to_radians()
+    }
+  }
+}
+
+test "once she has slowed, Whirl circles more tightly than a cruising cheetah could" (
+  wires: List<Wire>,
+) {
+  for tick, frame in pursued(:whirl, wires).frames {
+    if frame.plan.move != :circle or tick - frame.plan.since < 25 { continue }
+    radius = frame.gazelle.speed / frame.gazelle.turn_rate.abs()
+    expect radius < 12.0 * 12.0 / frame.gazelle.push.surface.grip
+  }
 }

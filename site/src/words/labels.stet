@@ -11,7 +11,7 @@ pub table habit_of(gazelle: Gazelle) -> Str {
   :ziggy  => "cuts back as soon as the cheetah follows her turn."
   :hook   => "times one square turn by how fast the cheetah is closing."
   :whirl  => "slows down, and circles inside the cheetah's turn."
-  :dusty  => "holds her turn until the cheetah's paws are on dust."
+  :dusty  => "holds her turn until the cheetah is on dust, or at her heels."
   :fibber => "fakes one way, and goes the other if the cheetah believes her."
 }
 
