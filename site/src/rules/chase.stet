@@ -49,11 +49,17 @@ pub type Chase {
   claim every tick in 1..@frames.size {
     obeys(@cheetah.wiring.orders(@cheetah.seen[..tick]), @gazelle, @frames[tick - 1], @frames[tick])
   }
+  // Each of the gazelle's plans follows from the frames before it, whatever the wiring is.
+  claim every tick in 1..@frames.size {
+    identical(@frames[tick].plan, choose_plan(@gazelle, @frames[..tick]))
+  }
   // The gazelle starts from her mark, and runs by the plan that's recorded for each tick.
   claim identical(@frames[0].gazelle, start_of(@gazelle))
   claim every tick in 1..@frames.size { runs_by_plan(@gazelle, @frames[tick - 1], @frames[tick]) }
   // Each animal takes exactly one stride a tick, on the surface that's under it.
   claim every tick in 1..@frames.size { both_stride(@gazelle, @frames[tick - 1], @frames[tick]) }
+  // The first touch ends the chase, so there's no second one, and none goes unnoticed.
+  claim every tick in 0..@frames.size - 1 { not is_touch(@frames[tick]) }
 
 spec fn under(runner: Runner, gazelle: Gazelle) -> Surface {
   surface_at(dust_of(gazelle), runner.position)
@@ -87,6 +93,7 @@ pub proof fn cannot_follow_the_unseen(chase: Chase, tick: Int) {
 // Both animals at their marks.
 pub fn Chase.new(gazelle: Gazelle, wiring: Wiring) -> Chase {
   claim result.gazelle == gazelle and result.frames.size == 1
+  claim result.cheetah.wiring == wiring
 
   prey = start_of(gazelle)
   var cheetah = Cheetah(wiring)
@@ -97,14 +104,7 @@ pub fn Chase.new(gazelle: Gazelle, wiring: Wiring) -> Chase {
 
 pub fn Chase.played_out(gazelle: Gazelle, wiring: Wiring) -> Chase {
   claim result.gazelle == gazelle and result.last_tick() <= max_ticks
-
-  // The first touch ends the chase, so there's no second one, and none goes unnoticed.
-  claim every tick in 0..result.last_tick() { not is_touch(result.frames[tick]) }
-
-  // Each of the gazelle's plans follows from the frames before it, whatever the wiring is.
-  claim every tick in 1..result.frames.size {
-    identical(result.frames[tick].plan, choose_plan(gazelle, result.frames[..tick]))
-  }
+  claim result.cheetah.wiring == wiring and result.ending() is not none
 
   var chase = Chase(gazelle, wiring)
   while chase.ending() is none { chase.advance() }
@@ -127,11 +127,21 @@ pub fn Chase.shortfall(self) -> F64 {
   max(0.0, nearest - reach)
 }
 
-pub fn is_touch(frame: Frame) -> Bool { frame.gap() <= reach }
+pub fn is_touch(frame: Frame) -> Bool {
+  claim result == ((frame.gazelle.position - frame.cheetah.position).length() <= 1.0)
+
+  frame.gap() <= reach
+}
 
 pub fn Chase.ending(self) -> Ending? {
   claim (result == :tagged) == is_touch(@frames[@last_tick()])
   claim if result is none { @last_tick() < max_ticks }
+
+  // A cheetah that can still see her gets its full ten seconds.
+  claim if result == :wound_down { @last_tick() >= 500 }
+  claim if result == :lost {
+    every tick in max(0, @frames.size - 60)..@frames.size { @frames[tick].sighting is none }
+  }
 
   if is_touch(@frames[@last_tick()]) { return :tagged }
   if @frames[max(0, @frames.size - patience)..].all(it => it.sighting is none) { return :lost }
@@ -145,6 +155,9 @@ pub fn Chase.ending_by(self, tick: Int) -> Ending? {
 }
 
 fn Chase.advance(edit self) {
+  proved require not is_touch(@frames[@frames.size - 1])
+
+  claim @cheetah.wiring == old @cheetah.wiring
   claim @gazelle == old @gazelle and @frames.size == old @frames.size + 1
   claim every tick in 0..old @frames.size { identical(@frames[tick], old @frames[tick]) }
   claim identical(@frames[@last_tick()].plan, choose_plan(@gazelle, old @frames))

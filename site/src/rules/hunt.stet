@@ -8,13 +8,22 @@ pub type Hunt { pub readonly wiring: Wiring, pub readonly chases: List<Chase> }
   // There's one chase for each gazelle.
   claim @chases.size == Gazelle.all.size
   claim every at in 0..@chases.size { Int(@chases[at].gazelle) == at }
+  // Every heat is run with the hunt's own wires.
+  claim every chase in @chases { chase.cheetah.wiring == @wiring }
+  // No heat is left half run, or left out.
+  claim @chases.all(chase => chase.ending() is not none)
+    or every chase in @chases { chase.frames.size == 1 }
 
 // Everyone at their marks.
 pub fn Hunt.new(wiring: Wiring) -> Hunt {
+  claim result.wiring == wiring and result.last_tick() == 0
+
   Hunt { wiring, chases: Gazelle.all.map(gazelle => Chase(gazelle, wiring)) }
 }
 
 pub fn Hunt.played_out(wiring: Wiring) -> Hunt {
+  claim result.wiring == wiring and result.is_over()
+
   Hunt { wiring, chases: Gazelle.all.map(gazelle => Chase.played_out(gazelle, wiring)) }
 }
 
@@ -24,7 +33,14 @@ pub fn Hunt.chase_of(self, gazelle: Gazelle) -> read Chase {
   @chases[Int(gazelle)]
 }
 
-pub fn Hunt.last_tick(self) -> Int { @chases.map(chase => chase.last_tick()).max() else 0 }
+pub fn Hunt.last_tick(self) -> Int {
+  claim every chase in @chases { chase.frames.size - 1 <= result }
+  claim any chase in @chases { chase.frames.size - 1 == result }
+
+  @chases.map(chase => chase.last_tick()).max() else 0
+}
+
+pub fn Hunt.is_over(self) -> Bool { @chases.all(chase => chase.ending() is not none) }
 
 // `ticks` adds up how long the tags took, and settles a tie.
 pub data Score { tags: Int = 0, ticks: Int = 0 }
@@ -39,6 +55,8 @@ pub fn Hunt.score_at(self, tick: Int) -> Score {
   // The score counts gazelles, so each gives one tag or none.
   claim result.tags == @chases.count(chase => ends_in_a_touch(chase, tick))
   claim result.tags <= 6
+  claim result.ticks
+    == @chases.sum(chase => if ends_in_a_touch(chase, tick) { chase.frames.size - 1 } else { 0 })
 
   var score = Score {}
   for chase in @chases {
@@ -50,7 +68,25 @@ pub fn Hunt.score_at(self, tick: Int) -> Score {
   score
 }
 
-pub fn Hunt.score(self) -> Score { @score_at(@last_tick()) }
+pub fn Hunt.score(self) -> Score {
+  // Every gazelle that was ever touched counts once, and no other counts.
+  claim result.tags == @chases.count(has_a_touch)
+  claim result.ticks
+    == @chases.sum(chase => if has_a_touch(chase) { chase.frames.size - 1 } else { 0 })
+
+  @score_at(@last_tick())
+}
+
+// Once the last heat is over, the score on show is the one that the logbook keeps.
+pub proof fn score_settles(hunt: Hunt, tick: Int) {
+  require tick >= hunt.last_tick()
+
+  claim hunt.score_at(tick) == hunt.score()
+}
+
+spec fn has_a_touch(chase: Chase) -> Bool {
+  any frame in chase.frames { is_touch(frame) }
+}
 
 spec fn ends_in_a_touch(chase: Chase, by_tick: Int) -> Bool {
   chase.frames.size - 1 <= by_tick and is_touch(chase.frames[chase.frames.size - 1])

@@ -22,3 +22,14 @@ test "more tags win, and then less time" {
   expect Score { tags: 2, ticks: 99 }.beats(Score { tags: 2, ticks: 100 })
   expect not Score { tags: 2, ticks: 100 }.beats(Score { tags: 2, ticks: 100 })
 }
+
+// Browsers keep these scores in their logbooks, so a change to any chase has to be a deliberate
+// one.
+test "a wiring's heats take as long as they always have" {
+  (wiring, ticks) = each(
+    (Wiring(), [219, 187, 191, 239, 250, 276]),
+    (Wiring.straight_aim(), [214, 192, 184, 194, 278, 369]),
+    (champion(), [175, 121, 114, 124, 169, 189]),
+  )
+  expect Hunt.played_out(wiring).chases.map(it => it.last_tick()) == ticks
+}
