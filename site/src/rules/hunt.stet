@@ -47,6 +47,8 @@ pub data Score { tags: Int = 0, ticks: Int = 0 }
 pub Score is Json
 
 pub fn Score.beats(self, other: Score) -> Bool {
+  claim result == ((@tags, other.ticks) > (other.tags, @ticks))
+
   @tags > other.tags or (@tags == other.tags and @ticks < other.ticks)
 }
 

@@ -9,22 +9,65 @@ pub Entry is Json
 
 // The oldest entry is first.
 pub type Logbook { pub readonly entries: List<Entry> = [] }
+  claim @entries.size <= 12
+  // allow(slow-guard): a reader has already refused more than twelve entries.
+  claim every later in 0..@entries.size {
+    every earlier in 0..later {
+      @entries[earlier].number < @entries[later].number
+        and @entries[earlier].blueprint != @entries[later].blueprint
+    }
+  }
+
 pub Logbook is Json
 
 pub fn Logbook.new() -> Logbook { Logbook {} }
 
 // The earliest entry that no other beats.
 pub fn Logbook.best(self) -> Entry? {
-  @entries.first_where(entry => not @entries.any(other => other.score.beats(entry.score)))
+  claim (result is none) == @entries.is_empty()
+  claim if result is some(best) {
+    @entries.has(best) and every other in @entries { not other.score.beats(best.score) }
+  }
+
+  var leader = try @entries.first()
+  for entry in @entries {
+    if entry.score.beats(leader.score) { leader = entry }
+  }
+
+  leader
 }
 
 // A wiring always scores the same, so it's only entered once. A full book makes room by forgetting
 // its oldest entry that isn't the best.
 pub fn Logbook.record(edit self, blueprint: Str, score: Score) {
-  if @entries.any(entry => entry.blueprint == blueprint) { return }
-  @entries.push(Entry { number: (@entries.last()?.number else 0) + 1, blueprint, score })
-  if @entries.size > max_entries {
-    oldest = if @best() == @entries[0] { 1 } else { 0 }
-    _ = @entries.remove(oldest)
+  spec is_new = every entry in old @entries { entry.blueprint != blueprint }
+  claim any entry in @entries { entry.blueprint == blueprint and entry.score == score }
+  claim @entries.size == if is_new { min(old @entries.size + 1, 12) } else { old @entries.size }
+
+  // No other entry is made up or altered, and none is lost while there's room.
+  claim every entry in @entries { entry.blueprint == blueprint or (old @entries).has(entry) }
+  claim if not is_new or old @entries.size < 12 {
+    every entry in old @entries { entry.blueprint == blueprint or @entries.has(entry) }
   }
+
+  // The best stays until it's beaten, and only one of the two oldest can go.
+  claim if old @best() is some(best) {
+    best.blueprint == blueprint or score.beats(best.score) or @entries.has(best)
+  }
+
+  claim every at, entry in old @entries { at < 2 or not is_new or @entries.has(entry) }
+
+  // The saved score may be damaged, or from another version of the page, so the fresh one wins.
+  if @entries.find_where(entry => entry.blueprint == blueprint) is some(at) {
+    @entries[at].score = score
+    return
+  }
+
+  number = (@entries.last()?.number else 0) + 1
+  if @entries.size == max_entries {
+    is_oldest_best = @best() == @entries[0] and not score.beats(@entries[0].score)
+    _ = @entries.remove(if is_oldest_best { 1 } else { 0 })
+  }
+
+  @entries.push(Entry { number, blueprint, score })
 }

@@ -12,3 +12,19 @@ test "no score that was ever recorded beats the book's best" (scores: List<Score
   for run, score in scores { book.record("wiring {run}", score) }
   expect scores.all(score => book.best() is some(best) and not score.beats(best.score))
 }
+
+test "the earlier of two equal runs is the best, and the oldest goes once it's beaten" {
+  var book = Logbook()
+  for run in 1..=13 { book.record("wiring {run}", Score { tags: 1, ticks: 200 }) }
+  expect book.best()?.number == 1 and book.entries[1].number == 3
+  book.record("quicker", Score { tags: 1, ticks: 199 })
+  expect book.best()?.number == 14 and book.entries[0].number == 3
+}
+
+test "running a wiring again puts a wrong score right, and keeps its place" {
+  var book = Logbook()
+  book.record("first", Score { tags: 5, ticks: 500 })
+  book.record("second", Score { tags: 2, ticks: 400 })
+  book.record("first", Score { tags: 1, ticks: 214 })
+  expect book.entries.map(it => (it.number, it.score.tags)) == [(1, 1), (2, 2)]
+}
