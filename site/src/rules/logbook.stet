@@ -1,6 +1,7 @@
 // The wirings that a player has tried, and how each did.
 import json { Json }
-import ./hunt { Score }
+import ./blueprint { write }
+import ./hunt { Hunt, Score }
 
 const max_entries = 12
 
@@ -37,9 +38,31 @@ pub fn Logbook.best(self) -> Entry? {
   leader
 }
 
+// This is the only way in, so an entry's wires and its score are those of one finished hunt.
+pub fn Logbook.record(edit self, hunt: Hunt) {
+  claim if hunt.is_over() {
+    any entry in @entries {
+      entry.blueprint == write(hunt.wiring) and entry.score == hunt.score()
+    }
+  } else {
+    identical(self, old self)
+  }
+
+  claim every entry in @entries {
+    (old @entries).has(entry)
+      or (entry.blueprint == write(hunt.wiring) and entry.score == hunt.score())
+  }
+
+  claim if old @best() is some(best) {
+    @entries.has(best) or hunt.score().beats(best.score) or best.blueprint == write(hunt.wiring)
+  }
+
+  if hunt.is_over() { @enter(write(hunt.wiring), hunt.score()) }
+}
+
 // A wiring always scores the same, so it's only entered once. A full book makes room by forgetting
 // its oldest entry that isn't the best.
-pub fn Logbook.record(edit self, blueprint: Str, score: Score) {
+fn Logbook.enter(edit self, blueprint: Str, score: Score) {
   spec is_new = every entry in old @entries { entry.blueprint != blueprint }
   claim any entry in @entries { entry.blueprint == blueprint and entry.score == score }
   claim @entries.size == if is_new { min(old @entries.size + 1, 12) } else { old @entries.size }

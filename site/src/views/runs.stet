@@ -27,8 +27,8 @@ live book = storage.slot("logbook", Logbook())
 task record_run {
   run while replay.is_settled
 
-  (wires, score) = (blueprint.write(bench.wiring), replay.shown.score())
-  @book.change(it => it.record(wires, score))
+  hunt = replay.shown
+  @book.change(it => it.record(hunt))
 }
 
 pub view Runs() {
