@@ -1,5 +1,5 @@
 import test_tabs { css }
-import ./player { add_wire, open_page, text_of, wires_of }
+import ./player { add_wire, open_page, open_with_saved, text_of, wires_of }
 
 with test_tabs
 
@@ -11,6 +11,14 @@ test "the wires outlast a reload, even when there are none" {
   tab.click("Cut Bearing → Steering")
   tab.reload()
   expect wires_of(tab).is_empty()
+}
+
+test "a damaged saved wiring gives way to the first cheetah, whose changes are saved" {
+  text = each(`"size.speed.100.5`, "42", `"size.speed.100.5~drift.ta"`, `"size.speed.900.5"`)
+  tab = open_with_saved("wiring", text)
+  expect wires_of(tab) == ["Bearing → Steering"]
+  tab.type("Strength", "70")
+  expect tab.stored(:local, "wiring") == `"bearing.steering.70.5"`
 }
 
 test "a friend who opens a link gets that cheetah, and can go on to change it" {

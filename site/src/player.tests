@@ -1,8 +1,17 @@
 // What the page tests do again and again.
-import test_tabs { BrowserTab, css, open_tab }
+import test_tabs { BrowserTab, css, open_blank_tab, open_tab }
 
 pub fn open_page(address: Str = "/") -> BrowserTab {
   tab = open_tab(address)
+  tab.set_frame_rate(5)
+  tab
+}
+
+// Opens the page in a browser that has already saved this text.
+pub fn open_with_saved(key: Str, text: Str) -> BrowserTab {
+  tab = open_blank_tab()
+  tab.store(:local, key, text)
+  tab.visit("/")
   tab.set_frame_rate(5)
   tab
 }

@@ -26,7 +26,7 @@ pub type Chase {
   pub readonly cheetah: Cheetah,
   pub readonly frames: List<Frame>,
 }
-  claim @frames.size >= 1 and @cheetah.seen.size == @frames.size
+  claim 1 <= @frames.size <= max_ticks + 1 and @cheetah.seen.size == @frames.size
   // Whenever the gazelle was outside the field of view, nothing went into the wires.
   claim every tick in 0..@frames.size {
     is_in_view(@frames[tick].cheetah, @frames[tick].gazelle.position)
@@ -155,7 +155,7 @@ pub fn Chase.ending_by(self, tick: Int) -> Ending? {
 }
 
 fn Chase.advance(edit self) {
-  proved require not is_touch(@frames[@frames.size - 1])
+  proved require @ending() is none
 
   claim @cheetah.wiring == old @cheetah.wiring
   claim @gazelle == old @gazelle and @frames.size == old @frames.size + 1

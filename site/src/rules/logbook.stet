@@ -1,9 +1,12 @@
 // The wirings that a player has tried, and how each did.
 import json { Json }
-import ./blueprint { write }
+import ./blueprint { parse, write }
 import ./hunt { Hunt, Score }
 
 const max_entries = 12
+
+// A saved book that has counted past this starts again from 1, long before a number could overflow.
+const max_number = 1_000_000_000
 
 pub data Entry { number: Int, blueprint: Text, score: Score }
 pub Entry is Json
@@ -22,6 +25,22 @@ pub type Logbook { pub readonly entries: List<Entry> = [] }
 pub Logbook is Json
 
 pub fn Logbook.new() -> Logbook { Logbook {} }
+
+// Reads a saved book, leaving out any entry that no run could have made.
+pub fn Logbook.read(text: Str) -> Logbook? {
+  var book = try json.try_decode<Logbook>(text)
+  book.entries.retain(entry => entry.score.is_possible() and is_as_written(entry.blueprint))
+  if not book.entries.all(entry => 1 <= entry.number <= max_number) {
+    book.entries =
+      List.filled_by(book.entries.size, at => Entry { ..book.entries[at], number: at + 1 })
+  }
+
+  book
+}
+
+fn is_as_written(blueprint: Str) -> Bool {
+  parse(blueprint) is some(wiring) and write(wiring) == blueprint
+}
 
 // The earliest entry that no other beats.
 pub fn Logbook.best(self) -> Entry? {

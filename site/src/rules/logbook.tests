@@ -1,4 +1,5 @@
-import ./wiring { Wiring }
+import ./helpers { wired }
+import ./wiring { Wire, Wiring }
 
 test "a hunt is entered once it has been run, and not while it's at its marks" {
   var book = Logbook()
@@ -38,4 +39,57 @@ test "running a wiring again puts a wrong score right, and keeps its place" {
   book.enter("second", Score { tags: 2, ticks: 400 })
   book.enter("first", Score { tags: 1, ticks: 214 })
   expect book.entries.map(it => (it.number, it.score.tags)) == [(1, 1), (2, 2)]
+}
+
+fn run_of(number: Int, blueprint: Str, tags: Int = 1, ticks: Int = 214) -> Entry {
+  Entry { number, blueprint, score: Score { tags, ticks } }
+}
+
+fn saved(entries: List<Entry>) -> Text { "\{\"entries\":{json.encode(entries)}}" }
+
+test "a book of real runs reads back as it was saved" (wires: List<Wire>) {
+  var book = Logbook()
+  book.record(Hunt.played_out(wired(wires.map(it => Wire {
+    ..it,
+    strength: it.strength / 10 * 10,
+  }))))
+
+  expect Logbook.read(json.encode(book)) == book
+}
+
+test "a saved book isn't read if it's cut short, too long, out of order or has a run twice" {
+  thirteen = List.filled_by(13, at => run_of(at + 1, "size.speed.{at * 10}.5"))
+  twelve = saved(thirteen[..12])
+  expect Logbook.read(twelve)?.entries.size == 12
+
+  text = each(
+    twelve.first_bytes(200),
+    saved(thirteen),
+    saved([run_of(2, ""), run_of(1, "size.speed.10.5")]),
+    saved([run_of(1, ""), run_of(1, "size.speed.10.5")]),
+    saved([run_of(1, ""), run_of(2, "")]),
+  )
+  expect Logbook.read(text) is none
+}
+
+test "an entry that no run could have made is left out, and the others are kept" {
+  damaged = each(
+    run_of(4, "smell.tail.100.5"),
+    run_of(4, "size.speed.10.5~bearing.steering.100.5"),
+    run_of(4, "", tags: 7),
+    run_of(4, "", tags: -1),
+    run_of(4, "", tags: Int.max_value()),
+    run_of(4, "", ticks: -1),
+    run_of(4, "", ticks: 501),
+  )
+  (before, after) =
+    (run_of(3, "size.speed.10.5"), run_of(5, "size.speed.20.5", tags: 6, ticks: 3000))
+  expect Logbook.read(saved([before, damaged, after]))?.entries == [before, after]
+}
+
+test "a book with an absurd run number is numbered again, and can still be added to" {
+  number = each(Int.max_value(), 0, -7)
+  var book = Logbook.read(saved([run_of(number, "")])) else panic("it should be readable")
+  book.enter("size.speed.10.5", Score {})
+  expect book.entries.map(it => it.number) == [1, 2]
 }

@@ -22,7 +22,7 @@ fn run_of(entry: Entry) -> Run {
   }
 }
 
-live book = storage.slot("logbook", Logbook())
+live book = storage.slot("logbook", Logbook(), from_text: Logbook.read)
 
 task record_run {
   run while replay.is_settled
@@ -47,7 +47,13 @@ pub view Runs() {
     <data_table.Table
       table={@table}
       label="Logbook"
-      empty="Each wiring that you run to the end is kept here."
+      empty={
+        if @book.is_unreadable {
+          "The saved logbook couldn't be read. Your next run starts a new one."
+        } else {
+          "Each wiring that you run to the end is kept here."
+        }
+      }
     >
       view cell(run, field) {
         match field {

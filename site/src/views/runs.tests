@@ -1,5 +1,5 @@
 import test_tabs { css }
-import ../player { add_wire, open_page, run_to_the_end, text_of, wires_of }
+import ../player { add_wire, open_page, open_with_saved, run_to_the_end, text_of, wires_of }
 
 with test_tabs
 
@@ -33,4 +33,27 @@ test "a clean sweep's time is the sum of its six tags" {
   expect text_of(tab, "#score") == "6 of 6 tagged"
   expect text_of(tab, "#note").starts_with("All six, in {total.to_fixed(2)} s")
   expect tab.texts(css("#logbook td"))[2..4] == ["6", "{total.to_fixed(2)} s"]
+}
+
+test "a logbook that can't be read says so, and is set aside for a new one" {
+  cut_short = `{"entries":[{"number":1,"bluepr`
+  tab = open_with_saved("logbook", cut_short)
+  expect tab.is_visible("The saved logbook couldn't be read. Your next run starts a new one.")
+  run_to_the_end(tab)
+  tab.reload()
+  expect text_of(tab, "#logbook td:first-child") == "1 Best"
+  expect tab.stored(:local, "logbook.unread") == cut_short
+}
+
+test "an impossible run isn't shown, and a wrong score lasts only until its wiring is run" {
+  entries = [
+    `{"number":1,"blueprint":"bearing.steering.100.5","score":{"tags":5,"ticks":500}}`,
+    `{"number":2,"blueprint":"","score":{"tags":99,"ticks":-5}}`,
+  ]
+  tab = open_with_saved("logbook", `{"entries":[` + entries.join(",") + "]}")
+  expect text_of(tab, "#logbook td")
+    == "1 Best | Bearing → Steering +100%, 0.10 s | 5 | 10.00 s | Refit"
+  run_to_the_end(tab)
+  expect text_of(tab, "#logbook td")
+    == "1 Best | Bearing → Steering +100%, 0.10 s | 1 | 4.28 s | Refit"
 }
