@@ -6,13 +6,15 @@ import ./rules/gazelles { Gazelle }
 import ./views/board { Board }
 import ./views/commentary { Commentary }
 import ./views/heats { Heats }
-import ./views/masthead { Masthead }
+import ./views/masthead { BrowserCopier, Copier, Masthead }
 import ./views/note { Note }
 import ./views/runs { Runs }
 import ./views/stage { Stage }
 import ./views/timeline { Timeline }
 import ./views/transport { Transport }
 import ./views/tuner { Tuner }
+
+with Copier = BrowserCopier {}
 
 view Page() {
   <main class="dark" on.keydown={keys.press(event)}>

@@ -6,6 +6,19 @@ import ../bench
 import ../rules/blueprint
 import ./manual { Manual }
 
+// The clipboard is behind a port, since a test has no other way to make it refuse.
+pub port Copier {
+  put(text: Str) within 10m -> copied | refused
+}
+
+pub data BrowserCopier {}
+
+pub BrowserCopier is Copier {
+  fn put(self, text: Str) -> Copier.put {
+    if await Clipboard.write(text) { :copied } else { :refused }
+  }
+}
+
 pub view Masthead() {
   var shows_manual = false
 
@@ -27,7 +40,7 @@ view Share() {
   fn share() {
     page = window.location.origin + window.location.pathname
     link = "{page}?wires={blueprint.write(bench.wiring)}"
-    if await Clipboard.write(link) {
+    if (await Copier.put(link)) is :copied {
       toasts.show("Copied a link to this cheetah.", kind: :success)
     } else {
       @uncopied = link
