@@ -12,6 +12,9 @@ live saved = storage.slot("wiring", blueprint.write(Wiring.straight_aim()))
 
 pub live wiring = replay.shown.wiring
 
+// The board mustn't get a copy of its own. A Hunt's claims tie its score to these wires.
+tested claim @wiring == replay.shown.wiring
+
 // The wire that the sliders tune. There's always one, unless the board is bare.
 pub live selected =
   @wiring.wires.first_where(wire => wire.route == @chosen) else @wiring.wires.last()

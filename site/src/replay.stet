@@ -3,7 +3,7 @@ import ./paint/camera { pull_back_ticks }
 import ./paint/pose { tick_of }
 import ./rules/chase { max_ticks }
 import ./rules/gazelles { Gazelle }
-import ./rules/hunt { Hunt }
+import ./rules/hunt { Hunt, Score }
 import ./rules/ticks { tick_seconds }
 import ./rules/wiring { Wiring }
 
@@ -42,8 +42,14 @@ pub live score = @shown.score_at(@revealed)
 // The clock runs on a little after the heat, while the camera pulls back.
 live clock_end = F64(@heat.last_tick() + pull_back_ticks)
 
+// Nothing is scored before a release, and what's shown at the end is the whole hunt's score.
+tested claim if not @is_released { @score == Score {} and @revealed == 0 and not @is_playing }
+tested claim if @is_settled { @shown.is_over() and @score == @shown.score() }
+
 // Calls everyone back to their marks, for a cheetah with other wires.
 pub fn line_up(wiring: Wiring) {
+  claim @shown.wiring == wiring and @revealed == 0
+
   if @is_settled { @previous = @shown }
   @shown = Hunt(wiring)
   @edition += 1
@@ -53,12 +59,17 @@ pub fn line_up(wiring: Wiring) {
 }
 
 pub fn release() {
+  work_out_hunt()
+  play_from_start()
+}
+
+fn work_out_hunt() {
+  claim @shown.wiring == old @shown.wiring and @shown.is_over()
+
   if not @is_released {
     @shown = Hunt.played_out(@shown.wiring)
     @edition += 1
   }
-
-  play_from_start()
 }
 
 pub fn watch(gazelle: Gazelle) {
