@@ -2,10 +2,17 @@
 import ./sight { Signal }
 import ./wiring { Delay, Motor, Route, Strength, Wire, Wiring, strength_step }
 
+part blueprint_proofs
+
 // The same wires give the same text, in whatever order they were added.
 pub fn write(wiring: Wiring) -> Text {
-  in_order = wiring.wires.sorted_by(wire => (Int(wire.route.motor), Int(wire.route.signal)))
-  in_order.map(write_wire).join("~")
+  claim result.bytes == in_order(wiring).map(spelling).join("~")
+
+  in_order(wiring).map(write_wire).join("~")
+}
+
+fn in_order(wiring: Wiring) -> List<Wire> {
+  wiring.wires.sorted_by(wire => (Int(wire.route.motor), Int(wire.route.signal)))
 }
 
 fn write_wire(wire: Wire) -> Text {
@@ -14,9 +21,18 @@ fn write_wire(wire: Wire) -> Text {
 
 // Gives none for anything that couldn't have been made on the board.
 pub fn parse(text: Str) -> Wiring? {
+  claim if text.is_empty() { result == Wiring() }
+  claim every meant: List<Wire> {
+    if spells(text.parts('~'), meant) and fits_the_board(meant) { result?.wires == meant }
+  }
+
   var wiring = Wiring()
   if text.is_empty() { return wiring }
-  for part in text.split('~') {
+  for at, part in text.split('~').list() {
+    invariant every meant: List<Wire> {
+      if spells(text.parts('~'), meant) and fits_the_board(meant) { wiring.wires == meant[..at] }
+    }
+
     wire = try parse_wire(part)
     if wiring.on(wire.route) is not none or not wiring.connect(wire) { return none }
   }
@@ -25,6 +41,10 @@ pub fn parse(text: Str) -> Wiring? {
 }
 
 fn parse_wire(text: Str) -> Wire? {
+  claim every wire: Wire {
+    if text.bytes == spelling(wire) and wire.strength % 10 == 0 { result == wire }
+  }
+
   [signal, motor, strength, delay] = text.split('.').list() else return none
   percent = try Strength.of(try strength.to_int())
   if percent % strength_step != 0 { return none }
@@ -33,4 +53,20 @@ fn parse_wire(text: Str) -> Wire? {
     strength: percent,
     delay: try Delay.of(try delay.to_int()),
   }
+}
+
+spec fn spelling(wire: Wire) -> [u8] {
+  "{wire.route.signal.name}.{wire.route.motor.name}.{wire.strength}.{wire.delay}"
+}
+
+spec fn spells(parts: [[u8]], wires: [Wire]) -> Bool {
+  parts.size == wires.size and every at in 0..wires.size { parts[at] == spelling(wires[at]) }
+}
+
+spec fn fits_the_board(wires: [Wire]) -> Bool {
+  wires.size <= 6
+    and (every wire in wires { wire.strength % 10 == 0 })
+    and every later in 0..wires.size {
+      every earlier in 0..later { wires[earlier].route != wires[later].route }
+    }
 }
