@@ -47,3 +47,38 @@ test "a tag comes at the first tick within a meter" {
   chase = Chase.played_out(:dash, Wiring.straight_aim())
   expect chase.at(chase.last_tick()).gap() <= 1.0 < chase.at(chase.last_tick() - 1).gap()
 }
+
+// The angle from one line to another, worked out without turn_between.
+fn angle_from(one: Vector, other: Vector) -> F64 {
+  (one.x * other.y - one.y * other.x).atan2(one.x * other.x + one.y * other.y)
+}
+
+fn expect_level(level: Int, share: F64) {
+  expect F64(level).is_near(share.clamp(-1.0, 1.0) * 1000.0, 0.501)
+}
+
+test "the signals are what the tracks show" (gazelle: Gazelle, wires: List<Wire>) {
+  chase = Chase.played_out(gazelle, wired([wire(:bearing, :steering, 100)] + wires))
+  for tick, now in chase.frames {
+    if now.sighting is none { continue }
+    before = if chase.at(tick - 1).sighting is none { now } else { chase.at(tick - 1) }
+    (size, last_size) = (2.0 * (0.75 / now.gap()).atan(), 2.0 * (0.75 / before.gap()).atan())
+    nose = Vector.toward(now.cheetah.heading)
+
+    signals = chase.cheetah.seen[tick]
+    expect_level(signals.bearing, angle_from(nose, now.line()) / 75.0.to_radians())
+    expect_level(signals.drift, angle_from(before.line(), now.line()) / 0.02)
+    expect_level(signals.size, size / 0.5)
+    expect_level(signals.looming, (size - last_size) / 0.02 / 0.5)
+  }
+}
+
+test "the closing speed that gazelles go by is how fast the gap shrinks" {
+  frames = Chase.played_out(Gazelle.all[each(0..6)], Wiring.straight_aim()).frames
+  for tick in 1..frames.size {
+    (before, now) = (frames[tick - 1].line(), frames[tick].line())
+    a_moment_ago = now + (before - now) * 0.001
+    expect frames[tick].closing_speed()
+      .is_near((a_moment_ago.length() - now.length()) / 0.00002, 0.01)
+  }
+}
