@@ -19,25 +19,47 @@ Four wires are enough to tag all six. The browser keeps your wiring and a logboo
 
 ## The rules, and how they're checked
 
+The proofs are about calls that return. That nothing panics is only tested. Distances and angles come from helpers that the claims share with the code, and those are only tested too.
+
 **The cheetah acts only on signals from inside its field of view,** which is 75° to each side and 30 m deep. A signal that's already in a wire still arrives, up to 0.4 s later.
-- Proved: at each tick of any chase, if the gazelle is out of view then every signal is zero, and if she's in view the eyes register her. Once the signals have been zero for longer than the longest delay, no motor is told anything.
-- Tested: that the formula for "in view" is that wedge, the signals' values, the wires' strengths and delays, and that the body follows its orders.
+- Proved, at each tick of any chase: if the gazelle is out of view then every signal is zero, and if she's in view the eyes register her. Each wire delivers its signal at its strength and after its delay. The cheetah's next move follows from those orders, its own body and the surface under it, and from nothing else. So once she's been out of view for over 0.4 s, it moves as if it had no wires.
+- Tested: that the formula for "in view" is that wedge, the signals' values, and how the body and the tail answer an order.
 
 **Turning and acceleration share one limit of grip,** which is 14 m/s² on grass and 6 on dust. The gazelles have the same limit, and the tail adds nothing to it.
-- Proved: the forward and sideways pushes together never exceed the surface's grip, apart from rounding. Legs get all that they ask for within it, and a skid uses all of it. Each stride takes its change of speed and heading from that push.
-- Tested: that this is the surface underfoot, and that the tracks themselves, measured point by point, stay within the limit.
+- Proved: the forward and sideways pushes together never exceed the surface's grip, apart from rounding. Legs get all that they ask for within it, and a skid uses all of it. In any chase, each animal takes exactly one stride a tick, on the surface under it. That stride's push sets its new speed and heading, and those set its new position.
+- Tested: what the legs ask for, and that the tracks themselves, measured point by point, stay within the limit.
 
 **Each gazelle chooses her dodge from the chase so far.**
-- Proved: her plan at each tick is a function of who she is and of the frames before it. It uses no chance, and nothing about the wires.
-- Tested, on examples: that each one dodges as her caption says, and that nobody dodges a cheetah that turns away.
+- Proved: her plan at each tick is a function of who she is and of the frames before it. It uses no chance, and nothing about the wires. She plans her dodges just as the table says. Each of her strides is taken by that tick's plan.
+- Tested: that keeping to a plan brings her to its aim and pace, that her track turns to the side that she chose, that Dash's is straight and Whirl's circle is tight, how the closing speed is measured, and that nobody dodges a cheetah that turns away.
+
+| | Dodges when the cheetah is | By |
+|-|-|-|
+| Dash | within 6 m, once she has run for 1.5 s | bolting straight on |
+| Ziggy | within 6.6 m | turning 60°, and after 0.6 s, 120° back if it turns after her |
+| Hook | within 2 m or due in 1.8 s, once she has run for 0.4 s | turning 90° |
+| Whirl | within 2 m or due in 2.4 s, once she has run for 0.4 s | slowing down and circling |
+| Dusty | within 6 m with its last stride on dust, or within 2 m on grass | turning 140° |
+| Fibber | within 2 m or due in 2 s, once she has run for 0.4 s | faking 35°, and then turning 70° back if it turns after her, or 70° further if it doesn't |
+
+A dodge's first turn is to the side that the cheetah isn't on.
 
 **Each gazelle contributes at most one tag.**
-- Proved: a run has one heat for each gazelle, a heat ends at its first touch, and the score is the number of heats that have ended in one.
-- Tested: that a touch means being within a meter, and that replaying a tag doesn't score it again.
+- Proved: a run has one heat for each gazelle, and each is run to its end with that run's wires. A heat ends at its first touch, which is coming within a meter. The score is the number of gazelles that were touched, and its time is the sum of theirs.
+- Tested: that replaying a tag doesn't score it again.
+
+**The score and the logbook's entry belong to the wires on the board.**
+- Proved: releasing the cheetah keeps its wires. Logging a run enters that run's own wires and score, and a run that isn't over is never entered. Wires that the board can make read back the same from a save, a link or an entry, and their order makes no difference to the motors.
+- Tested, after every event of every page test: that the board has the run's wires, that nothing is scored before a release, and that the score at the end is the whole run's. Two random sessions also compare the score and the logbook on the screen with a plain account of them.
+
+**The logbook holds twelve runs, and never drops the best.**
+- Proved: it has at most twelve entries, and none twice. Logging a run loses no other while there's room. A full book loses one of its two oldest, and not the best unless the new run beats it.
+- Checked whenever a saved logbook is read: that it has at most twelve entries, in order and none twice.
+- Tested: that the earlier of two equal runs is the best, and what becomes of a damaged save.
 
 It's also proved that a cheetah has at most six wires, with at most one from any signal to any motor.
 
-Everything else is only tested: the pictures, the words, the controls, the logbook and the links. So is the lesson, that a lone wire from Bearing to Steering misses every gazelle that swerves. The test tries every positive strength, with every delay up to 0.2 s. With a longer delay the cheetah weaves, and sometimes blunders into one.
+Everything else is only tested: the pictures, the words, the controls, saving, and Share, with the dialog that it shows when the clipboard is refused. So is the lesson, that a lone wire from Bearing to Steering misses every gazelle that swerves. The test tries every positive strength, with every delay up to 0.2 s. With a longer delay the cheetah weaves, and sometimes blunders into one.
 
 ## What the brief left open
 
@@ -45,7 +67,9 @@ Everything else is only tested: the pictures, the words, the controls, the logbo
 - A heat ends at a tag, after 10 s, or when the gazelle has been out of view for 1.2 s.
 - Drift is measured against the horizon, so the cheetah's own turning doesn't count.
 - A wiring always gives the same chase. Between equal scores, the lower total time to tag is better.
-- Changing a wire calls everyone back to their marks. A run is logged once the heat that you're watching has reached its end. The logbook holds twelve runs, and never drops the best.
+- Changing a wire calls everyone back to their marks. A run is logged once the heat that you're watching has reached its end.
+- A damaged saved wiring gives way to the first cheetah's. A logbook that can't be read says so, and the next run sets it aside and starts a new one. In one that can be read, an entry that no run could have made is left out.
+- A saved score that's possible is believed until its wiring is run again, which puts it right. A test pins three wirings' heats, so that a change to the physics is noticed before it makes old scores wrong.
 
 ## The code
 
