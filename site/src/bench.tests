@@ -1,5 +1,5 @@
 import test_tabs { css }
-import ./player { add_wire, open_page, open_with_saved, text_of, wires_of }
+import ./player { add_wire, open_page, open_with_saved, run_to_the_end, text_of, wires_of }
 
 with test_tabs
 
@@ -62,4 +62,37 @@ test "two tabs write in the same logbook, and neither disturbs the other's wires
   second.click("Skip to the end")
   expect wires_of(first) == ["Bearing → Steering"]
   expect text_of(second, "#logbook td:first-child") == "2 Best | 1"
+}
+
+const own_wires = "Bearing → Steering +100%, 0.10 s | Drift → Tail +100%, 0.10 s"
+
+test "wires that a link replaced can be had back after its Undo has gone" {
+  tab = open_page()
+  add_wire(tab, "Drift", "Tail")
+  tab.visit("/?wires=size.speed.100.5")
+  tab.reload()
+  expect text_of(tab, "#shelf .parts small") == own_wires
+  tab.click("Refit spare 1")
+  expect wires_of(tab) == ["Bearing → Steering", "Drift → Tail"]
+}
+
+test "a second Refit doesn't lose the wires that the first replaced" {
+  tab = open_page()
+  run_to_the_end(tab)
+  tab.type("Strength", "50")
+  run_to_the_end(tab)
+  tab.type("Strength", "100")
+  add_wire(tab, "Drift", "Tail")
+  tab.click("Refit run 1")
+  tab.click("Refit run 2")
+  expect text_of(tab, "#shelf .parts small") == own_wires
+}
+
+test "Undo in one tab doesn't erase what has since been wired in another" {
+  (own, linked) = (open_page(), open_page("/?wires=size.speed.100.5"))
+  add_wire(own, "Drift", "Tail")
+  own.close()
+  linked.click("Undo")
+  linked.reload()
+  expect text_of(linked, "#shelf .parts small").contains(own_wires)
 }
