@@ -1,4 +1,5 @@
-import test_tabs { css }
+import random
+import test_tabs { BrowserTab, css }
 import ./player { add_wire, open_page, open_with_saved, run_to_the_end, text_of, wires_of }
 
 with test_tabs
@@ -95,4 +96,60 @@ test "Undo in one tab doesn't erase what has since been wired in another" {
   linked.click("Undo")
   linked.reload()
   expect text_of(linked, "#shelf .parts small").contains(own_wires)
+}
+
+type Move = tune | follow_link | refit_run | refit_spare | undo | run | reload
+
+// Each cheetah here has the one wire, so its strength says which it is. Returns false if the page
+// doesn't offer that move just now.
+fn try_move(tab: BrowserTab, move: Move, strength: Int, edit made: List<Text>) -> Bool {
+  match move {
+    :tune => {
+      before = tab.value("Strength")
+      if before == "{strength}" { return false }
+      tab.type("Strength", "{strength}")
+      made.retain(it => it != before)
+      made.push("{strength}")
+    }
+    :follow_link => tab.visit("/?wires=bearing.steering.{strength}.5")
+    :refit_run => return try_click(tab, "Refit run 1")
+    :refit_spare => return try_click(tab, "Refit spare 1")
+    :undo => return try_click(tab, "Undo")
+    :run => {
+      tab.click(css(".launch button"))
+      tab.click("Skip to the end")
+    }
+    :reload => tab.reload()
+  }
+
+  true
+}
+
+fn try_click(tab: BrowserTab, label: Str) -> Bool {
+  if not tab.is_visible(label) or tab.is_disabled(label) { return false }
+  tab.click(label)
+  true
+}
+
+test "in two tabs at random, what a player has wired is theirs until they change it by hand" {
+  set_time_limit(240s)
+  var dice = random.new(each(1, 2)), made = List<Text>(), taken = Set<Move>()
+  tabs = [open_page(), open_page()]
+  for _ in 0..50 {
+    tab = tabs[dice.below(2)]
+    move = Move.all[dice.below(Move.all.size)]
+
+    // Twelve strengths can't overfill the logbook.
+    if not try_move(tab, move, 10 + dice.below(12) * 10, edit made) { continue }
+    taken.add(move)
+
+    // The page either opens with each wiring, or lists it.
+    listed = tab.texts(css(".parts"))
+    for strength in made {
+      expect tab.stored(:local, "wiring") == "\"bearing.steering.{strength}.5\""
+        or listed.has("Bearing → Steering +{strength}%, 0.10 s")
+    }
+  }
+
+  expect taken.size == Move.all.size
 }
