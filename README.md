@@ -57,6 +57,10 @@ A dodge's first turn is to the side that the cheetah isn't on.
 - Checked whenever a saved logbook is read: that it has at most twelve entries, in order and none twice.
 - Tested: that the earlier of two equal runs is the best, and what becomes of a damaged save.
 
+**A wiring that hasn't been run isn't lost to a link, a Refit or another tab.** It's listed under "Set aside", until it's refitted.
+- Proved: the shelf takes in the wiring that it's given, and loses none, apart from those that it's told are accounted for.
+- Tested, in two tabs at random: that every save goes by the shelf, and that only a wiring that's logged, on the board or changed by hand counts as accounted for.
+
 It's also proved that a cheetah has at most six wires, with at most one from any signal to any motor.
 
 Everything else is only tested: the pictures, the words, the controls, saving, and Share, with the dialog that it shows when the clipboard is refused. So is the lesson, that a lone wire from Bearing to Steering misses every gazelle that swerves. The test tries every positive strength, with every delay up to 0.2 s. With a longer delay the cheetah weaves, and sometimes blunders into one.
@@ -68,6 +72,7 @@ Everything else is only tested: the pictures, the words, the controls, saving, a
 - Drift is measured against the horizon, so the cheetah's own turning doesn't count.
 - A wiring always gives the same chase. Between equal scores, the lower total time to tag is better.
 - Changing a wire calls everyone back to their marks. A run is logged once the heat that you're watching has reached its end.
+- Each tab has its own board, and the page opens with the wiring that was saved last in any of them.
 - A damaged saved wiring gives way to the first cheetah's. A logbook that can't be read says so, and the next run sets it aside and starts a new one. In one that can be read, an entry that no run could have made is left out.
 - A saved score that's possible is believed until its wiring is run again, which puts it right. A test pins three wirings' heats, so that a change to the physics is noticed before it makes old scores wrong.
 
@@ -79,7 +84,7 @@ Everything else is only tested: the pictures, the words, the controls, saving, a
 | words/ | Labels, the story of a heat, and the toymaker's advice |
 | paint/ | What's drawn on the canvases |
 | views/ | The markup and its styles |
-| replay.stet, bench.stet | The page's state: the hunt on show and its clock, and the wires being edited |
+| replay.stet, bench.stet, history.stet | The page's state: the hunt on show and its clock, the wires being edited, and the logbook |
 
 The page uses Stet's look, icons, tabs, dialog, toasts, shortcuts and data_table. It leaves out three parts that might have fitted:
 - zoomable, because the camera follows the chase by itself, and repaints at each scale.

@@ -9,6 +9,7 @@ import ./views/heats { Heats }
 import ./views/masthead { BrowserCopier, Copier, Masthead }
 import ./views/note { Note }
 import ./views/runs { Runs }
+import ./views/spares { Spares }
 import ./views/stage { Stage }
 import ./views/timeline { Timeline }
 import ./views/transport { Transport }
@@ -28,6 +29,7 @@ view Page() {
         <Launch/>
         <div class="plate padded"><Board/><Tuner/></div>
         <Note/>
+        <Spares/>
       </section>
       <div class="records"><Commentary/><Runs/></div>
     </div>

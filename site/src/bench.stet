@@ -2,13 +2,18 @@
 import router
 import storage
 import widgets/toasts
+import ./history
 import ./replay
 import ./rules/blueprint
+import ./rules/shelf { Shelf }
 import ./rules/wiring { Route, Wire, Wiring, max_wires }
 
 var chosen: Route? = none
 
 live saved = storage.slot("wiring", blueprint.write(Wiring.straight_aim()))
+live shelf = storage.slot("shelf", Shelf())
+
+pub live spares = @shelf.value.blueprints.filter_map(it => blueprint.parse(it))
 
 pub live wiring = replay.shown.wiring
 
@@ -45,13 +50,25 @@ pub fn cut(route: Route) {
 // An Undo that's still on offer would throw this change away too, so it's withdrawn.
 fn fit_by_hand(changed: Wiring) {
   swap_in.stop()
-  fit(changed)
+  fit(changed, edited: blueprint.write(@wiring))
 }
 
-fn fit(changed: Wiring) {
+// `edited` is the blueprint that the player changed by hand to get these wires, if they did.
+fn fit(changed: Wiring, edited: Text? = none) {
   if changed == @wiring { return }
   replay.line_up(changed)
-  @saved.set(blueprint.write(changed))
+  save(blueprint.write(changed), edited)
+}
+
+// What's saved over may be another tab's work, and not what was on this board. It's set aside
+// unless it's what the player was editing, or the logbook has it.
+fn save(fitted: Text, edited: Text?) {
+  @saved.read_again()
+  replaced = @saved.found
+  var accounted_for = history.book.entries.map(it => it.blueprint) + [fitted]
+  if edited is some(earlier) { accounted_for.push(earlier) }
+  @shelf.change(it => it.restock(replaced, accounted_for))
+  if not @shelf.has_failed { @saved.set(fitted) }
 }
 
 // Replaces all the wires, and offers the old ones back.

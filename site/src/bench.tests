@@ -135,7 +135,8 @@ test "in two tabs at random, what a player has wired is theirs until they change
   set_time_limit(240s)
   var dice = random.new(each(1, 2)), made = List<Text>(), taken = Set<Move>()
   tabs = [open_page(), open_page()]
-  for _ in 0..50 {
+  for turn in 0..200 {
+    if turn >= 50 and taken.size == Move.all.size { break }
     tab = tabs[dice.below(2)]
     move = Move.all[dice.below(Move.all.size)]
 
@@ -152,4 +153,48 @@ test "in two tabs at random, what a player has wired is theirs until they change
   }
 
   expect taken.size == Move.all.size
+}
+
+test "only wires that would be lost are set aside, and they leave the shelf for the logbook" {
+  tab = open_page("/?wires=size.speed.100.5")
+  tab.type("Strength", "50")
+  run_to_the_end(tab)
+  tab.visit("/?wires=drift.tail.100.5")
+  expect tab.count(css("#shelf")) == 0
+
+  tab.click("Refit run 1")
+  expect text_of(tab, "#shelf .parts") == "Drift → Tail +100%, 0.10 s"
+  tab.click("Refit spare 1")
+  run_to_the_end(tab)
+  tab.click("Refit run 1")
+  expect tab.count(css("#shelf")) == 0 and tab.is_visible("Refit run 2")
+}
+
+test "wires that were saved while this tab was frozen are set aside too" {
+  tab = open_page()
+  tab.store(:local, "wiring", `"drift.tail.100.5"`, is_heard: false)
+  tab.type("Strength", "50")
+  expect text_of(tab, "#shelf .parts") == "Drift → Tail +100%, 0.10 s"
+}
+
+test "a full browser keeps the wires that it has, and saves again once there's room" {
+  tab = open_page()
+  add_wire(tab, "Drift", "Tail")
+  tab.set_storage_full(true)
+  tab.visit("/?wires=size.speed.100.5")
+  expect tab.stored(:local, "wiring") == `"bearing.steering.100.5~drift.tail.100.5"`
+
+  tab.set_storage_full(false)
+  tab.type("Strength", "50")
+  tab.reload()
+  expect tab.value("Strength") == "50" and text_of(tab, "#shelf .parts small") == own_wires
+}
+
+test "a damaged shelf shows the wirings that can still be read" {
+  (text, shown) =
+    each((`{"blueprints":["size.sp`, ""), (`{"blueprints":["smell.tail.10.5",""]}`, "None"))
+  tab = open_with_saved("shelf", text)
+  tab.type("Strength", "50")
+  expect text_of(tab, "#shelf .parts") == shown
+  expect tab.stored(:local, "wiring") == `"bearing.steering.50.5"`
 }

@@ -1,14 +1,12 @@
 // The logbook, from which an earlier wiring can be put back.
 import fields
-import storage
 import extra/data_table
 import ../bench
-import ../paint/colors { color_of }
-import ../replay
+import ../history
 import ../rules/blueprint
-import ../rules/logbook { Entry, Logbook }
+import ../rules/logbook { Entry }
 import ../rules/ticks { time_text }
-import ../words/labels { signed_percent }
+import ./parts { Parts }
 
 data Run { number: Int, wires: Text, tags: Int, ticks: Int }
 Run is fields.Fields
@@ -22,15 +20,6 @@ fn run_of(entry: Entry) -> Run {
   }
 }
 
-live book = storage.slot("logbook", Logbook(), from_text: Logbook.read)
-
-task record_run {
-  run while replay.is_settled
-
-  hunt = replay.shown
-  @book.change(it => it.record(hunt))
-}
-
 pub view Runs() {
   live columns = [
     data_table.column("number", "Run", width: 96),
@@ -39,7 +28,7 @@ pub view Runs() {
     data_table.column("ticks", "Time to tag", numeric: true),
     data_table.actions_column("Refit", width: 80),
   ]
-  live runs = @book.value.entries.reversed().map(run_of)
+  live runs = history.book.entries.reversed().map(run_of)
   live table = data_table.table(@runs, run => "{run.number}", @columns)
 
   <section id="logbook" class="plate padded">
@@ -48,7 +37,7 @@ pub view Runs() {
       table={@table}
       label="Logbook"
       empty={
-        if @book.is_unreadable {
+        if history.is_unreadable {
           "The saved logbook couldn't be read. Your next run starts a new one."
         } else {
           "Each wiring that you run to the end is kept here."
@@ -59,7 +48,7 @@ pub view Runs() {
         match field {
           "number" => {
             "{run.number} "
-            if run.tags > 0 and run.number == @book.value.best()?.number {
+            if run.tags > 0 and run.number == history.book.best()?.number {
               <span class="best">"Best"</span>
             }
           }
@@ -76,15 +65,7 @@ pub view Runs() {
 view Wires(run: Run) {
   wiring = blueprint.parse(run.wires) else return
 
-  <div class="parts">
-    if wiring.wires.is_empty() { "None" }
-    for wire in wiring.wires {
-      <small>
-        <span style.color={color_of(wire.route.signal)}>{wire.route.label()}</span>
-        " {signed_percent(wire.strength)}, {time_text(wire.delay)}"
-      </small>
-    }
-  </div>
+  <Parts wiring={wiring}/>
 }
 
 view Refit(run: Run) {

@@ -1,0 +1,2 @@
+.parts { display: flex; flex-wrap: wrap; gap: 0 1rem }
+small { white-space: nowrap }
