@@ -57,3 +57,13 @@ test "an impossible run isn't shown, and a wrong score lasts only until its wiri
   expect text_of(tab, "#logbook td")
     == "1 Best | Bearing → Steering +100%, 0.10 s | 1 | 4.28 s | Refit"
 }
+
+test "a wrong saved score isn't shown, and doesn't take Best from a real one" {
+  entries = [
+    `{"number":1,"blueprint":"bearing.steering.100.5","score":{"tags":1,"ticks":214}}`,
+    `{"number":2,"blueprint":"","score":{"tags":6,"ticks":0}}`,
+  ]
+  tab = open_with_saved("logbook", `{"entries":[` + entries.join(",") + "]}")
+  expect text_of(tab, "#logbook td:first-child") == "2 | 1 Best"
+  expect text_of(tab, "#logbook td:nth-child(3)") == "0 | 1"
+}
