@@ -28,6 +28,10 @@ pub fn Logbook.new() -> Logbook { Logbook {} }
 
 // Reads a saved book, leaving out any entry that no run could have made.
 pub fn Logbook.read(text: Str) -> Logbook? {
+  claim if result is some(book) {
+    every entry in book.entries { is_earned(entry) }
+  }
+
   var book = try json.try_decode<Logbook>(text)
   book.entries.retain(entry => entry.score.is_possible() and is_as_written(entry.blueprint))
   if not book.entries.all(entry => 1 <= entry.number <= max_number) {
@@ -36,6 +40,11 @@ pub fn Logbook.read(text: Str) -> Logbook? {
   }
 
   book
+}
+
+// Whether the entry's score is the one that its wires get.
+spec fn is_earned(entry: Entry) -> Bool {
+  parse(entry.blueprint) is some(wiring) and entry.score == Hunt.played_out(wiring).score()
 }
 
 fn is_as_written(blueprint: Str) -> Bool {

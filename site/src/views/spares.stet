@@ -8,7 +8,9 @@ pub view Spares() {
 
   <section id="shelf" class="plate padded" tabindex="-1">
     <h2>"Set aside"</h2>
-    <p class="muted">"These were replaced before they'd been run. Run one, and it's logged instead."</p>
+    <p class="muted">
+      "These were replaced before they'd been run. Run one, and it's logged instead."
+    </p>
     for index, wiring in bench.spares key index {
       <div class="spare">
         <Parts wiring={wiring}/>
