@@ -49,11 +49,12 @@ A dodge's first turn is to the side that the cheetah isn't on.
 - Tested: that replaying a tag doesn't score it again.
 
 **The score and the logbook's entry belong to the wires on the board.**
-- Proved: releasing the cheetah keeps its wires. Logging a run enters that run's own wires and score, and a run that isn't over is never entered. Wires that the board can make read back the same from a save, a link or an entry, and their order makes no difference to the motors.
+- Proved: releasing the cheetah keeps its wires. Logging a run enters that run's own wires and score, and a run that isn't over is never entered. Every score that's read from a saved logbook is the one that its wires get. Wires that the board can make read back the same from a save, a link or an entry, and their order makes no difference to the motors.
 - Tested, after every event of every page test: that the board has the run's wires, that nothing is scored before a release, and that the score at the end is the whole run's. Two random sessions also compare the score and the logbook on the screen with a plain account of them.
 
 **The logbook holds twelve runs, and never drops the best.**
 - Proved: it has at most twelve entries, and none twice. Logging a run loses no other while there's room. A full book loses one of its two oldest, and not the best unless the new run beats it.
+- Proved: if a saved logbook can be read at all, reading it loses no entry whose wires are written as the page writes them.
 - Checked whenever a saved logbook is read: that it has at most twelve entries, in order and none twice.
 - Tested: that the earlier of two equal runs is the best, and what becomes of a damaged save.
 
@@ -73,8 +74,8 @@ Everything else is only tested: the pictures, the words, the controls, saving, a
 - A wiring always gives the same chase. Between equal scores, the lower total time to tag is better.
 - Changing a wire calls everyone back to their marks. A run is logged once the heat that you're watching has reached its end.
 - Each tab has its own board, and the page opens with the wiring that was saved last in any of them.
-- A damaged saved wiring gives way to the first cheetah's. A logbook that can't be read says so, and the next run sets it aside and starts a new one. In one that can be read, an entry that no run could have made is left out.
-- A saved score that's possible is believed until its wiring is run again, which puts it right. A test pins three wirings' heats, so that a change to the physics is noticed before it makes old scores wrong.
+- A damaged saved wiring gives way to the first cheetah's. A logbook that can't be read says so, and the next run sets it aside and starts a new one. In one that can be read, an entry whose wires the board couldn't have made is left out.
+- A saved score isn't believed. Each logged wiring is run again as the page opens, which took 0.2 s for a full book of slow cheetahs. A test pins three wirings' heats, so that a change to the physics is noticed before it changes old scores.
 
 ## The code
 

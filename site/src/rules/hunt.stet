@@ -52,15 +52,11 @@ pub fn Score.beats(self, other: Score) -> Bool {
   @tags > other.tags or (@tags == other.tags and @ticks < other.ticks)
 }
 
-pub fn Score.is_possible(self) -> Bool {
-  0 <= @tags <= Gazelle.all.size and 0 <= @ticks <= @tags * max_ticks
-}
-
 // The score as it stands at a tick.
 pub fn Hunt.score_at(self, tick: Int) -> Score {
   // The score counts gazelles, so each gives one tag or none.
   claim result.tags == @chases.count(chase => ends_in_a_touch(chase, tick))
-  claim result.tags <= 6 and result.is_possible()
+  claim 0 <= result.tags <= 6 and 0 <= result.ticks <= result.tags * max_ticks
   claim result.ticks
     == @chases.sum(chase => if ends_in_a_touch(chase, tick) { chase.frames.size - 1 } else { 0 })
 

@@ -23,8 +23,7 @@ test "more tags win, and then less time" {
   expect not Score { tags: 2, ticks: 100 }.beats(Score { tags: 2, ticks: 100 })
 }
 
-// Browsers keep these scores in their logbooks, so a change to any chase has to be a deliberate
-// one.
+// A change to any chase changes the scores in players' logbooks, so it has to be a deliberate one.
 test "a wiring's heats take as long as they always have" {
   (wiring, ticks) = each(
     (Wiring(), [219, 187, 191, 239, 250, 276]),

@@ -26,14 +26,24 @@ pub Logbook is Json
 
 pub fn Logbook.new() -> Logbook { Logbook {} }
 
-// Reads a saved book, leaving out any entry that no run could have made.
+// Reads a saved book, leaving out any entry whose wires the board couldn't have made. A saved score
+// may be damaged, or from another version of the page, so each wiring is run again.
 pub fn Logbook.read(text: Str) -> Logbook? {
   claim if result is some(book) {
     every entry in book.entries { is_earned(entry) }
   }
 
+  claim if json.try_decode<Logbook>(text) is some(saved) {
+    result is some(book) and every entry in saved.entries {
+      if is_as_written(entry.blueprint) {
+        any kept in book.entries { kept.blueprint == entry.blueprint }
+      }
+    }
+  }
+
   var book = try json.try_decode<Logbook>(text)
-  book.entries.retain(entry => entry.score.is_possible() and is_as_written(entry.blueprint))
+  book.entries.retain(entry => is_as_written(entry.blueprint))
+  book.entries = book.entries.map(scored_afresh)
   if not book.entries.all(entry => 1 <= entry.number <= max_number) {
     book.entries =
       List.filled_by(book.entries.size, at => Entry { ..book.entries[at], number: at + 1 })
@@ -45,6 +55,11 @@ pub fn Logbook.read(text: Str) -> Logbook? {
 // Whether the entry's score is the one that its wires get.
 spec fn is_earned(entry: Entry) -> Bool {
   parse(entry.blueprint) is some(wiring) and entry.score == Hunt.played_out(wiring).score()
+}
+
+fn scored_afresh(entry: Entry) -> Entry {
+  wiring = parse(entry.blueprint) else panic("an unreadable blueprint should have been left out")
+  Entry { ..entry, score: Hunt.played_out(wiring).score() }
 }
 
 fn is_as_written(blueprint: Str) -> Bool {
@@ -108,7 +123,6 @@ fn Logbook.enter(edit self, blueprint: Str, score: Score) {
 
   claim every at, entry in old @entries { at < 2 or not is_new or @entries.has(entry) }
 
-  // The saved score may be damaged, or from another version of the page, so the fresh one wins.
   if @entries.find_where(entry => entry.blueprint == blueprint) is some(at) {
     @entries[at].score = score
     return

@@ -72,19 +72,17 @@ test "a saved book isn't read if it's cut short, too long, out of order or has a
   expect Logbook.read(text) is none
 }
 
-test "an entry that no run could have made is left out, and the others are kept" {
-  damaged = each(
-    run_of(4, "smell.tail.100.5"),
-    run_of(4, "size.speed.10.5~bearing.steering.100.5"),
-    run_of(4, "", tags: 7),
-    run_of(4, "", tags: -1),
-    run_of(4, "", tags: Int.max_value()),
-    run_of(4, "", ticks: -1),
-    run_of(4, "", ticks: 501),
-  )
-  (before, after) =
-    (run_of(3, "size.speed.10.5"), run_of(5, "size.speed.20.5", tags: 6, ticks: 3000))
+test "an entry whose wires the board couldn't have made is left out, and the others are kept" {
+  damaged = run_of(4, each("smell.tail.100.5", "size.speed.10.5~bearing.steering.100.5"))
+  (before, after) = (run_of(3, "bearing.steering.100.5"), run_of(5, "", tags: 0, ticks: 0))
   expect Logbook.read(saved([before, damaged, after]))?.entries == [before, after]
+}
+
+test "a wrong saved score is put right, however wrong it is" {
+  (tags, ticks) =
+    each((7, 214), (-1, 214), (Int.max_value(), 214), (1, -1), (1, 501), (6, 0), (1, 213))
+  damaged = run_of(4, "bearing.steering.100.5", tags: tags, ticks: ticks)
+  expect Logbook.read(saved([damaged]))?.entries == [run_of(4, "bearing.steering.100.5")]
 }
 
 test "a book with an absurd run number is numbered again, and can still be added to" {

@@ -45,17 +45,16 @@ test "a logbook that can't be read says so, and is set aside for a new one" {
   expect tab.stored(:local, "logbook.unread") == cut_short
 }
 
-test "an impossible run isn't shown, and a wrong score lasts only until its wiring is run" {
+test "a run with impossible wires isn't shown, and a wrong score is put right at once" {
   entries = [
     `{"number":1,"blueprint":"bearing.steering.100.5","score":{"tags":5,"ticks":500}}`,
-    `{"number":2,"blueprint":"","score":{"tags":99,"ticks":-5}}`,
+    `{"number":2,"blueprint":"smell.tail.100.5","score":{"tags":99,"ticks":-5}}`,
   ]
   tab = open_with_saved("logbook", `{"entries":[` + entries.join(",") + "]}")
-  expect text_of(tab, "#logbook td")
-    == "1 Best | Bearing → Steering +100%, 0.10 s | 5 | 10.00 s | Refit"
+  row = "1 Best | Bearing → Steering +100%, 0.10 s | 1 | 4.28 s | Refit"
+  expect text_of(tab, "#logbook td") == row
   run_to_the_end(tab)
-  expect text_of(tab, "#logbook td")
-    == "1 Best | Bearing → Steering +100%, 0.10 s | 1 | 4.28 s | Refit"
+  expect text_of(tab, "#logbook td") == row
 }
 
 test "a wrong saved score isn't shown, and doesn't take Best from a real one" {
