@@ -1,3 +1,4 @@
+import ../rules/gazelles { Gazelle }
 import ../rules/helpers { wire, wired }
 import ../rules/hunt { Hunt }
 import ../rules/wiring { Wire }
@@ -41,4 +42,16 @@ test "a finding names what happened" {
   expect finding_of(sliding)
     .starts_with("After Dusty's first dodge it skidded for {time_text(ticks)}")
   expect finding_of(sliding).ends_with("she left its field of view.")
+}
+
+test "aiming isn't blamed when nothing aims, or when she never swerves" {
+  (gazelle, wires) = each(
+    (Gazelle.hook, [wire(:off_center, :tail, -200, delay: 16)][..]),
+    (
+      Gazelle.dash,
+      [wire(:bearing, :steering, 130, delay: 17), wire(:bearing, :speed, -140, delay: 13)][..],
+    ),
+  )
+  expect finding_of(Chase.played_out(gazelle, wired(wires)))
+    .starts_with("After {gazelle.label}'s first dodge")
 }
