@@ -55,3 +55,29 @@ test "aiming isn't blamed when nothing aims, or when she never swerves" {
   expect finding_of(Chase.played_out(gazelle, wired(wires)))
     .starts_with("After {gazelle.label}'s first dodge")
 }
+
+// Most wirings never get near her, so some of these start from one that does.
+test "all that a finding says is borne out by the wires and the tracks" (
+  gazelle: Gazelle,
+  has_aim: Bool,
+  wires: List<Wire>,
+) {
+  wiring = wired(if has_aim { follow(:aim) + wires } else { wires })
+  chase = Chase.played_out(gazelle, wiring)
+  (frames, finding) = (chase.frames, finding_of(chase))
+  (first, last) = (frames[0], frames[frames.size - 1])
+  dodged = frames[(frames.find_where(it => it.plan.move != :flee) else frames.size)..]
+
+  expect finding.starts_with("It tagged") == (last.gap() <= 1.0)
+  if finding.contains("never got near") { expect dodged.is_empty() }
+  if finding.contains("Aiming at") {
+    expect wiring.wires.any(it => it.route.label() == "Bearing → Steering" and it.strength > 0)
+    expect frames.any(it => not it.gazelle.heading.is_near(first.gazelle.heading, 1e-9))
+  }
+
+  skids = dodged.count(it => it.cheetah.push.is_skidding)
+  if finding.contains("grip to spare") { expect skids == 0 }
+  if finding.contains("skidded") { expect finding.contains("skidded for {time_text(skids)}") }
+  if finding.contains("left its field of view") { expect last.sighting is none }
+  if finding.contains("spring ran down") { expect frames.size == 501 }
+}
