@@ -14,8 +14,9 @@ pub fn finding_of(chase: Chase) -> Text {
   dodge = chase.frames.find_where(it => it.plan.move != :flee)
     else return "It never got near enough to make {name} dodge."
 
-  if not feeds(chase.cheetah.wiring, :drift, :steering)
-      and head_start(chase, dodge) is some(ticks) {
+  // A gazelle that only bolts seems to slide too, if the cheetah weaves.
+  has_turned = chase.frames[dodge].plan.move != :bolt
+  if has_turned and only_aims(chase.cheetah.wiring) and head_start(chase, dodge) is some(ticks) {
     return "{name} was sliding sideways {time_text(ticks)} before her bearing showed it. "
       + "Aiming at where she is means turning too late."
   }
@@ -32,6 +33,11 @@ pub fn finding_of(chase: Chase) -> Text {
   }
 
   "After {name}'s first dodge it skidded for {time_text(skidding)} in all, and {ending}."
+}
+
+// Whether it steers toward where she is, and not toward where she's going.
+fn only_aims(wiring: Wiring) -> Bool {
+  feeds(wiring, :bearing, :steering) and not feeds(wiring, :drift, :steering)
 }
 
 // By how many ticks the drift became plain before the bearing did, counting from a dodge.
