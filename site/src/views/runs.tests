@@ -66,3 +66,14 @@ test "a wrong saved score isn't shown, and doesn't take Best from a real one" {
   expect text_of(tab, "#logbook td:first-child") == "2 | 1 Best"
   expect text_of(tab, "#logbook td:nth-child(3)") == "0 | 1"
 }
+
+test "sorted by time, a run that tagged nobody isn't the quickest" {
+  tab = open_page()
+  run_to_the_end(tab)
+  tab.click("Cut Bearing → Steering")
+  run_to_the_end(tab)
+  add_wire(tab, "Drift", "Steering")
+  run_to_the_end(tab)
+  tab.click("Time to tag")
+  expect text_of(tab, "#logbook td:nth-child(4)") == "4.28 s | 14.78 s | –"
+}
