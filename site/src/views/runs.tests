@@ -1,5 +1,7 @@
+import json
 import test_tabs { css }
 import ../player { add_wire, open_page, open_with_saved, run_to_the_end, text_of, wires_of }
+import ../rules/hunt { Score }
 
 with test_tabs
 
@@ -76,4 +78,19 @@ test "sorted by time, a run that tagged nobody isn't the quickest" {
   run_to_the_end(tab)
   tab.click("Time to tag")
   expect text_of(tab, "#logbook td:nth-child(4)") == "4.28 s | 14.78 s | –"
+}
+
+test "each column sorts either way by the numbers that it shows, with any dash last" {
+  blueprints = ["drift.steering.100.5", "", "bearing.steering.100.5", "size.tail.10.5"]
+  entries =
+    List.filled_by(4, at => Entry { number: at + 8, blueprint: blueprints[at], score: Score {} })
+  tab = open_with_saved("logbook", "\{\"entries\":{json.encode(entries)}}")
+  for (label, column) in [("Run", 1), ("Tags", 3), ("Time to tag", 4)] {
+    for direction in [1.0, -1.0] {
+      tab.click(label)
+      cells = tab.texts(css("#logbook td:nth-child({column})"))
+      ranks = cells.map(it => it.cut(' ').0.to_float().map(n => n * direction) else F64.infinity())
+      expect ranks.size == 4 and ranks == ranks.sorted()
+    }
+  }
 }
