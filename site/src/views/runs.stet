@@ -8,7 +8,8 @@ import ../rules/logbook { Entry }
 import ../rules/ticks { time_text }
 import ./parts { Parts }
 
-data Run { number: Int, wires: Text, tags: Int, ticks: Int }
+// A run that tagged nobody has no time, and not a time of zero, which would sort as the quickest.
+data Run { number: Int, wires: Text, tags: Int, ticks: Int? }
 Run is fields.Fields
 
 fn run_of(entry: Entry) -> Run {
@@ -16,7 +17,7 @@ fn run_of(entry: Entry) -> Run {
     number: entry.number,
     wires: entry.blueprint,
     tags: entry.score.tags,
-    ticks: entry.score.ticks,
+    ticks: if entry.score.tags > 0 { entry.score.ticks } else { none },
   }
 }
 
@@ -54,7 +55,7 @@ pub view Runs() {
           }
           "wires" => <Wires run={run}/>
           "tags" => "{run.tags}"
-          "ticks" => if run.tags == 0 { "–" } else { {time_text(run.ticks)} }
+          "ticks" => if run.ticks is some(ticks) { {time_text(ticks)} } else { "–" }
           else => <Refit run={run}/>
         }
       }
