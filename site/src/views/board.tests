@@ -90,3 +90,11 @@ test "changing a wire during a replay calls everyone back to their marks" {
   expect text_of(tab, "#time") == "0.00 s" and text_of(tab, "#score") == "0 of 6 tagged"
   expect tab.is_visible("Release the cheetah")
 }
+
+test "on a phone, Off-center's name takes one line, like the others" {
+  tab = open_page()
+  tab.resize(360, 640)
+  run_to_the_end(tab)
+  names = tab.bounding_boxes(css(".terminal b"))
+  expect names[4].height.is_near(names[0].height, 0.5)
+}
