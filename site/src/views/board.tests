@@ -98,3 +98,23 @@ test "on a phone, Off-center's name takes one line, like the others" {
   names = tab.bounding_boxes(css(".terminal b"))
   expect names[4].height.is_near(names[0].height, 0.5)
 }
+
+fn expect_words_inside_terminals(tab: BrowserTab) {
+  boxes = tab.bounding_boxes(css(".terminal"))
+  for at, words in tab.bounding_boxes(css(".terminal b, .terminal small")) {
+    box = boxes[at / 2]
+    expect box.x <= words.x and words.x + words.width <= box.x + box.width
+    expect box.y <= words.y and words.y + words.height <= box.y + box.height
+  }
+}
+
+test "in a window of any width, each terminal's name and reading stay inside it" {
+  tab = open_page()
+  for is_released in [false, true] {
+    if is_released { run_to_the_end(tab) }
+    for width in [320, 344, 360, 375, 390, 414, 700, 1000, 1600] {
+      tab.resize(width, 700)
+      expect_words_inside_terminals(tab)
+    }
+  }
+}
