@@ -8,7 +8,7 @@ path { fill: none }
 .bead { fill: currentColor; stroke: currentColor; stroke-width: 1.5 }
 .bead.negative { fill: var(--well) }
 
-small { color: var(--muted-foreground); font-size: 0.72rem; white-space: nowrap }
+small { color: var(--muted-foreground); font-size: 0.82em }
 
 /* The bar grows from the middle of the terminal's lower edge. */
 .meter {
