@@ -59,6 +59,9 @@ pub fn line_up(wiring: Wiring) {
 }
 
 pub fn release() {
+  // The proof follows the page's state only as far as the scroll, which is the last step.
+  claim before bring_into_view() { @shown.wiring == old @shown.wiring and @shown.is_over() }
+
   work_out_hunt()
   play_from_start()
 }

@@ -50,6 +50,7 @@ pub type Chase {
     obeys(@cheetah.wiring.orders(@cheetah.seen[..tick]), @gazelle, @frames[tick - 1], @frames[tick])
   }
   // Each of the gazelle's plans follows from the frames before it, whatever the wiring is.
+  claim identical(@frames[0].plan, Plan { aim: start_of(@gazelle).heading, pace: @gazelle.pace })
   claim every tick in 1..@frames.size {
     identical(@frames[tick].plan, choose_plan(@gazelle, @frames[..tick]))
   }

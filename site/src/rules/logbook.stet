@@ -100,6 +100,16 @@ pub fn Logbook.record(edit self, hunt: Hunt) {
     @entries.has(best) or hunt.score().beats(best.score) or best.blueprint == write(hunt.wiring)
   }
 
+  // No other run is lost while there's room, and a full book loses just one of its two oldest.
+  spec is_new = every entry in old @entries { entry.blueprint != write(hunt.wiring) }
+  claim every at, entry in old @entries {
+    @entries.has(entry)
+      or entry.blueprint == write(hunt.wiring)
+      or (is_new and old @entries.size == 12 and at < 2)
+  }
+
+  claim @entries.size >= old @entries.size
+
   if hunt.is_over() { @enter(write(hunt.wiring), hunt.score()) }
 }
 
