@@ -9,6 +9,12 @@ It's a web page, written in Stet. Stet's pages are experimental, and this one ha
     stet prove
     stet release        # writes the site to site/dist
 
+## Questions for the owner
+
+- **Should a lone Bearing → Steering wire ever tag a gazelle that swerves?** The brief says that aiming straight overshoots every swerve. With a delay of 0.28 s or more the cheetah weaves, and blunders into one in 31 of the 1,900 heats that such a wire can run. +200% at 0.32 s tags Ziggy, Hook and Whirl. Ending the Delay slider at 0.26 s would stop that, but saves and links with longer delays could no longer be read.
+- **Should a tag need the cheetah to see her?** It's enough to come within a meter, and about one tag in fourteen is of a gazelle that's out of view at that moment.
+- **Should a touch between two ticks count?** The gap is measured fifty times a second. In 5 of 36,000 random heats it dipped under a meter between ticks, by under 2 mm, and the heat was a miss.
+
 ## How to play
 
 1. **Release the cheetah.** It runs one heat against each gazelle. Choose a gazelle to watch hers.
@@ -31,7 +37,7 @@ The proofs are about calls that return. That nothing panics is only tested. Dist
 
 **Each gazelle chooses her dodge from the chase so far.**
 - Proved: her plan at each tick is a function of who she is and of the frames before it. It uses no chance, and nothing about the wires. She plans her dodges just as the table says. Each of her strides is taken by that tick's plan.
-- Tested: that keeping to a plan brings her to its aim and pace, that her track turns to the side that she chose, that Dash's is straight and Whirl's circle is tight, how the closing speed is measured, and that nobody dodges a cheetah that turns away.
+- Tested: the paces that she plans, through three wirings' times, that keeping to a plan brings her to its aim and pace, that her track turns to the side that she chose, that Dash's is straight and Whirl's circle is tight, how the closing speed is measured, and that nobody dodges a cheetah that turns away.
 
 | | Dodges when the cheetah is | By |
 |-|-|-|
@@ -45,11 +51,11 @@ The proofs are about calls that return. That nothing panics is only tested. Dist
 A dodge's first turn is to the side that the cheetah isn't on.
 
 **Each gazelle contributes at most one tag.**
-- Proved: a run has one heat for each gazelle, and each is run to its end with that run's wires. A heat ends at its first touch, which is coming within a meter. The score is the number of gazelles that were touched, and its time is the sum of theirs.
+- Proved: a run has one heat for each gazelle, and each is run to its end with that run's wires. A heat ends at its first touch, which is being within a meter at a tick. The score is the number of gazelles that were touched, and its time is the sum of theirs.
 - Tested: that replaying a tag doesn't score it again.
 
 **The score and the logbook's entry belong to the wires on the board.**
-- Proved: releasing the cheetah keeps its wires. Logging a run enters that run's own wires and score, and a run that isn't over is never entered. Every score that's read from a saved logbook is the one that its wires get. Wires that the board can make read back the same from a save, a link or an entry, and their order makes no difference to the motors.
+- Proved: releasing the cheetah keeps its wires. Logging a run enters that run's own wires and score, and a run that isn't over is never entered. Every score that's read from a saved logbook is the one that its wires get. Wires whose strengths are in steps of 10%, as the slider's are, read back the same from a save, a link or an entry, and their order makes no difference to the motors.
 - Tested, after every event of every page test: that the board has the run's wires, that nothing is scored before a release, and that the score at the end is the whole run's. Two random sessions also compare the score and the logbook on the screen with a plain account of them.
 
 **The logbook holds twelve runs, and never drops the best.**
@@ -64,7 +70,7 @@ A dodge's first turn is to the side that the cheetah isn't on.
 
 It's also proved that a cheetah has at most six wires, with at most one from any signal to any motor.
 
-Everything else is only tested: the pictures, the words, the controls, saving, and Share, with the dialog that it shows when the clipboard is refused. So is the lesson, that a lone wire from Bearing to Steering misses every gazelle that swerves. The test tries every positive strength, with every delay up to 0.2 s. With a longer delay the cheetah weaves, and sometimes blunders into one.
+Everything else is only tested: the pictures, the words, the causes that the toymaker gives for a miss, the controls, saving, and Share, with the dialog that it shows when the clipboard is refused. So is the lesson, that a lone wire from Bearing to Steering misses every gazelle that swerves. The test tries every positive strength, with every delay up to 0.2 s.
 
 ## What the brief left open
 
