@@ -12,7 +12,7 @@ It's a web page, written in Stet. Stet's pages are experimental, and this one ha
 ## Questions for the owner
 
 - **Should a lone Bearing → Steering wire ever tag a gazelle that swerves?** The brief says that aiming straight overshoots every swerve. With a delay of 0.28 s or more the cheetah weaves, and blunders into one in 31 of the 1,900 heats that such a wire can run. +200% at 0.32 s tags Ziggy, Hook and Whirl. Ending the Delay slider at 0.26 s would stop that, but saves and links with longer delays could no longer be read.
-- **Should a tag need the cheetah to see her?** It's enough to come within a meter, and about one tag in fourteen is of a gazelle that's out of view at that moment.
+- **Should a tag need the cheetah to see her?** It's enough to come within a meter, and with random wirings about one tag in fourteen is of a gazelle that's out of view at that moment.
 - **Should a touch between two ticks count?** The gap is measured fifty times a second. In 5 of 36,000 random heats it dipped under a meter between ticks, by under 2 mm, and the heat was a miss.
 
 ## How to play
@@ -64,7 +64,7 @@ A dodge's first turn is to the side that the cheetah isn't on.
 - Checked whenever a saved logbook is read: that it has at most twelve entries, in order and none twice.
 - Tested: that the earlier of two equal runs is the best, and what becomes of a damaged save.
 
-**A wiring that hasn't been run isn't lost to a link, a Refit or another tab.** It's listed under "Set aside", until it's refitted.
+**A wiring that hasn't been run isn't lost to a link, a Refit or another tab.** It's listed under "Set aside", until it's on the board again.
 - Proved: the shelf takes in the wiring that it's given, and loses none, apart from those that it's told are accounted for.
 - Tested, in two tabs at random: that every save goes by the shelf, and that only a wiring that's logged, on the board or changed by hand counts as accounted for.
 
@@ -93,7 +93,7 @@ Everything else is only tested: the pictures, the words, the causes that the toy
 | views/ | The markup and its styles |
 | replay.stet, bench.stet, history.stet | The page's state: the hunt on show and its clock, the wires being edited, and the logbook |
 
-The page uses Stet's look, icons, tabs, dialog, toasts, shortcuts and data_table. It leaves out three parts that might have fitted:
+The page uses Stet's look, icons, tabs, dialog, toasts, shortcuts and data_table. The few wirings that are set aside are a plain list, with nothing to sort. It leaves out three parts that might have fitted:
 - zoomable, because the camera follows the chase by itself, and repaints at each scale.
 - panes, because the workbench needs just one width.
 - tooltips, because each terminal says what it's for on its face, where a finger can read it too.
