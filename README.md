@@ -9,12 +9,6 @@ It's a web page, written in Stet. Stet's pages are experimental, and this one ha
     stet prove
     stet release        # writes the site to site/dist
 
-## Questions for the owner
-
-- **Should a lone Bearing → Steering wire ever tag a gazelle that swerves?** The brief says that aiming straight overshoots every swerve. With a delay of 0.28 s or more the cheetah weaves, and blunders into one in 31 of the 1,900 heats that such a wire can run. +200% at 0.32 s tags Ziggy, Hook and Whirl. Ending the Delay slider at 0.26 s would stop that, but saves and links with longer delays could no longer be read.
-- **Should a tag need the cheetah to see her?** It's enough to come within a meter, and with random wirings about one tag in fourteen is of a gazelle that's out of view at that moment.
-- **Should a touch between two ticks count?** The gap is measured fifty times a second. In 5 of 36,000 random heats it dipped under a meter between ticks, by under 2 mm, and the heat was a miss.
-
 ## How to play
 
 1. **Release the cheetah.** It runs one heat against each gazelle. Choose a gazelle to watch hers.
@@ -54,11 +48,23 @@ A dodge's first turn is to the side that the cheetah isn't on.
 - Proved: a run has one heat for each gazelle, and each is run to its end with that run's wires. A heat ends at its first touch, which is being within a meter at a tick. The score is the number of gazelles that were touched, and its time is the sum of theirs.
 - Tested: that replaying a tag doesn't score it again.
 
+**A tag is being within a meter at a tick,** and there are fifty ticks a second. The cheetah needn't see her. A graze between two ticks isn't a tag.
+
+**The Delay slider runs from 0.04 to 0.40 s,** though from 0.28 s a lone Bearing → Steering wire weaves, and now and then blunders into a gazelle that swerves.
+
+**Every release also runs the herd,** with the same wires. All six gazelles start from fixed marks on one plain. Each dodges by her own rule, watched or not, and between dodges heads back to run with the others. They don't collide. Any untagged gazelle within a meter is tagged, once, and winds down to a stop. The chase ends when all six are tagged, at 30 s, or after 1.2 s with no untagged gazelle in view.
+
+**In the herd, all five signals come from one untagged gazelle in view, or all are zero.** The board chooses which: the Nearest, the one most Straight ahead, or Locked on, which keeps the one it has until she's tagged or out of view, and then takes the nearest. Ties go by the tabs' order. Drift and Looming are zero on the first tick with a different gazelle, so no signal is measured from one to another. What's already in a wire still arrives.
+
+**That choice is part of the wiring, and makes no difference to the six heats.** Changing it is like changing a wire. Old saves and links mean Nearest.
+
+**The herd has its own score,** which is never added to the heats'. More tags win, and then the earlier last tag.
+
 **The score and the logbook's entry belong to the wires on the board.**
 - Proved: releasing the cheetah keeps its wires. Logging a run enters that run's own wires and score, and a run that isn't over is never entered. Every score that's read from a saved logbook is the one that its wires get. Wires whose strengths are in steps of 10%, as the slider's are, read back the same from a save, a link or an entry, and their order makes no difference to the motors.
 - Tested, after every event of every page test: that the board has the run's wires, that nothing is scored before a release, and that the score at the end is the whole run's. Two random sessions also compare the score and the logbook on the screen with a plain account of them.
 
-**The logbook holds twelve runs, and never drops the best.**
+**The logbook holds twelve runs, and never drops the best for the heats or the best for the herd.** A full book drops its oldest run that is neither.
 - Proved: it has at most twelve entries, and none twice. Logging a run loses no other while there's room. A full book loses one of its two oldest, and not the best unless the new run beats it.
 - Proved: if a saved logbook can be read at all, reading it loses no entry whose wires are written as the page writes them.
 - Checked whenever a saved logbook is read: that it has at most twelve entries, in order and none twice.
@@ -74,7 +80,6 @@ Everything else is only tested: the pictures, the words, the causes that the toy
 
 ## What the brief left open
 
-- The gazelles are chased in separate heats, which are shown side by side, and not as a herd.
 - A heat ends at a tag, after 10 s, or when the gazelle has been out of view for 1.2 s.
 - Drift is measured against the horizon, so the cheetah's own turning doesn't count.
 - A wiring always gives the same chase. Between equal scores, the lower total time to tag is better.
