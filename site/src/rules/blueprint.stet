@@ -1,4 +1,7 @@
 // A wiring as text, to save or to put in a link, such as "bearing.steering.100.5~drift.tail.-80.2".
+// Any focus but Nearest goes first, as in "locked_on~bearing.steering.100.5". So a blueprint from
+// before there was a choice means Nearest, and is still written the same.
+import ./focus { Focus }
 import ./sight { Signal }
 import ./wiring { Delay, Motor, Route, Strength, Wire, Wiring, strength_step }
 
@@ -6,6 +9,12 @@ part blueprint_proofs
 
 // The same wires give the same text, in whatever order they were added.
 pub fn write(wiring: Wiring) -> Text {
+  wires = write_wires(wiring)
+  if wiring.focus == :nearest { return wires }
+  if wires.is_empty() { wiring.focus.name } else { "{wiring.focus.name}~{wires}" }
+}
+
+fn write_wires(wiring: Wiring) -> Text {
   claim result.bytes == in_order(wiring).map(spelling).join("~")
 
   in_order(wiring).map(write_wire).join("~")
@@ -21,6 +30,13 @@ fn write_wire(wire: Wire) -> Text {
 
 // Gives none for anything that couldn't have been made on the board.
 pub fn parse(text: Str) -> Wiring? {
+  (first, rest) = text.cut('~')
+  focus = Focus.from_name(first) else return parse_wires(text)
+  (try parse_wires(rest else "")).with_focus(focus)
+}
+
+fn parse_wires(text: Str) -> Wiring? {
+  claim if result is some(wiring) { wiring.focus == :nearest }
   claim if text.is_empty() { result == Wiring() }
   claim every meant: List<Wire> {
     if spells(text.parts('~'), meant) and fits_the_board(meant) { result?.wires == meant }

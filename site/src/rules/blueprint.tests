@@ -1,11 +1,21 @@
 import ./helpers { wired }
 
-test "a blueprint reads back as the same wires" (wires: List<Wire>) {
-  wiring = wired(wires.map(wire => Wire { ..wire, strength: wire.strength / 10 * 10 }))
+test "a blueprint reads back as the same wires and focus" (wires: List<Wire>, focus: Focus) {
+  wiring =
+    wired(wires.map(wire => Wire { ..wire, strength: wire.strength / 10 * 10 })).with_focus(focus)
   read_back = parse(write(wiring)) else panic("it should be readable")
-  expect read_back.wires.size == wiring.wires.size
+  expect read_back.wires.size == wiring.wires.size and read_back.focus == focus
   expect wiring.wires.all(wire => read_back.wires.has(wire))
-  expect write(wired(wiring.wires.reversed())) == write(wiring)
+  expect write(wired(wiring.wires.reversed()).with_focus(focus)) == write(wiring)
+}
+
+test "a blueprint with no focus means Nearest, and any other focus goes first" {
+  (text, wiring) = each(
+    ("bearing.steering.100.5", Wiring.straight_aim()),
+    ("locked_on~bearing.steering.100.5", Wiring.straight_aim().with_focus(:locked_on)),
+    ("straight_ahead", Wiring().with_focus(:straight_ahead)),
+  )
+  expect parse(text) == wiring and write(wiring) == text
 }
 
 test "a blueprint can't make a cheetah that the board couldn't" {
@@ -18,6 +28,9 @@ test "a blueprint can't make a cheetah that the board couldn't" {
     "drift.tail.100",
     "smell.tail.100.5",
     "drift.tail.100.5~drift.tail.100.5",
+    "locked~drift.tail.100.5",
+    "locked_on~straight_ahead",
+    "locked_on~drift.tail.100",
     seven[..],
   )
   expect parse(text) is none

@@ -4,7 +4,9 @@ part of blueprint
 pub proof fn reads_back(wiring: Wiring) {
   require every wire in wiring.wires { wire.strength % 10 == 0 }
 
-  claim parse(write(wiring)) is some(found) and is_permutation(found.wires, wiring.wires)
+  claim parse(write(wiring)) is some(found)
+    and is_permutation(found.wires, wiring.wires)
+    and found.focus == wiring.focus
 
   spec sorted = in_order(wiring)
   if sorted.size > 0 {

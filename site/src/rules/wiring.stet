@@ -1,4 +1,5 @@
 // The wires that a player runs from the cheetah's eyes to its motors. They're all the brain it has.
+import ./focus { Focus }
 import ./sight { Level, Signal, Signals, full_level }
 
 pub table Motor | label: Str {
@@ -33,7 +34,8 @@ pub fn Wire.carried(self, seen: [Signals], age: Size) -> Int {
 // What is coming out of its far end.
 pub fn Wire.output(self, seen: [Signals]) -> Int { @carried(seen, @delay) }
 
-pub type Wiring { pub readonly wires: List<Wire> = [] }
+// `focus` chooses which gazelle of a herd the wires are told about.
+pub type Wiring { pub readonly wires: List<Wire> = [], pub readonly focus: Focus = :nearest }
   claim @wires.size <= max_wires
   claim every later in 0..@wires.size {
     every earlier in 0..later { @wires[earlier].route != @wires[later].route }
@@ -46,6 +48,8 @@ pub fn Wiring.straight_aim() -> Wiring {
   Wiring { wires: [Wire { route: Route { signal: :bearing, motor: :steering } }] }
 }
 
+pub fn Wiring.with_focus(self, focus: Focus) -> Wiring { Wiring { ..self, focus } }
+
 pub fn Wiring.on(self, route: Route) -> Wire? { @wires.first_where(wire => wire.route == route) }
 
 // Adds the wire, or replaces the one on its route. Returns false if there's no room for it.
@@ -54,6 +58,7 @@ pub fn Wiring.connect(edit self, wire: Wire) -> Bool {
   claim if result { @wires.has(wire) } else { identical(self, old self) }
   claim every other in old @wires { other.route == wire.route or @wires.has(other) }
   claim every other in @wires { other == wire or (old @wires).has(other) }
+  claim @focus == old @focus
 
   if @wires.find_where(other => other.route == wire.route) is some(at) {
     @wires[at] = wire
@@ -68,6 +73,7 @@ pub fn Wiring.connect(edit self, wire: Wire) -> Bool {
 pub fn Wiring.cut(edit self, route: Route) {
   claim every wire in @wires { wire.route != route and (old @wires).has(wire) }
   claim every wire in old @wires { wire.route == route or @wires.has(wire) }
+  claim @focus == old @focus
 
   at = @wires.find_where(wire => wire.route == route) else return
   _ = @wires.remove(at)
