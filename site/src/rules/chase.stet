@@ -17,7 +17,7 @@ pub const reach = 1.0
 pub const max_ticks = 10 * ticks_per_second
 
 // It gives up after this many ticks without a sight of her.
-const patience = 60
+pub const patience = 60
 
 pub type Ending = tagged | lost | wound_down
 

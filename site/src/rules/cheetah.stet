@@ -52,6 +52,17 @@ pub fn Cheetah.watch(edit self, prey: Vector) {
   @sighting = sighting
 }
 
+// The same for a gazelle that it wasn't watching a tick ago, or for nobody. It forgets its last
+// look first, so that no signal is measured from one gazelle to another.
+pub fn Cheetah.watch_afresh(edit self, prey: Vector?) {
+  claim identical(@sighting, if prey is some(place) { look(old @body, place) } else { none })
+  claim @seen == old @seen + [Signals.between(none, @sighting)]
+  claim identical(self, Cheetah { ..old self, sighting: @sighting, seen: @seen })
+
+  @sighting = none
+  if prey is some(place) { @watch(place) } else { @seen.push(Signals {}) }
+}
+
 pub fn Cheetah.orders(self) -> Orders { @wiring.orders(@seen) }
 
 // Runs for one tick, as the wires say.

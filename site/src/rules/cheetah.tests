@@ -49,3 +49,20 @@ test "the speed motor sets a pace from 6 to 18 meters a second" {
   lure(edit cheetah, 60.0, 200)
   expect cheetah.body.speed.is_near(pace, 0.01)
 }
+
+test "turning from Dash to Hook blanks Drift and Looming for a tick, but not what's in a wire" {
+  var cheetah = Cheetah(wired([wire(:bearing, :steering, 100)]))
+  for _ in 0..10 { cheetah.watch(Vector.toward((-40.0).to_radians()) * 8.0) }
+
+  var steering = List<Int>()
+  for tick in 0..6 {
+    hook = Vector.toward((5.0 + 0.5 * F64(tick)).to_radians()) * (12.0 - 0.1 * F64(tick))
+    if tick == 0 { cheetah.watch_afresh(hook) } else { cheetah.watch(hook) }
+    steering.push(cheetah.orders().steering)
+  }
+
+  // She fills 0.12484 and then 0.12588 radians, and half a degree a tick is 0.436 radians a second.
+  expect cheetah.seen[10] == Signals { bearing: 67, size: 250 }
+  expect cheetah.seen[11] == Signals { bearing: 73, drift: 436, size: 252, looming: 105 }
+  expect steering == [-533, -533, -533, -533, -533, 67]
+}

@@ -19,7 +19,12 @@ type Situation { gazelle: Gazelle, tick: Int, now: Frame }
 pub fn choose_plan(gazelle: Gazelle, so_far: [Frame]) -> Plan {
   require so_far.size >= 1
 
-  situation = Situation { gazelle, tick: so_far.size - 1, now: so_far[so_far.size - 1] }
+  plan_after(gazelle, so_far.size - 1, so_far[so_far.size - 1])
+}
+
+// Her last plan is in the frame, so the latest frame is all of the chase that she needs.
+pub fn plan_after(gazelle: Gazelle, tick: Size, now: Frame) -> Plan {
+  situation = Situation { gazelle, tick, now }
   change = match gazelle {
     :dash => situation.bolt()
     :ziggy => situation.zigzag()

@@ -37,6 +37,23 @@ pub table dust_of(gazelle: Gazelle) -> List<Patch> {
   :fibber => [patch(17.0, 4.0, 4.0), patch(28.0, -11.0, 3.5), patch(68.0, -6.0, 6.0)]
 }
 
+// In the herd they're strung out ahead of the cheetah, and all face the same way as it does.
+pub table herd_mark_of(gazelle: Gazelle) -> Runner {
+  :dash   => Runner(Vector { x: 13.0, y: -1.0 }, 0.0)
+  :ziggy  => Runner(Vector { x: 10.0, y: -2.0 }, 0.0)
+  :hook   => Runner(Vector { x: 17.0, y: -2.0 }, 0.0)
+  :whirl  => Runner(Vector { x: 29.0, y: -4.0 }, 0.0)
+  :dusty  => Runner(Vector { x: 25.0, y: 1.0 }, 0.0)
+  :fibber => Runner(Vector { x: 21.0, y: 6.0 }, 0.0)
+}
+
+// The patches go on for as far as the herd can run.
+pub const herd_dust: List<Patch> = [
+  patch(24.0, -9.0, 4.0), patch(46.0, 8.0, 6.0), patch(52.0, 12.0, 4.0), patch(74.0, -5.0, 6.0),
+  patch(80.0, -10.0, 4.0), patch(104.0, 9.0, 6.0), patch(128.0, -4.0, 5.0), patch(134.0, -9.0, 4.0),
+  patch(160.0, 7.0, 7.0), patch(190.0, -7.0, 6.0), patch(220.0, 5.0, 6.0), patch(250.0, -6.0, 5.0),
+]
+
 pub fn surface_at(dust: [Patch], place: Vector) -> Surface {
   claim (result == :dust) == any it in dust { (place - it.center).length() < it.radius }
 
