@@ -1,5 +1,4 @@
-import ./helpers { wire, wired }
-import ./gazelles { Patch }
+import ./helpers { angle_from, expect_level, expect_within_grip, wire, wired }
 import ./vector { Vector }
 import ./wiring { Wire }
 
@@ -12,15 +11,6 @@ test "a chase ends in a tag, a lost gazelle or a spent spring" {
   timid =
     Chase.played_out(:dash, wired([wire(:bearing, :steering, 100), wire(:size, :speed, -200)]))
   expect timid.ending() == :wound_down and timid.last_tick() == 500
-}
-
-// This measures a track as a surveyor would, without the pushes that the runners report.
-fn expect_within_grip(track: [Vector], dust: [Patch]) {
-  for at in 1..track.size - 1 {
-    acceleration = (track[at + 1] - track[at] * 2.0 + track[at - 1]).length() / (0.02 * 0.02)
-    is_on_dust = dust.any(patch => (patch.center - track[at]).length() < patch.radius)
-    expect acceleration <= (if is_on_dust { 6.0 } else { 14.0 }) + 1e-6
-  }
 }
 
 test "no track bends or quickens more than the ground under it allows" (
@@ -46,15 +36,6 @@ test "a chase records a sighting just when the gazelle is inside the cone" (
 test "a tag comes at the first tick within a meter" {
   chase = Chase.played_out(:dash, Wiring.straight_aim())
   expect chase.at(chase.last_tick()).gap() <= 1.0 < chase.at(chase.last_tick() - 1).gap()
-}
-
-// The angle from one line to another, worked out without turn_between.
-fn angle_from(one: Vector, other: Vector) -> F64 {
-  (one.x * other.y - one.y * other.x).atan2(one.x * other.x + one.y * other.y)
-}
-
-fn expect_level(level: Int, share: F64) {
-  expect F64(level).is_near(share.clamp(-1.0, 1.0) * 1000.0, 0.501)
 }
 
 test "the signals are what the tracks show" (gazelle: Gazelle, wires: List<Wire>) {

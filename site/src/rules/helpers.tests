@@ -1,4 +1,6 @@
+import ./gazelles { Patch }
 import ./sight { Signal }
+import ./vector { Vector }
 import ./wiring { Delay, Motor, Route, Strength, Wire, Wiring }
 
 pub fn wire(signal: Signal, motor: Motor, strength: Strength, delay: Delay = 5) -> Wire {
@@ -20,4 +22,27 @@ pub fn champion() -> Wiring {
     wire(:drift, :tail, 150),
     wire(:size, :speed, 50, delay: 2),
   ])
+}
+
+// The same with a brake, which tags five of the herd.
+pub fn herder() -> Wiring {
+  wired(champion().wires + [wire(:off_center, :speed, -100)])
+}
+
+// This measures a track as a surveyor would, without the pushes that the runners report.
+pub fn expect_within_grip(track: [Vector], dust: [Patch]) {
+  for at in 1..track.size - 1 {
+    acceleration = (track[at + 1] - track[at] * 2.0 + track[at - 1]).length() / (0.02 * 0.02)
+    is_on_dust = dust.any(patch => (patch.center - track[at]).length() < patch.radius)
+    expect acceleration <= (if is_on_dust { 6.0 } else { 14.0 }) + 1e-6
+  }
+}
+
+// The angle from one line to another, worked out without turn_between.
+pub fn angle_from(one: Vector, other: Vector) -> F64 {
+  (one.x * other.y - one.y * other.x).atan2(one.x * other.x + one.y * other.y)
+}
+
+pub fn expect_level(level: Int, share: F64) {
+  expect F64(level).is_near(share.clamp(-1.0, 1.0) * 1000.0, 0.501)
 }

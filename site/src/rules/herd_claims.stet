@@ -1,0 +1,114 @@
+// What's true of every tick of a chase of the herd.
+part of herd
+
+spec fn has_everyone(members: [Member]) -> Bool {
+  members.size == 6 and every at in 0..6 { Int(members[at].gazelle) == at }
+}
+
+spec fn is_as_recorded(cheetah: Cheetah, frame: HerdFrame) -> Bool {
+  identical(frame.cheetah, cheetah.body)
+    and identical(frame.tail, cheetah.tail)
+    and identical(frame.sighting, cheetah.sighting)
+}
+
+spec fn starts(wiring: Wiring, first: HerdFrame, signals: Signals) -> Bool {
+  identical(first.cheetah, Runner(Vector {}, 0.0))
+    and first.tail == 0.0
+    and (every member in first.members { identical(member, Member(member.gazelle)) })
+    and picks(wiring, none, first)
+    and signals == Signals.between(none, first.sighting)
+}
+
+// The cheetah only does as its wires say. Each gazelle runs by the tick before, in which there's
+// nothing of the wires or of who's watched, and is then tagged if she's within reach.
+spec fn runs(orders: Orders, tick: Int, before: HerdFrame, after: HerdFrame) -> Bool {
+  require tick >= 1 and before.members.size == 6 and after.members.size == 6
+
+  surface = surface_at(herd_dust, before.cheetah.position)
+  identical((after.cheetah, after.tail), obey(orders, before.cheetah, before.tail, surface))
+    and every at in 0..6 {
+      moved = before.members[at].run(tick - 1, before.cheetah, before.members)
+      identical(after.members[at], moved.met_by(after.cheetah, tick))
+    }
+}
+
+// The last look only counts if it was at the same gazelle.
+spec fn watches(wiring: Wiring, before: HerdFrame, after: HerdFrame, signals: Signals) -> Bool {
+  require after.members.size == 6
+
+  last_look = if after.watched == before.watched { before.sighting } else { none }
+  picks(wiring, before.watched, after) and signals == Signals.between(last_look, after.sighting)
+}
+
+// It watches the gazelle that its focus chooses, and the sighting is of her.
+spec fn picks(wiring: Wiring, had: Gazelle?, frame: HerdFrame) -> Bool {
+  require frame.members.size == 6
+
+  frame.watched == wiring.focus.choose(frame.cheetah, frame.members.map(it => it.place()), had)
+    and match frame.watched {
+      some(gazelle) =>
+        identical(frame.sighting, look(frame.cheetah, frame.members[Int(gazelle)].body.position))
+      none => frame.sighting is none
+    }
+}
+
+// All five signals are of one untagged gazelle in view, or all are zero. Whatever is compared with
+// the tick before is compared with the same gazelle.
+pub proof fn signals_are_of_one_gazelle(herd: Herd, tick: Int) {
+  require 0 <= tick < herd.frames.size
+
+  spec now = herd.frames[tick]
+  claim if now.watched is none { herd.cheetah.seen[tick] == Signals {} }
+  claim if now.watched is some(gazelle) {
+    her = now.members[Int(gazelle)]
+    is_same = tick > 0 and herd.frames[tick - 1].watched == gazelle
+    last_look = if is_same { look_at(gazelle, herd.frames[tick - 1]) } else { none }
+    her.tagged_at is none
+      and is_in_view(now.cheetah, her.body.position)
+      and herd.cheetah.seen[tick] == Signals.between(last_look, look_at(gazelle, now))
+  }
+
+  // It's never blind while there's someone to watch.
+  claim every member in now.members {
+    if member.tagged_at is none and is_in_view(now.cheetah, member.body.position) {
+      now.watched is not none
+    }
+  }
+}
+
+spec fn look_at(gazelle: Gazelle, frame: HerdFrame) -> Sighting? {
+  require frame.members.size == 6
+
+  look(frame.cheetah, frame.members[Int(gazelle)].body.position)
+}
+
+// Every animal takes exactly one stride a tick, on the surface that's under it.
+pub proof fn everyone_keeps_within_grip(herd: Herd, tick: Int) {
+  require 1 <= tick < herd.frames.size
+
+  spec before = herd.frames[tick - 1]
+  spec after = herd.frames[tick]
+  claim strides(before.cheetah, after.cheetah)
+  claim every at in 0..6 { strides(before.members[at].body, after.members[at].body) }
+}
+
+spec fn strides(before: Runner, after: Runner) -> Bool {
+  is_one_stride(before, after, surface_at(herd_dust, before.position))
+}
+
+// A gazelle is tagged at her first tick within a meter. No later touch changes that.
+pub proof fn is_tagged_at_first_touch(herd: Herd, gazelle: Gazelle, tick: Int) {
+  require 0 <= tick < herd.frames.size
+
+  spec tagged_at = herd.frames[tick].members[Int(gazelle)].tagged_at
+  claim if tagged_at is some(at) { 1 <= at <= tick and touches(herd.frames[at], gazelle) }
+  claim every earlier in 1..(tagged_at else tick + 1) { not touches(herd.frames[earlier], gazelle) }
+
+  if tick > 0 { is_tagged_at_first_touch(herd, gazelle, tick - 1) }
+}
+
+spec fn touches(frame: HerdFrame, gazelle: Gazelle) -> Bool {
+  require frame.members.size == 6
+
+  (frame.members[Int(gazelle)].body.position - frame.cheetah.position).length() <= 1.0
+}
