@@ -39,12 +39,12 @@ pub table dust_of(gazelle: Gazelle) -> List<Patch> {
 
 // In the herd they're strung out ahead of the cheetah, and all face the same way as it does.
 pub table herd_mark_of(gazelle: Gazelle) -> Runner {
-  :dash   => Runner(Vector { x: 13.0, y: -1.0 }, 0.0)
-  :ziggy  => Runner(Vector { x: 10.0, y: -2.0 }, 0.0)
-  :hook   => Runner(Vector { x: 17.0, y: -2.0 }, 0.0)
-  :whirl  => Runner(Vector { x: 29.0, y: -4.0 }, 0.0)
-  :dusty  => Runner(Vector { x: 25.0, y: 1.0 }, 0.0)
-  :fibber => Runner(Vector { x: 21.0, y: 6.0 }, 0.0)
+  :dash   => Runner(Vector { x: 22.0, y: 7.0 }, 0.0)
+  :ziggy  => Runner(Vector { x: 16.0, y: 0.0 }, 0.0)
+  :hook   => Runner(Vector { x: 38.0, y: -5.0 }, 0.0)
+  :whirl  => Runner(Vector { x: 33.0, y: -6.0 }, 0.0)
+  :dusty  => Runner(Vector { x: 27.0, y: 5.0 }, 0.0)
+  :fibber => Runner(Vector { x: 10.0, y: -1.0 }, 0.0)
 }
 
 // The patches go on for as far as the herd can run.

@@ -3,9 +3,14 @@ import ./focus { Focus }
 import ./helpers { angle_from, champion, expect_level, expect_within_grip, herder, wire, wired }
 import ./wiring { Wire }
 
-test "the first cheetah tags one, four good wires tag three at most, and a fifth makes it five" {
-  (wiring, tags) =
-    each((Wiring.straight_aim(), [1, 1, 1]), (champion(), [3, 2, 3]), (herder(), [5, 2, 5]))
+// The ticket allows the first cheetah two tags at most, and the heats' champion five.
+test "no wires tag nobody, the first cheetah two, the champion three, and with a brake five" {
+  (wiring, tags) = each(
+    (Wiring(), [0, 0, 0]),
+    (Wiring.straight_aim(), [2, 0, 2]),
+    (champion(), [3, 3, 3]),
+    (herder(), [5, 5, 5]),
+  )
   expect Focus.all.map(focus => Herd.played_out(wiring.with_focus(focus)).score().tags) == tags
 }
 

@@ -10,10 +10,10 @@ import ./vector { Vector }
 const travel = Vector { x: 7.5, y: 0.0 }
 
 // A gazelle within this many meters of the middle of the others is running with them.
-const elbow_room = 5.0
+const elbow_room = 7.0
 
 // For each meter further off, she heads back this many meters a second faster, up to a limit.
-const homing = 0.5
+const homing = 0.3
 const fastest_homing = 4.0
 
 // She can hurry this much above the pace that she planned, or the slower ones could never catch up.
