@@ -1,7 +1,6 @@
 // The hunt that's on show, and the clock that plays it.
 import ./paint/camera { pull_back_ticks }
 import ./paint/pose { tick_of }
-import ./rules/chase { max_ticks }
 import ./rules/gazelles { Gazelle }
 import ./rules/hunt { Hunt, Score }
 import ./rules/ticks { tick_seconds }
@@ -113,7 +112,7 @@ fn set_clock(to: F64) {
   @clock = to
 
   // Nobody has to wait for the other heats once the one that they're watching is over.
-  @revealed = if @tick == @heat.last_tick() { max_ticks } else { max(@revealed, @tick) }
+  @revealed = if @tick == @heat.last_tick() { @shown.last_tick() } else { max(@revealed, @tick) }
 }
 
 task play {

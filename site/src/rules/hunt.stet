@@ -1,30 +1,41 @@
-// One release of the cheetah: a heat against each gazelle, all on one clock, and their score.
+// One release of the cheetah: a heat against each gazelle and a chase of the herd, all on one
+// clock.
 import json { Json }
 import ./chase { Chase, is_touch, max_ticks }
 import ./gazelles { Gazelle }
+import ./herd { Herd }
 import ./wiring { Wiring }
 
-pub type Hunt { pub readonly wiring: Wiring, pub readonly chases: List<Chase> }
+pub type Hunt {
+  pub readonly wiring: Wiring,
+  pub readonly chases: List<Chase>,
+  pub readonly herd: Herd,
+}
   // There's one chase for each gazelle.
   claim @chases.size == Gazelle.all.size
   claim every at in 0..@chases.size { Int(@chases[at].gazelle) == at }
-  // Every heat is run with the hunt's own wires.
+  // Every heat is run with the hunt's own wires, and so is the herd.
   claim every chase in @chases { chase.cheetah.wiring == @wiring }
-  // No heat is left half run, or left out.
-  claim @chases.all(chase => chase.ending() is not none)
-    or every chase in @chases { chase.frames.size == 1 }
+  claim @herd.cheetah.wiring == @wiring
+  // None of them is left half run, or left out.
+  claim (@chases.all(chase => chase.ending() is not none) and @herd.ending() is not none)
+    or (@herd.frames.size == 1 and every chase in @chases { chase.frames.size == 1 })
 
 // Everyone at their marks.
 pub fn Hunt.new(wiring: Wiring) -> Hunt {
   claim result.wiring == wiring and result.last_tick() == 0
 
-  Hunt { wiring, chases: Gazelle.all.map(gazelle => Chase(gazelle, wiring)) }
+  Hunt { wiring, chases: Gazelle.all.map(gazelle => Chase(gazelle, wiring)), herd: Herd(wiring) }
 }
 
 pub fn Hunt.played_out(wiring: Wiring) -> Hunt {
   claim result.wiring == wiring and result.is_over()
 
-  Hunt { wiring, chases: Gazelle.all.map(gazelle => Chase.played_out(gazelle, wiring)) }
+  Hunt {
+    wiring,
+    chases: Gazelle.all.map(gazelle => Chase.played_out(gazelle, wiring)),
+    herd: Herd.played_out(wiring),
+  }
 }
 
 pub fn Hunt.chase_of(self, gazelle: Gazelle) -> read Chase {
@@ -35,14 +46,18 @@ pub fn Hunt.chase_of(self, gazelle: Gazelle) -> read Chase {
 
 pub fn Hunt.last_tick(self) -> Int {
   claim every chase in @chases { chase.frames.size - 1 <= result }
-  claim any chase in @chases { chase.frames.size - 1 == result }
+  claim @herd.last_tick() <= result
+  claim @herd.last_tick() == result or any chase in @chases { chase.frames.size - 1 == result }
 
-  @chases.map(chase => chase.last_tick()).max() else 0
+  max(@chases.map(chase => chase.last_tick()).max() else 0, @herd.last_tick())
 }
 
-pub fn Hunt.is_over(self) -> Bool { @chases.all(chase => chase.ending() is not none) }
+pub fn Hunt.is_over(self) -> Bool {
+  @chases.all(chase => chase.ending() is not none) and @herd.ending() is not none
+}
 
-// `ticks` adds up how long the tags took, and settles a tie.
+// `ticks` settles a tie. For the heats it adds up how long the tags took, and for the herd it's the
+// tick of the last tag.
 pub data Score { tags: Int = 0, ticks: Int = 0 }
 pub Score is Json
 
@@ -52,7 +67,7 @@ pub fn Score.beats(self, other: Score) -> Bool {
   @tags > other.tags or (@tags == other.tags and @ticks < other.ticks)
 }
 
-// The score as it stands at a tick.
+// The heats' score as it stands at a tick. The herd has its own.
 pub fn Hunt.score_at(self, tick: Int) -> Score {
   // The score counts gazelles, so each gives one tag or none.
   claim result.tags == @chases.count(chase => ends_in_a_touch(chase, tick))
@@ -79,11 +94,12 @@ pub fn Hunt.score(self) -> Score {
   @score_at(@last_tick())
 }
 
-// Once the last heat is over, the score on show is the one that the logbook keeps.
+// Once the last chase is over, the scores on show are the ones that the logbook keeps.
 pub proof fn score_settles(hunt: Hunt, tick: Int) {
   require tick >= hunt.last_tick()
 
   claim hunt.score_at(tick) == hunt.score()
+  claim hunt.herd.score_at(tick) == hunt.herd.score()
 }
 
 spec fn has_a_touch(chase: Chase) -> Bool {

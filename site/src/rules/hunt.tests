@@ -1,4 +1,6 @@
+import ./focus { Focus }
 import ./helpers { champion, wire, wired }
+import ./wiring { Wire }
 
 test "each idea earns another tag" {
   aim = wire(:bearing, :steering, 100)
@@ -24,11 +26,17 @@ test "more tags win, and then less time" {
 }
 
 // A change to any chase changes the scores in players' logbooks, so it has to be a deliberate one.
-test "a wiring's heats take as long as they always have" {
+test "a wiring's heats take as long as they always have, whatever its focus" (focus: Focus) {
   (wiring, ticks) = each(
     (Wiring(), [219, 187, 191, 239, 250, 276]),
     (Wiring.straight_aim(), [214, 192, 184, 194, 278, 369]),
     (champion(), [175, 121, 114, 124, 169, 189]),
   )
-  expect Hunt.played_out(wiring).chases.map(it => it.last_tick()) == ticks
+  expect Hunt.played_out(wiring.with_focus(focus)).chases.map(it => it.last_tick()) == ticks
+}
+
+test "the focus changes no frame of any heat" (wires: List<Wire>, gazelle: Gazelle) {
+  wiring = wired([wire(:bearing, :steering, 100)] + wires)
+  focused = wiring.with_focus(each(Focus.straight_ahead, :locked_on))
+  expect Chase.played_out(gazelle, focused).frames == Chase.played_out(gazelle, wiring).frames
 }

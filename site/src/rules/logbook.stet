@@ -8,8 +8,15 @@ const max_entries = 12
 // A saved book that has counted past this starts again from 1, long before a number could overflow.
 const max_number = 1_000_000_000
 
-pub data Entry { number: Int, blueprint: Text, score: Score }
+// `score` is the heats'. A save from before the herd has no `herd`, and gets one as it's read.
+pub data Entry { number: Int, blueprint: Text, score: Score, herd: Score = Score {} }
 pub Entry is Json
+
+pub type Contest = heats | herd
+
+pub fn Entry.score_in(self, contest: Contest) -> Score {
+  if contest == :heats { @score } else { @herd }
+}
 
 // The oldest entry is first.
 pub type Logbook { pub readonly entries: List<Entry> = [] }
@@ -52,72 +59,104 @@ pub fn Logbook.read(text: Str) -> Logbook? {
   book
 }
 
-// Whether the entry's score is the one that its wires get.
+// Whether the entry's scores are the ones that its wires get.
 spec fn is_earned(entry: Entry) -> Bool {
-  parse(entry.blueprint) is some(wiring) and entry.score == Hunt.played_out(wiring).score()
+  parse(entry.blueprint) is some(wiring)
+    and entry.score == Hunt.played_out(wiring).score()
+    and entry.herd == Hunt.played_out(wiring).herd.score()
 }
 
 fn scored_afresh(entry: Entry) -> Entry {
   wiring = parse(entry.blueprint) else panic("an unreadable blueprint should have been left out")
-  Entry { ..entry, score: Hunt.played_out(wiring).score() }
+  hunt = Hunt.played_out(wiring)
+  Entry { ..entry, score: hunt.score(), herd: hunt.herd.score() }
 }
 
 fn is_as_written(blueprint: Str) -> Bool {
   parse(blueprint) is some(wiring) and write(wiring) == blueprint
 }
 
-// The earliest entry that no other beats.
-pub fn Logbook.best(self) -> Entry? {
-  claim (result is none) == @entries.is_empty()
+// The earliest entry that no other beats. A run that tagged nobody isn't a best.
+pub fn Logbook.best(self, contest: Contest) -> Entry? {
+  claim (result is none) == every entry in @entries { entry.score_in(contest).tags <= 0 }
   claim if result is some(best) {
-    @entries.has(best) and every other in @entries { not other.score.beats(best.score) }
+    any at in 0..@entries.size { @entries[at] == best and is_best(@entries, at, contest) }
   }
 
-  var leader = try @entries.first()
-  for entry in @entries {
-    if entry.score.beats(leader.score) { leader = entry }
-  }
-
-  leader
+  @entries[try best_among(@entries, contest)]
 }
 
-// This is the only way in, so an entry's wires and its score are those of one finished hunt.
+spec fn is_best(entries: [Entry], at: Int, contest: Contest) -> Bool {
+  require 0 <= at < entries.size
+
+  score = entries[at].score_in(contest)
+  score.tags > 0
+    and (every earlier in 0..at { score.beats(entries[earlier].score_in(contest)) })
+    and every later in at..entries.size { not entries[later].score_in(contest).beats(score) }
+}
+
+fn best_among(entries: [Entry], contest: Contest) -> Size? {
+  claim (result is none) == every entry in entries { entry.score_in(contest).tags <= 0 }
+  claim if result is some(best) { best < entries.size }
+  claim every at in 0..entries.size { (result == at) == is_best(entries, at, contest) }
+
+  if entries.is_empty() { return none }
+  var leader: Size = 0
+  for at, entry in entries {
+    if entry.score_in(contest).beats(entries[leader].score_in(contest)) { leader = at }
+  }
+
+  if entries[leader].score_in(contest).tags > 0 { leader } else { none }
+}
+
+// This is the only way in, so an entry's wires and its scores are those of one finished hunt.
 pub fn Logbook.record(edit self, hunt: Hunt) {
   claim if hunt.is_over() {
-    any entry in @entries {
-      entry.blueprint == write(hunt.wiring) and entry.score == hunt.score()
-    }
+    any entry in @entries { is_of(entry, hunt) }
   } else {
     identical(self, old self)
   }
 
-  claim every entry in @entries {
-    (old @entries).has(entry)
-      or (entry.blueprint == write(hunt.wiring) and entry.score == hunt.score())
-  }
+  claim every entry in @entries { (old @entries).has(entry) or is_of(entry, hunt) }
 
-  claim if old @best() is some(best) {
+  // Each best stays until it's beaten.
+  claim if old @best(:heats) is some(best) {
     @entries.has(best) or hunt.score().beats(best.score) or best.blueprint == write(hunt.wiring)
   }
 
-  // No other run is lost while there's room, and a full book loses just one of its two oldest.
+  claim if old @best(:herd) is some(best) {
+    @entries.has(best) or hunt.herd.score().beats(best.herd) or best.blueprint == write(hunt.wiring)
+  }
+
+  // No other run is lost while there's room, and a full book loses just one of its three oldest.
   spec is_new = every entry in old @entries { entry.blueprint != write(hunt.wiring) }
   claim every at, entry in old @entries {
     @entries.has(entry)
       or entry.blueprint == write(hunt.wiring)
-      or (is_new and old @entries.size == 12 and at < 2)
+      or (is_new and old @entries.size == 12 and at < 3)
   }
 
   claim @entries.size >= old @entries.size
 
-  if hunt.is_over() { @enter(write(hunt.wiring), hunt.score()) }
+  if hunt.is_over() {
+    @enter(write(hunt.wiring), hunt.score(), herd: hunt.herd.score())
+  }
+}
+
+spec fn is_of(entry: Entry, hunt: Hunt) -> Bool {
+  entry.blueprint == write(hunt.wiring)
+    and entry.score == hunt.score()
+    and entry.herd == hunt.herd.score()
 }
 
 // A wiring always scores the same, so it's only entered once. A full book makes room by forgetting
-// its oldest entry that isn't the best.
-fn Logbook.enter(edit self, blueprint: Str, score: Score) {
+// an entry.
+fn Logbook.enter(edit self, blueprint: Str, score: Score, herd: Score = Score {}) {
   spec is_new = every entry in old @entries { entry.blueprint != blueprint }
-  claim any entry in @entries { entry.blueprint == blueprint and entry.score == score }
+  claim any entry in @entries {
+    entry.blueprint == blueprint and entry.score == score and entry.herd == herd
+  }
+
   claim @entries.size == if is_new { min(old @entries.size + 1, 12) } else { old @entries.size }
 
   // No other entry is made up or altered, and none is lost while there's room.
@@ -126,23 +165,34 @@ fn Logbook.enter(edit self, blueprint: Str, score: Score) {
     every entry in old @entries { entry.blueprint == blueprint or @entries.has(entry) }
   }
 
-  // The best stays until it's beaten, and only one of the two oldest can go.
-  claim if old @best() is some(best) {
+  // Each best stays until it's beaten, and only one of the three oldest can go.
+  claim if old @best(:heats) is some(best) {
     best.blueprint == blueprint or score.beats(best.score) or @entries.has(best)
   }
 
-  claim every at, entry in old @entries { at < 2 or not is_new or @entries.has(entry) }
+  claim if old @best(:herd) is some(best) {
+    best.blueprint == blueprint or herd.beats(best.herd) or @entries.has(best)
+  }
+
+  claim every at, entry in old @entries { at < 3 or not is_new or @entries.has(entry) }
 
   if @entries.find_where(entry => entry.blueprint == blueprint) is some(at) {
-    @entries[at].score = score
+    @entries[at] = Entry { ..@entries[at], score, herd }
     return
   }
 
-  number = (@entries.last()?.number else 0) + 1
-  if @entries.size == max_entries {
-    is_oldest_best = @best() == @entries[0] and not score.beats(@entries[0].score)
-    _ = @entries.remove(if is_oldest_best { 1 } else { 0 })
-  }
+  newest = Entry { number: (@entries.last()?.number else 0) + 1, blueprint, score, herd }
+  if @entries.size == max_entries { _ = @entries.remove(oldest_to_spare(@entries + [newest])) }
+  @entries.push(newest)
+}
 
-  @entries.push(Entry { number, blueprint, score })
+// The first entry that's neither best.
+fn oldest_to_spare(entries: [Entry]) -> Size {
+  require entries.size >= 3
+
+  claim result < 3 and not is_best(entries, result, :heats) and not is_best(entries, result, :herd)
+  claim every at in 0..result { is_best(entries, at, :heats) or is_best(entries, at, :herd) }
+
+  (heats, herd) = (best_among(entries, :heats), best_among(entries, :herd))
+  if heats != 0 and herd != 0 { 0 } else if heats != 1 and herd != 1 { 1 } else { 2 }
 }

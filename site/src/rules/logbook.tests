@@ -6,8 +6,8 @@ test "a hunt is entered once it has been run, and not while it's at its marks" {
   book.record(Hunt(Wiring.straight_aim()))
   expect book.entries.is_empty()
   book.record(Hunt.played_out(Wiring.straight_aim()))
-  score = Score { tags: 1, ticks: 214 }
-  expect book.entries == [Entry { number: 1, blueprint: "bearing.steering.100.5", score }]
+  (score, herd) = (Score { tags: 1, ticks: 214 }, Score { tags: 2, ticks: 367 })
+  expect book.entries == [Entry { number: 1, blueprint: "bearing.steering.100.5", score, herd }]
 }
 
 test "a full book keeps its best entry and the latest ones" {
@@ -19,18 +19,51 @@ test "a full book keeps its best entry and the latest ones" {
   expect book.entries.map(it => it.number) == [2, 10, 11, 12, 13, 14, 15, 16, 17, 18, 19, 20]
 }
 
-test "no score that was ever recorded beats the book's best" (scores: List<Score>) {
+test "no tagging score that was ever recorded beats either best" (scores: List<(Score, Score)>) {
   var book = Logbook()
-  for run, score in scores { book.enter("wiring {run}", score) }
-  expect scores.all(score => book.best() is some(best) and not score.beats(best.score))
+  for run, (heats, herd) in scores { book.enter("wiring {run}", heats, herd: herd) }
+  for (heats, herd) in scores {
+    if heats.tags > 0 {
+      expect book.best(:heats) is some(best) and not heats.beats(best.score)
+    }
+
+    if herd.tags > 0 {
+      expect book.best(:herd) is some(best) and not herd.beats(best.herd)
+    }
+  }
+}
+
+// Run 1 is the best for the heats, and run 2 for the herd.
+fn full_book() -> Logbook {
+  var book = Logbook()
+  for run in 1..=12 {
+    (heats, herd) = (if run == 1 { 4 } else { 1 }, if run == 2 { 4 } else { 1 })
+    book.enter("wiring {run}", Score { tags: heats }, herd: Score { tags: herd })
+  }
+
+  book
+}
+
+test "a full book drops its oldest run that's neither best, once the new run is counted" {
+  (heats, herd, dropped) = each((1, 1, 3), (4, 4, 3), (5, 1, 1), (1, 5, 2), (5, 5, 1))
+  var book = full_book()
+  book.enter("newest", Score { tags: heats }, herd: Score { tags: herd })
+  expect book.entries.map(it => it.number)
+    == List.filled_by(13, at => at + 1).filter(it => it != dropped)
+}
+
+test "a run that tagged nobody isn't a best, and isn't kept as one" {
+  var book = Logbook()
+  for run in 1..=13 { book.enter("wiring {run}", Score {}) }
+  expect book.best(:heats) is none and book.best(:herd) is none and book.entries[0].number == 2
 }
 
 test "the earlier of two equal runs is the best, and the oldest goes once it's beaten" {
   var book = Logbook()
   for run in 1..=13 { book.enter("wiring {run}", Score { tags: 1, ticks: 200 }) }
-  expect book.best()?.number == 1 and book.entries[1].number == 3
+  expect book.best(:heats)?.number == 1 and book.entries[1].number == 3
   book.enter("quicker", Score { tags: 1, ticks: 199 })
-  expect book.best()?.number == 14 and book.entries[0].number == 3
+  expect book.best(:heats)?.number == 14 and book.entries[0].number == 3
 }
 
 test "running a wiring again puts a wrong score right, and keeps its place" {
@@ -42,7 +75,8 @@ test "running a wiring again puts a wrong score right, and keeps its place" {
 }
 
 fn run_of(number: Int, blueprint: Str, tags: Int = 1, ticks: Int = 214) -> Entry {
-  Entry { number, blueprint, score: Score { tags, ticks } }
+  herd = if tags == 0 { Score {} } else { Score { tags: 2, ticks: 367 } }
+  Entry { number, blueprint, score: Score { tags, ticks }, herd }
 }
 
 fn saved(entries: List<Entry>) -> Text { "\{\"entries\":{json.encode(entries)}}" }
@@ -83,6 +117,13 @@ test "a wrong saved score is put right, however wrong it is" {
     each((7, 214), (-1, 214), (Int.max_value(), 214), (1, -1), (1, 501), (6, 0), (1, 213))
   damaged = run_of(4, "bearing.steering.100.5", tags: tags, ticks: ticks)
   expect Logbook.read(saved([damaged]))?.entries == [run_of(4, "bearing.steering.100.5")]
+}
+
+test "a herd's score that's missing, as in an old save, or wrong, is the one that the wires earn" {
+  herd = each("", `,"herd":{"tags":6,"ticks":1}`)
+  entry = `{"number":4,"blueprint":"bearing.steering.100.5","score":{"tags":1,"ticks":214}` + herd
+  expect Logbook.read(`{"entries":[` + entry + "}]}")?.entries
+    == [run_of(4, "bearing.steering.100.5")]
 }
 
 test "a book with an absurd run number is numbered again, and can still be added to" {

@@ -49,7 +49,7 @@ pub view Runs() {
         match field {
           "number" => {
             "{run.number} "
-            if run.tags > 0 and run.number == history.book.best()?.number {
+            if run.number == history.book.best(:heats)?.number {
               <span class="best">"Best"</span>
             }
           }
