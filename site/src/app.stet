@@ -5,6 +5,7 @@ import ./replay
 import ./rules/gazelles { Gazelle }
 import ./views/board { Board }
 import ./views/commentary { Commentary }
+import ./views/focus_switch { FocusSwitch }
 import ./views/heats { Heats }
 import ./views/masthead { BrowserCopier, Copier, Masthead }
 import ./views/note { Note }
@@ -27,7 +28,7 @@ view Page() {
       </section>
       <section class="bench" aria-label="The workbench">
         <Launch/>
-        <div class="plate padded"><Board/><Tuner/></div>
+        <div class="plate padded"><Board/><FocusSwitch/><Tuner/></div>
         <Note/>
         <Spares/>
       </section>

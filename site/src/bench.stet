@@ -5,6 +5,7 @@ import widgets/toasts
 import ./history
 import ./replay
 import ./rules/blueprint
+import ./rules/focus { Focus }
 import ./rules/shelf { Shelf }
 import ./rules/wiring { Route, Wire, Wiring, max_wires }
 
@@ -45,6 +46,10 @@ pub fn cut(route: Route) {
   var changed = copy @wiring
   changed.cut(route)
   fit_by_hand(changed)
+}
+
+pub fn set_focus(focus: Focus) {
+  if focus != @wiring.focus { fit_by_hand(@wiring.with_focus(focus)) }
 }
 
 // An Undo that's still on offer would throw this change away too, so it's withdrawn.

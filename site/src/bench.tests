@@ -62,7 +62,7 @@ test "two tabs write in the same logbook, and neither disturbs the other's wires
   first.click("Skip to the end")
   second.click("Skip to the end")
   expect wires_of(first) == ["Bearing → Steering"]
-  expect text_of(second, "#logbook td:first-child") == "2 Best | 1"
+  expect text_of(second, "#logbook td:first-child") == "2 Best heats | 1 Best herd"
 }
 
 const own_wires = "Bearing → Steering +100%, 0.10 s | Drift → Tail +100%, 0.10 s"

@@ -3,8 +3,10 @@ import random
 import test_tabs { BrowserTab, css }
 import ./player { add_wire, open_page, text_of, watch_heat, wires_of }
 import ./rules/chase { Chase }
+import ./rules/focus { Focus }
 import ./rules/gazelles { Gazelle }
 import ./rules/helpers { wire, wired }
+import ./rules/herd { Herd }
 import ./rules/wiring { Wire }
 
 with test_tabs
@@ -17,13 +19,14 @@ const spares = [
   wire(:drift, :tail, 150),
 ]
 
-type Step = solder | cut | release | finish | watch | refit | refit_and_undo | reload
+type Step = solder | cut | focus | release | finish | watch | refit | refit_and_undo | reload
 type Stage = at_marks | running | finished
 
 data Account {
   wires: List<Wire> = [spares[0]],
+  focus: Focus = :nearest,
   stage: Stage = :at_marks,
-  logged: List<List<Wire>> = [],
+  logged: List<(List<Wire>, Focus)> = [],
 }
 
 fn Account.rewire(edit self, wires: List<Wire>) {
@@ -47,6 +50,11 @@ fn Account.try_step(edit self, tab: BrowserTab, step: Step, choice: Int) -> Bool
       tab.click("Cut {spare.route.label()}")
       @rewire(others)
     }
+    :focus => {
+      focus = Focus.all[choice % 3]
+      tab.click(css("#focus button", text: focus.label))
+      if focus != @focus { (@focus, @stage) = (focus, :at_marks) }
+    }
     :release => {
       tab.click(css(".launch button"))
       if @stage == :at_marks { @stage = :running }
@@ -55,14 +63,15 @@ fn Account.try_step(edit self, tab: BrowserTab, step: Step, choice: Int) -> Bool
       if @stage == :at_marks { tab.click("Release the cheetah") }
       tab.click("Skip to the end")
       @stage = :finished
-      if not @logged.has(@wires) { @logged.push(@wires) }
+      if not @logged.has((@wires, @focus)) { @logged.push((@wires, @focus)) }
     }
     :watch => watch_heat(tab, Gazelle.all[choice % 6].label)
     :refit | :refit_and_undo => {
-      at = @logged.find_last_where(it => it != @wires) else return false
+      at = @logged.find_last_where(it => it != (@wires, @focus)) else return false
       tab.click("Refit run {at + 1}")
       if step == :refit_and_undo { tab.click("Undo") }
-      @rewire(if step == :refit { @logged[at] } else { @wires })
+      if step == :refit { (@wires, @focus) = @logged[at] }
+      @stage = :at_marks
     }
     :reload => {
       tab.reload()
@@ -80,11 +89,19 @@ fn tags_of(wires: [Wire]) -> Int {
   )
 }
 
+fn herd_tags_of(wires: [Wire], focus: Focus) -> Int {
+  frames = Herd.played_out(wired(wires).with_focus(focus)).frames
+  Gazelle.all.count(
+    gazelle => frames.any(it => it.members[Int(gazelle)].facing(it.cheetah).gap() <= 1.0)
+  )
+}
+
 test "the score and the logbook always belong to the wires on the board" {
-  set_time_limit(120s)
+  set_time_limit(240s)
   var dice = random.new(each(1, 2)), account = Account {}, taken = Set<Step>()
   tab = open_page()
-  for _ in 0..60 {
+  for turn in 0..200 {
+    if turn >= 60 and taken.size == Step.all.size and account.logged.size >= 3 { break }
     step = Step.all[dice.below(Step.all.size)]
     if not account.try_step(tab, step, dice.below(12)) { continue }
     taken.add(step)
@@ -93,7 +110,10 @@ test "the score and the logbook always belong to the wires on the board" {
     tags = if account.stage == :finished { tags_of(account.wires) } else { 0 }
     expect text_of(tab, "#score") == "{tags} of 6 tagged"
     expect tab.texts(css("#logbook td:nth-child(3)"))
-      == account.logged.reversed().map(it => "{tags_of(it)}")
+      == account.logged.reversed().map(it => "{tags_of(it.0)}")
+    expect text_of(tab, "#focus [aria-pressed=true]") == account.focus.label
+    expect tab.texts(css("#logbook td:nth-child(5)"))
+      == account.logged.reversed().map(it => "{herd_tags_of(it.0, it.1)}")
   }
 
   expect taken.size == Step.all.size and account.logged.size >= 3

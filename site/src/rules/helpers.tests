@@ -25,9 +25,7 @@ pub fn champion() -> Wiring {
 }
 
 // The same with a brake, which tags five of the herd.
-pub fn herder() -> Wiring {
-  wired(champion().wires + [wire(:off_center, :speed, -100)])
-}
+pub fn herder() -> Wiring { wired(champion().wires + [wire(:off_center, :speed, -100)]) }
 
 // This measures a track as a surveyor would, without the pushes that the runners report.
 pub fn expect_within_grip(track: [Vector], dust: [Patch]) {

@@ -5,13 +5,15 @@ import ../rules/hunt { Score }
 
 with test_tabs
 
+const first_row = "1 Best heats Best herd | Nearest Bearing → Steering +100%, 0.10 s"
+  + " | 1 | 4.28 s | 2 | 7.34 s | Refit"
+
 test "a finished run is logged once, kept after a reload, and can be refitted" {
   tab = open_page()
   tab.click("Release the cheetah")
   expect tab.is_visible("Each wiring that you run to the end is kept here.")
   tab.press_in("Replay time", "end")
-  expect text_of(tab, "#logbook td")
-    == "1 Best | Bearing → Steering +100%, 0.10 s | 1 | 4.28 s | Refit"
+  expect text_of(tab, "#logbook td") == first_row
 
   add_wire(tab, "Drift", "Steering")
   run_to_the_end(tab)
@@ -19,7 +21,7 @@ test "a finished run is logged once, kept after a reload, and can be refitted" {
   tab.click("Refit run 1")
   expect wires_of(tab) == ["Bearing → Steering"] and tab.is_disabled("Refit run 1")
   run_to_the_end(tab)
-  expect text_of(tab, "#logbook td:first-child") == "2 Best | 1"
+  expect text_of(tab, "#logbook td:first-child") == "2 Best heats | 1 Best herd"
 }
 
 test "a clean sweep's time is the sum of its six tags" {
@@ -43,7 +45,7 @@ test "a logbook that can't be read says so, and is set aside for a new one" {
   expect tab.is_visible("The saved logbook couldn't be read. Your next run starts a new one.")
   run_to_the_end(tab)
   tab.reload()
-  expect text_of(tab, "#logbook td:first-child") == "1 Best"
+  expect text_of(tab, "#logbook td:first-child") == "1 Best heats Best herd"
   expect tab.stored(:local, "logbook.unread") == cut_short
 }
 
@@ -53,10 +55,9 @@ test "a run with impossible wires isn't shown, and a wrong score is put right at
     `{"number":2,"blueprint":"smell.tail.100.5","score":{"tags":99,"ticks":-5}}`,
   ]
   tab = open_with_saved("logbook", `{"entries":[` + entries.join(",") + "]}")
-  row = "1 Best | Bearing → Steering +100%, 0.10 s | 1 | 4.28 s | Refit"
-  expect text_of(tab, "#logbook td") == row
+  expect text_of(tab, "#logbook td") == first_row
   run_to_the_end(tab)
-  expect text_of(tab, "#logbook td") == row
+  expect text_of(tab, "#logbook td") == first_row
 }
 
 test "a wrong saved score isn't shown, and doesn't take Best from a real one" {
@@ -65,7 +66,7 @@ test "a wrong saved score isn't shown, and doesn't take Best from a real one" {
     `{"number":2,"blueprint":"","score":{"tags":6,"ticks":0}}`,
   ]
   tab = open_with_saved("logbook", `{"entries":[` + entries.join(",") + "]}")
-  expect text_of(tab, "#logbook td:first-child") == "2 | 1 Best"
+  expect text_of(tab, "#logbook td:first-child") == "2 | 1 Best heats Best herd"
   expect text_of(tab, "#logbook td:nth-child(3)") == "0 | 1"
 }
 
@@ -85,7 +86,9 @@ test "each column sorts either way by the numbers that it shows, with any dash l
   entries =
     List.filled_by(4, at => Entry { number: at + 8, blueprint: blueprints[at], score: Score {} })
   tab = open_with_saved("logbook", "\{\"entries\":{json.encode(entries)}}")
-  for (label, column) in [("Run", 1), ("Tags", 3), ("Time to tag", 4)] {
+  for (label, column) in [
+    ("Run", 1), ("Heats", 3), ("Time to tag", 4), ("Herd", 5), ("Last tag", 6),
+  ] {
     for direction in [1.0, -1.0] {
       tab.click(label)
       cells = tab.texts(css("#logbook td:nth-child({column})"))
@@ -93,4 +96,56 @@ test "each column sorts either way by the numbers that it shows, with any dash l
       expect ranks.size == 4 and ranks == ranks.sorted()
     }
   }
+}
+
+const champion = "bearing.steering.120.3~drift.steering.140.5~drift.tail.150.5~size.speed.50.2"
+
+test "an old link's heats are the same under each focus, and each makes its own entry" {
+  tab = open_page("/?wires={champion}")
+  expect text_of(tab, "#focus [aria-pressed=true]") == "Nearest"
+  for focus in ["Nearest", "Straight ahead", "Locked on"] {
+    tab.click(css("#focus button", text: focus))
+    run_to_the_end(tab)
+    expect tab.texts(css(".result"))[..6]
+      == ["3.50", "2.42", "2.28", "2.48", "3.38", "3.78"].map(it => "Tagged in {it} s")
+  }
+
+  expect text_of(tab, "#logbook .focus") == "Locked on | Straight ahead | Nearest"
+  expect text_of(tab, "#logbook td:nth-child(3)") == "6 | 6 | 6"
+  expect text_of(tab, "#logbook td:nth-child(4)") == "17.84 s | 17.84 s | 17.84 s"
+}
+
+// As the page saved it before there was a herd.
+fn old_book(blueprints: [Str]) -> Text {
+  entries = List.filled_by(blueprints.size, at => {
+    json.fill(`{"number":?,"blueprint":?,"score":{"tags":0,"ticks":0}}`, at + 1, blueprints[at])
+  })
+
+  `{"entries":[` + entries.join(",") + "]}"
+}
+
+test "a full book from before the herd keeps every run, and then drops the oldest that's no best" {
+  braked = "{champion}~off_center.speed.-100.5"
+  others = List.filled_by(10, at => "size.tail.{at * 10}.5")
+  tab = open_with_saved("logbook", old_book([champion[..], braked[..]] + others.map(it => it[..])))
+  expect tab.texts(css("#logbook .focus")) == List.filled(12, "Nearest")
+  expect tab.texts(css("#logbook tr:last-child td"))[2..6] == ["6", "17.84 s", "3", "5.32 s"]
+
+  run_to_the_end(tab)
+  expect text_of(tab, "#logbook td:first-child")
+    == "13 | 12 | 11 | 10 | 9 | 8 | 7 | 6 | 5 | 4 | 2 Best herd | 1 Best heats"
+}
+
+test "sorted by a score, equal tags go by time" {
+  braked = "{champion}~off_center.speed.-100.5"
+  tab = open_with_saved("logbook", old_book([
+    "straight_ahead~{braked}",
+    champion,
+    "locked_on~{braked}",
+    braked,
+  ]))
+  for _ in 0..2 { tab.click("Herd") }
+  expect text_of(tab, "#logbook td:nth-child(6)") == "7.40 s | 7.44 s | 7.86 s | 5.32 s"
+  tab.click("Heats")
+  expect text_of(tab, "#logbook td:nth-child(4)") == "18.38 s | 18.38 s | 18.38 s | 17.84 s"
 }
