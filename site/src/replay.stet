@@ -3,6 +3,7 @@ import ./paint/camera { pull_back_ticks }
 import ./paint/pose { tick_of }
 import ./rules/gazelles { Gazelle }
 import ./rules/hunt { Hunt, Score }
+import ./rules/reel { Reel }
 import ./rules/ticks { tick_seconds }
 import ./rules/wiring { Wiring }
 
@@ -34,12 +35,12 @@ pub var edition = 0
 
 pub live is_released = @shown.last_tick() > 0
 pub live is_settled = @is_released and @revealed >= @shown.last_tick()
-pub live heat = @shown.chase_of(@watched)
-pub live tick = min(tick_of(@clock), @heat.last_tick())
+pub live reel = Reel(@shown, :heat(@watched))
+pub live tick = min(tick_of(@clock), @reel.last_tick())
 pub live score = @shown.score_at(@revealed)
 
 // The clock runs on a little after the heat, while the camera pulls back.
-live clock_end = F64(@heat.last_tick() + pull_back_ticks)
+live clock_end = F64(@reel.last_tick() + pull_back_ticks)
 
 // Nothing is scored before a release, and what's shown at the end is the whole hunt's score.
 tested claim if not @is_released { @score == Score {} and @revealed == 0 and not @is_playing }
@@ -89,14 +90,14 @@ fn play_from_start() {
 pub fn bring_into_view() { Window.scroll_into_view("field") }
 
 pub fn play_or_pause() {
-  if not @is_playing and @tick == @heat.last_tick() { return play_from_start() }
+  if not @is_playing and @tick == @reel.last_tick() { return play_from_start() }
   @is_playing = not @is_playing
 }
 
 pub fn seek(to: Int) {
   if not @is_released { return }
   @is_playing = false
-  set_clock(F64(to.clamp(0, @heat.last_tick())))
+  set_clock(F64(to.clamp(0, @reel.last_tick())))
 }
 
 pub fn skip_to_end() {
@@ -112,7 +113,7 @@ fn set_clock(to: F64) {
   @clock = to
 
   // Nobody has to wait for the other heats once the one that they're watching is over.
-  @revealed = if @tick == @heat.last_tick() { @shown.last_tick() } else { max(@revealed, @tick) }
+  @revealed = if @tick == @reel.last_tick() { @shown.last_tick() } else { max(@revealed, @tick) }
 }
 
 task play {

@@ -42,7 +42,8 @@ test "a paused replay stays put, and Play at the end starts it over" {
 // The color of a place on the plain, in the picture of the whole chase.
 fn color_of(tab: BrowserTab, chase: Chase, place: Vector) -> TestColor {
   box = tab.bounding_box(css("#field"))
-  pixel = Camera.over_all(chase, Vector { x: box.width, y: box.height }).pixel_of(place)
+  pixel =
+    Camera.over_all(Reel.of_heat(chase), Vector { x: box.width, y: box.height }).pixel_of(place)
   tab.color_at(css("#field"), pixel.x, pixel.y)
 }
 

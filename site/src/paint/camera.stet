@@ -1,6 +1,6 @@
 // Which part of the plain a picture shows. It follows from the clock alone, so a replay looks the
 // same whether it's played or dragged.
-import ../rules/chase { Chase }
+import ../rules/reel { Reel }
 import ../rules/vector { Vector }
 import ./pose { mix, poses_at }
 
@@ -23,10 +23,10 @@ fn Camera.framing(places: [Vector], margin: F64, size: Vector) -> Camera {
 }
 
 // Keeps both animals close up. Averaging over the ticks around the clock steadies it.
-fn Camera.following(chase: Chase, clock: F64, size: Vector) -> Camera {
+fn Camera.following(reel: Reel, clock: F64, size: Vector) -> Camera {
   shots = List.filled_by(9, step => {
-    poses = poses_at(chase, clock + F64(step - 4) * 4.0)
-    Camera.framing([poses.cheetah.position, poses.gazelle.position], 4.2, size)
+    poses = poses_at(reel, clock + F64(step - 4) * 4.0)
+    Camera.framing([poses.cheetah.position] + poses.gazelles.map(it => it.position), 4.2, size)
   })
 
   var center = Vector {}, scale = 0.0
@@ -38,17 +38,21 @@ fn Camera.following(chase: Chase, clock: F64, size: Vector) -> Camera {
   Camera { size, center, scale }
 }
 
-pub fn Camera.over_all(chase: Chase, size: Vector) -> Camera {
-  tracks = chase.frames.map(it => it.cheetah.position) + chase.frames.map(it => it.gazelle.position)
+pub fn Camera.over_all(reel: Reel, size: Vector) -> Camera {
+  var tracks = reel.frames.map(it => it.cheetah.position)
+  for frame in reel.frames {
+    for member in frame.members { tracks.push(member.body.position) }
+  }
+
   Camera.framing(tracks, 5.0, size)
 }
 
 // Follows the chase, holds on its end for a moment, and then pulls back.
-pub fn Camera.directed(chase: Chase, clock: F64, size: Vector) -> Camera {
-  near = Camera.following(chase, clock, size)
-  share = ((clock - F64(chase.last_tick())) / F64(pull_back_ticks) * 1.6 - 0.6).clamp(0.0, 1.0)
+pub fn Camera.directed(reel: Reel, clock: F64, size: Vector) -> Camera {
+  near = Camera.following(reel, clock, size)
+  share = ((clock - F64(reel.last_tick())) / F64(pull_back_ticks) * 1.6 - 0.6).clamp(0.0, 1.0)
   if share == 0.0 { return near }
-  far = Camera.over_all(chase, size)
+  far = Camera.over_all(reel, size)
   eased = share * share * (3.0 - 2.0 * share)
   center = near.center + (far.center - near.center) * eased
   Camera { size, center, scale: 1.0 / mix(1.0 / near.scale, 1.0 / far.scale, eased) }

@@ -1,3 +1,4 @@
+import ../rules/chase { Chase }
 import ../rules/gazelles { Gazelle }
 import ../rules/helpers { wired }
 import ../rules/wiring { Wire }
@@ -9,8 +10,9 @@ fn shows(camera: Camera, place: Vector) -> Bool {
 
 test "the camera never loses either animal" (gazelle: Gazelle, wires: List<Wire>) {
   chase = Chase.played_out(gazelle, wired(wires))
+  reel = Reel.of_heat(chase)
   for tick in 0..=chase.last_tick() + pull_back_ticks by 10 {
-    camera = Camera.directed(chase, F64(tick), Vector { x: 360.0, y: 300.0 })
+    camera = Camera.directed(reel, F64(tick), Vector { x: 360.0, y: 300.0 })
     expect shows(camera, chase.at(tick).cheetah.position)
     expect shows(camera, chase.at(tick).gazelle.position)
   }

@@ -1,15 +1,14 @@
 // Two dials that sit over the chase: what the cheetah sees, and how it's spending its grip.
 import browser
-import ../rules/frame { Frame }
-import ../rules/gazelles { Gazelle }
 import ../rules/grip { Push, Surface }
+import ../rules/herd { HerdFrame }
 import ../rules/sight { half_view }
 import ./colors { alarm, cream, gold, ink }
 import ./profile { paint_profile }
 import ./sheet { Sheet, at }
 
 // The field of view, unrolled from its left edge to its right.
-pub fn paint_eye(sheet: Sheet, frame: Frame, gazelle: Gazelle) {
+pub fn paint_eye(sheet: Sheet, frame: HerdFrame) {
   (middle, horizon) = (sheet.width / 2.0, sheet.height * 0.6)
   pixels_per_radian = middle / half_view
   sheet.box(at(0.0, 0.0), at(sheet.width, horizon), "#e9e4c4")
@@ -25,7 +24,7 @@ pub fn paint_eye(sheet: Sheet, frame: Frame, gazelle: Gazelle) {
   sheet.box(at(0.0, horizon), at(sheet.width, sheet.height), "#6f9a55")
   sheet.line([at(middle, 0.0), at(middle, sheet.height)], 1.0, "rgb(43 33 24 / 0.35)")
 
-  seen = frame.sighting else return
+  (some(seen), some(gazelle)) = (frame.sighting, frame.watched) else return
   length = seen.size * pixels_per_radian
   sheet.placed(at(middle + seen.bearing * pixels_per_radian, horizon + length * 0.04), 0.0, () => {
     sheet.pen.scale(length, length)

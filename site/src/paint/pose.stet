@@ -1,20 +1,25 @@
 // Where an animal is drawn. The replay's clock falls between ticks, so that slow motion is smooth.
-import ../rules/chase { Chase }
+import ../rules/reel { Reel }
 import ../rules/runner { Runner }
 import ../rules/vector { Vector }
 
 pub data Pose { position: Vector, heading: F64, speed: F64, turn_rate: F64, meters_run: F64 }
-pub data Poses { cheetah: Pose, tail: F64, gazelle: Pose }
+
+// `gazelles` are in the order of a frame's members.
+pub data Poses { cheetah: Pose, tail: F64, gazelles: List<Pose> }
 
 pub fn tick_of(clock: F64) -> Int { clock.floor().to_int_clamped() }
 
-pub fn poses_at(chase: Chase, clock: F64) -> Poses {
-  (before, after) = (chase.at(tick_of(clock)), chase.at(tick_of(clock + 1.0)))
+pub fn poses_at(reel: Reel, clock: F64) -> Poses {
+  (before, after) = (reel.at(tick_of(clock)), reel.at(tick_of(clock + 1.0)))
   share = clock - clock.floor()
   Poses {
     cheetah: pose_between(before.cheetah, after.cheetah, share),
     tail: mix(before.tail, after.tail, share),
-    gazelle: pose_between(before.gazelle, after.gazelle, share),
+    gazelles: List.filled_by(
+      before.members.size,
+      at => pose_between(before.members[at].body, after.members[at].body, share),
+    ),
   }
 }
 

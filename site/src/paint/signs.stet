@@ -2,8 +2,8 @@
 // moves.
 import browser
 import math { pi }
-import ../rules/chase { Chase }
-import ../rules/frame { Frame }
+import ../rules/herd { HerdFrame }
+import ../rules/reel { Reel }
 import ../rules/vector { Vector }
 import ../words/story { story_of }
 import ./camera { Camera }
@@ -17,15 +17,18 @@ const post_heights = [42.0, 68.0]
 type Sign { foot: Vector, top: Vector, words: Text, color: Text }
 
 // Puts a sign where each beat happened, unless earlier signs have left no room for it.
-pub fn paint_signs(sheet: Sheet, camera: Camera, chase: Chase, clock: F64) {
+pub fn paint_signs(sheet: Sheet, camera: Camera, reel: Reel, clock: F64) {
   sheet.pen.text_align = :center
   sheet.pen.text_baseline = :middle
   var signs = List<Sign>()
-  for beat in story_of(chase, tick_of(clock)) {
-    frame = chase.at(beat.tick)
-    is_hers = beat.happening is :dodge(_, _)
-    color = if is_hers { coat_of(chase.gazelle) } else { gold }
-    foot = camera.pixel_of(if is_hers { frame.gazelle.position } else { frame.cheetah.position })
+  for beat in story_of(reel, tick_of(clock)) {
+    frame = reel.at(beat.tick)
+    (place, color) = match beat.happening {
+      :dodge(gazelle, _, _) => (reel.member_at(beat.tick, gazelle).body.position, coat_of(gazelle))
+      else => (frame.cheetah.position, gold)
+    }
+
+    foot = camera.pixel_of(place)
     tops = post_heights.map(height => foot + outside_of_turn(frame) * height)
     if beat.happening == :end(:tagged) {
       paint_tag(sheet, foot - at(0.0, 64.0), clock - F64(beat.tick))
@@ -40,8 +43,10 @@ pub fn paint_signs(sheet: Sheet, camera: Camera, chase: Chase, clock: F64) {
 
 // Straight up or down. The sight lines cross the inside of the gazelle's turn, so signs keep off
 // it.
-fn outside_of_turn(frame: Frame) -> Vector {
-  at(0.0, if frame.plan.side.sign * frame.cheetah.heading.cos() > 0.0 { -1.0 } else { 1.0 })
+fn outside_of_turn(frame: HerdFrame) -> Vector {
+  side =
+    (frame.members.first_where(it => it.gazelle == frame.watched) else frame.members[0]).plan.side
+  at(0.0, if side.sign * frame.cheetah.heading.cos() > 0.0 { -1.0 } else { 1.0 })
 }
 
 fn is_clear(place: Vector, signs: [Sign]) -> Bool {

@@ -1,6 +1,6 @@
 // A chase along a line of time, with a lane for each motor and one for the grip.
 import browser
-import ../rules/chase { Chase }
+import ../rules/reel { Reel }
 import ../rules/sight { fraction }
 import ../rules/vector { Vector }
 import ../rules/wiring { Motor }
@@ -13,10 +13,10 @@ const lane_count = 4.0
 type Lane { top: F64, height: F64, step: F64 }
 
 // Paints the ticks up to `revealed`.
-pub fn paint_timeline(sheet: Sheet, chase: Chase, revealed: Int) {
-  step = sheet.width / F64(max(chase.last_tick(), 1))
+pub fn paint_timeline(sheet: Sheet, reel: Reel, revealed: Int) {
+  step = sheet.width / F64(max(reel.last_tick(), 1))
   height = sheet.height / lane_count
-  frames = chase.until(revealed)
+  frames = reel.until(revealed)
   for tick, frame in frames {
     // On whole pixels, the bars meet without a seam.
     left = ((F64(tick) - 0.5) * step).floor()
@@ -34,7 +34,7 @@ pub fn paint_timeline(sheet: Sheet, chase: Chase, revealed: Int) {
     paint_motor(
       sheet,
       Lane { top: F64(Int(motor)) * height, height, step },
-      chase,
+      reel,
       motor,
       frames.size,
     )
@@ -42,14 +42,14 @@ pub fn paint_timeline(sheet: Sheet, chase: Chase, revealed: Int) {
 }
 
 // Each wire is a line in its signal's color, over the shaded total that the motor gets.
-fn paint_motor(sheet: Sheet, lane: Lane, chase: Chase, motor: Motor, ticks: Size) {
-  wiring = chase.cheetah.wiring
+fn paint_motor(sheet: Sheet, lane: Lane, reel: Reel, motor: Motor, ticks: Size) {
+  wiring = reel.cheetah.wiring
   sheet.box(at(0.0, lane.top + lane.height), at(sheet.width, 1.0), "#33524d")
   total =
-    List.filled_by(ticks, tick => lane.point(tick, wiring.orders(chase.seen_by(tick)).level(motor)))
+    List.filled_by(ticks, tick => lane.point(tick, wiring.orders(reel.seen_by(tick)).level(motor)))
   sheet.polygon(total + [lane.point(ticks - 1, 0)], "rgb(255 243 214 / 0.3)")
   for wire in wiring.wires.filter(it => it.route.motor == motor) {
-    points = List.filled_by(ticks, tick => lane.point(tick, wire.output(chase.seen_by(tick))))
+    points = List.filled_by(ticks, tick => lane.point(tick, wire.output(reel.seen_by(tick))))
     sheet.line(points, 1.5, color_of(wire.route.signal))
   }
 }

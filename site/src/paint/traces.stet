@@ -1,8 +1,8 @@
 // The marks that explain a chase: what the cheetah could see, where it looked, and where it ran.
 import browser
 import math { tau }
-import ../rules/frame { Frame }
-import ../rules/gazelles { Gazelle }
+import ../rules/herd { HerdFrame }
+import ../rules/reel { Reel }
 import ../rules/sight { half_view, view_range }
 import ../rules/vector { Vector }
 import ./camera { Camera }
@@ -40,32 +40,36 @@ pub fn paint_field_of_view(sheet: Sheet, camera: Camera, eyes: Pose) {
 }
 
 // Lines that stay parallel mean a collision course, and lines that fan out mean an overshoot.
-pub fn paint_sight_lines(sheet: Sheet, camera: Camera, so_far: [Frame], now: Poses) {
+pub fn paint_sight_lines(sheet: Sheet, camera: Camera, reel: Reel, until: Int, now: Poses) {
+  so_far = reel.until(until)
   for tick in 0..so_far.size by ticks_between_sight_lines {
     frame = so_far[tick]
     seen = frame.sighting else continue
-    end = frame.gazelle.position + Vector.toward(seen.direction) * overrun
+    end = frame.members[0].body.position + Vector.toward(seen.direction) * overrun
     sheet.line([frame.cheetah.position, end], camera.meters(1.0), "rgb(255 255 240 / 0.42)")
   }
 
   if so_far[so_far.size - 1].sighting is none { return }
-  sheet.line([now.cheetah.position, now.gazelle.position], camera.meters(2.5), "white")
+  sheet.line([now.cheetah.position, now.gazelles[0].position], camera.meters(2.5), "white")
 }
 
-pub fn paint_tracks(sheet: Sheet, camera: Camera, so_far: [Frame], gazelle: Gazelle) {
+pub fn paint_tracks(sheet: Sheet, camera: Camera, so_far: [HerdFrame]) {
   width = camera.meters(if camera.scale > 6.0 { 3.5 } else { 2.0 })
-  sheet.line(so_far.map(frame => frame.gazelle.position), width, coat_of(gazelle))
+  for index, member in so_far[0].members {
+    sheet.line(so_far.map(it => it.members[index].body.position), width, coat_of(member.gazelle))
+  }
+
   sheet.line(so_far.map(frame => frame.cheetah.position), width, gold)
 }
 
-pub fn paint_old_track(sheet: Sheet, camera: Camera, frames: [Frame]) {
+pub fn paint_old_track(sheet: Sheet, camera: Camera, frames: [HerdFrame]) {
   for tick in 2..frames.size by 2 {
     sheet.dot(frames[tick].cheetah.position, camera.meters(2.0), ink)
   }
 }
 
 // Where the cheetah asked for more grip than there was, it scores the ground and kicks up a cloud.
-pub fn paint_skids(sheet: Sheet, so_far: [Frame], clock: F64) {
+pub fn paint_skids(sheet: Sheet, so_far: [HerdFrame], clock: F64) {
   for tick in 1..so_far.size {
     (from, to) = (so_far[tick - 1].cheetah, so_far[tick].cheetah)
     if not to.push.is_skidding { continue }

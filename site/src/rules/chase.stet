@@ -117,10 +117,6 @@ pub fn Chase.last_tick(self) -> Int { @frames.size - 1 }
 // The frame of a tick. Once the chase is over, everything stays where it was.
 pub fn Chase.at(self, tick: Int) -> Frame { @frames[tick.clamp(0, @last_tick())] }
 
-pub fn Chase.until(self, tick: Int) -> [Frame] { @frames[..=tick.clamp(0, @last_tick())] }
-
-pub fn Chase.seen_by(self, tick: Int) -> [Signals] { @cheetah.seen[..=tick.clamp(0, @last_tick())] }
-
 // How many meters the cheetah was short of a tag, at its nearest.
 pub fn Chase.shortfall(self) -> F64 {
   var nearest = F64.infinity()

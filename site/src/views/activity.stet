@@ -27,7 +27,7 @@ pub view Cable(wire: Wire) {
     />
     // There's a bead for each tick of the delay, which swells with what it's carrying.
     for age in 1..=wire.delay {
-      level = fraction(wire.carried(replay.heat.seen_by(replay.tick), age))
+      level = fraction(wire.carried(replay.reel.seen_by(replay.tick), age))
       place = curve.point(F64(age) / F64(wire.delay + 1))
       radius = 1.8 + 6.0 * min(level.abs(), 1.0).sqrt()
       <circle class="bead" class.negative={level < 0.0} cx={place.x} cy={place.y} r={radius}/>
@@ -41,7 +41,7 @@ pub view Reading(terminal: Terminal) {
 
   if not replay.is_released {
     <small class="reading">{purpose_of(terminal)}</small>
-  } else if terminal is :eye(_) and replay.heat.at(replay.tick).sighting is none {
+  } else if terminal is :eye(_) and replay.reel.at(replay.tick).sighting is none {
     <small class="reading">"out of view"</small>
   } else {
     <small class="reading number">{reading_of(terminal, @percent)}</small>
@@ -50,7 +50,7 @@ pub view Reading(terminal: Terminal) {
 }
 
 fn level_at(terminal: Terminal) -> Int {
-  seen = replay.heat.seen_by(replay.tick)
+  seen = replay.reel.seen_by(replay.tick)
   match terminal {
     :eye(signal) => seen[seen.size - 1].level(signal)
     :motor(motor) => bench.wiring.orders(seen).level(motor)

@@ -4,7 +4,7 @@ import ../rules/ticks { time_text }
 import ../words/story { story_of }
 
 pub view Commentary() {
-  live beats = story_of(replay.heat, replay.revealed)
+  live beats = story_of(replay.reel, replay.revealed)
 
   <section class="plate padded">
     <h2>"How {replay.watched.label}'s heat went"</h2>
@@ -21,7 +21,7 @@ pub view Commentary() {
             }
           >
             <span class="number muted">"{time_text(beat.tick)} "</span>
-            {beat.happening.sentence(replay.watched)}
+            {beat.happening.sentence()}
           </button>
         </li>
       }

@@ -7,6 +7,7 @@ import ../paint/scene { paint_map }
 import ../paint/sheet { Sheet }
 import ../replay
 import ../rules/gazelles { Gazelle }
+import ../rules/reel { Reel }
 import ../words/labels { result_text, style_of }
 import ./canvas { Canvas }
 
@@ -25,15 +26,12 @@ pub view Heats() {
 
 view Heat(gazelle: Gazelle) {
   live chase = replay.shown.chase_of(gazelle)
+  live reel = Reel.of_heat(@chase)
   live tick = min(replay.revealed, @chase.last_tick())
   live ending = @chase.ending_by(@tick)
 
   fn paint(sheet: Sheet) {
-    if replay.is_released {
-      paint_map(sheet, @chase, @tick)
-    } else {
-      paint_portrait(sheet, gazelle)
-    }
+    if replay.is_released { paint_map(sheet, @reel, @tick) } else { paint_portrait(sheet, gazelle) }
   }
 
   <Canvas class="map" aria-hidden="true" shows={(replay.edition, @tick)} on.paint={paint(value)}/>

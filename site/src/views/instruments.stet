@@ -4,16 +4,11 @@ import ../rules/grip { Push }
 import ./canvas { Canvas }
 
 pub view Instruments() {
-  live frame = replay.heat.at(replay.tick)
+  live frame = replay.reel.at(replay.tick)
   live moment = (replay.edition, replay.watched, replay.tick)
 
   <figure class="eye">
-    <Canvas
-      id="eye"
-      aria-hidden="true"
-      shows={@moment}
-      on.paint={paint_eye(value, @frame, replay.watched)}
-    />
+    <Canvas id="eye" aria-hidden="true" shows={@moment} on.paint={paint_eye(value, @frame)}/>
     <figcaption>
       if @frame.sighting is none { "It can't see her" } else { "What it sees" }
     </figcaption>

@@ -13,7 +13,7 @@ pub view Note() {
     <h2>"The toymaker says"</h2>
     <p id="note" aria-live="polite">{remark()}</p>
     if replay.is_settled and @first_escape is some(gazelle) {
-      if replay.heat.ending() == :tagged {
+      if replay.reel.ending == :tagged {
         <button class="small" on.click={replay.watch(gazelle)}>
           "See how {gazelle.label} got away"
         </button>
@@ -39,7 +39,7 @@ fn remark() -> Text {
       + "a tag. When they fan out, it's overshooting."
   }
 
-  if @first_escape is not none { return finding_of(replay.heat) }
+  if @first_escape is not none { return finding_of(replay.shown.chase_of(replay.watched)) }
   "All six, in {time_text(replay.score.ticks)} altogether! Falcons and robber flies steer by drift "
     + "too. Can you do it sooner, or with fewer wires?"
 }

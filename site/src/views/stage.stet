@@ -3,13 +3,15 @@ import ../paint/colors { coat_of }
 import ../paint/scene { paint_scene }
 import ../paint/sheet { Sheet }
 import ../replay
+import ../rules/reel { Reel }
 import ../words/labels { habit_of }
 import ./canvas { Canvas }
 import ./instruments { Instruments }
 
+live previous = Reel(replay.previous, :heat(replay.watched))
+
 fn paint(sheet: Sheet) {
-  previous = replay.previous.chase_of(replay.watched)
-  paint_scene(sheet, replay.heat, previous, replay.clock, replay.shows_whole_chase)
+  paint_scene(sheet, replay.reel, @previous, replay.clock, replay.shows_whole_chase)
 }
 
 pub view Stage() {

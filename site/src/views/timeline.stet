@@ -17,12 +17,12 @@ pub view Timeline() {
         role="img"
         aria-label="What each motor was told, and the grip used, over time"
         shows={(replay.edition, replay.watched, replay.revealed)}
-        on.paint={if replay.is_released { paint_timeline(value, replay.heat, replay.revealed) }}
+        on.paint={if replay.is_released { paint_timeline(value, replay.reel, replay.revealed) }}
       />
       if replay.is_released {
         <span
           class="playhead"
-          style.left="{100.0 * F64(replay.tick) / F64(replay.heat.last_tick())}%"
+          style.left="{100.0 * F64(replay.tick) / F64(replay.reel.last_tick())}%"
         ></span>
       } else {
         <p>"Release the cheetah, and its wires are charted here. Drag across them to replay."</p>
@@ -32,7 +32,7 @@ pub view Timeline() {
         aria-label="Replay time"
         aria-valuetext={time_text(replay.tick)}
         min="0"
-        max={replay.heat.last_tick()}
+        max={replay.reel.last_tick()}
         disabled={not replay.is_released}
         value={replay.tick}
         on.input={replay.seek(value)}

@@ -1,0 +1,61 @@
+// A chase as the replay shows it. A heat is a herd of one, so the same code can show either.
+import ./chase { Chase, Ending, is_touch }
+import ./cheetah { Cheetah }
+import ./gazelles { Gazelle, Patch, dust_of, herd_dust }
+import ./herd { HerdFrame }
+import ./hunt { Hunt }
+import ./member { Member }
+import ./sight { Signals }
+
+pub type Quarry = heat(Gazelle) | herd
+
+pub data Reel { quarry: Quarry, cheetah: Cheetah, frames: List<HerdFrame>, ending: Ending? }
+
+pub fn Reel.new(hunt: Hunt, quarry: Quarry) -> Reel {
+  if quarry is :heat(gazelle) { return Reel.of_heat(hunt.chase_of(gazelle)) }
+  Reel { quarry, cheetah: hunt.herd.cheetah, frames: hunt.herd.frames, ending: hunt.herd.ending() }
+}
+
+pub fn Reel.of_heat(chase: Chase) -> Reel {
+  gazelle = chase.gazelle
+  frames = List.filled_by(chase.frames.size, tick => {
+    frame = chase.frames[tick]
+    tagged_at: Int? = if is_touch(frame) { tick } else { none }
+    HerdFrame {
+      cheetah: frame.cheetah,
+      tail: frame.tail,
+      watched: frame.sighting.map(_ => gazelle),
+      sighting: frame.sighting,
+      members: [Member { gazelle, body: frame.gazelle, plan: frame.plan, tagged_at }],
+    }
+  })
+
+  Reel { quarry: :heat(gazelle), cheetah: chase.cheetah, frames, ending: chase.ending() }
+}
+
+pub fn Reel.dust(self) -> List<Patch> {
+  if @quarry is :heat(gazelle) { dust_of(gazelle) } else { herd_dust }
+}
+
+pub fn Reel.last_tick(self) -> Int { @frames.size - 1 }
+
+// The frame of a tick. Once the chase is over, everything stays where it was.
+pub fn Reel.at(self, tick: Int) -> read HerdFrame { @frames[tick.clamp(0, @last_tick())] }
+
+pub fn Reel.until(self, tick: Int) -> [HerdFrame] { @frames[..=tick.clamp(0, @last_tick())] }
+
+pub fn Reel.seen_by(self, tick: Int) -> [Signals] { @cheetah.seen[..=tick.clamp(0, @last_tick())] }
+
+// How it ended, if it had by this tick.
+pub fn Reel.ending_by(self, tick: Int) -> Ending? {
+  if tick >= @last_tick() { @ending } else { none }
+}
+
+// Where a gazelle is among each frame's members.
+pub fn Reel.place_of(self, gazelle: Gazelle) -> Int {
+  if @quarry == :herd { Int(gazelle) } else { 0 }
+}
+
+pub fn Reel.member_at(self, tick: Int, gazelle: Gazelle) -> read Member {
+  @at(tick).members[@place_of(gazelle)]
+}
