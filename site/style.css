@@ -80,7 +80,8 @@ canvas { display: block; width: 100% }
 
   button:hover { background: #ffcd57 }
   button:active { translate: 0 2px; box-shadow: 0 1px 0 #a8372a }
-  b { color: var(--brass); font: 700 2rem/1 var(--font-heading) }
+  b { color: var(--brass); font: 700 1.6rem/1 var(--font-heading) }
+  #herd-score { min-width: 6.5rem; color: var(--muted-foreground); font-size: 0.8rem }
 }
 
 @media (width < 60rem) {

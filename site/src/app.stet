@@ -43,6 +43,15 @@ view Launch() {
     <button class="primary" on.click={replay.release()}>
       if replay.is_released { "Watch it again" } else { "Release the cheetah" }
     </button>
-    <p id="score" role="status"><b>"{replay.score.tags}"</b>" of {Gazelle.all.size} tagged"</p>
+    <div role="status">
+      <p id="score"><b>"{replay.score.tags}"</b>" of {Gazelle.all.size} tagged"</p>
+      <p id="herd-score">
+        if replay.is_released {
+          "Herd: {replay.herd_score.tags} of {Gazelle.all.size}"
+        } else {
+          "Herd: not run yet"
+        }
+      </p>
+    </div>
   </div>
 }

@@ -32,3 +32,13 @@ pub fn add_wire(tab: BrowserTab, signal: Str, motor: Str) {
 }
 
 pub fn wires_of(tab: BrowserTab) -> List<Text> { tab.texts(css(".wires button")) }
+
+pub const champion_link =
+  "/?wires=bearing.steering.120.3~drift.steering.140.5~drift.tail.150.5~size.speed.50.2"
+
+// The page on its herd tab, with the cheetah that tags five of them still at its mark.
+pub fn open_herd() -> BrowserTab {
+  tab = open_page("{champion_link}~off_center.speed.-100.5")
+  watch_heat(tab, "The herd")
+  tab
+}

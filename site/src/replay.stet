@@ -1,9 +1,8 @@
 // The hunt that's on show, and the clock that plays it.
 import ./paint/camera { pull_back_ticks }
 import ./paint/pose { tick_of }
-import ./rules/gazelles { Gazelle }
 import ./rules/hunt { Hunt, Score }
-import ./rules/reel { Reel }
+import ./rules/reel { Quarry, Reel }
 import ./rules/ticks { tick_seconds }
 import ./rules/wiring { Wiring }
 
@@ -18,7 +17,7 @@ pub var shown = Hunt(Wiring.straight_aim())
 
 // The hunt before it, whose tracks stay on the ground for comparison.
 pub var previous = Hunt(Wiring())
-pub var watched = Gazelle.dash
+pub var quarry = Quarry.heat(:dash)
 
 // In ticks, and parts of one.
 pub var clock = 0.0
@@ -35,16 +34,18 @@ pub var edition = 0
 
 pub live is_released = @shown.last_tick() > 0
 pub live is_settled = @is_released and @revealed >= @shown.last_tick()
-pub live reel = Reel(@shown, :heat(@watched))
+pub live reel = Reel(@shown, @quarry)
 pub live tick = min(tick_of(@clock), @reel.last_tick())
 pub live score = @shown.score_at(@revealed)
+pub live herd_score = @shown.herd.score_at(@revealed)
 
-// The clock runs on a little after the heat, while the camera pulls back.
+// The clock runs on a little after the chase, while the camera pulls back.
 live clock_end = F64(@reel.last_tick() + pull_back_ticks)
 
 // Nothing is scored before a release, and what's shown at the end is the whole hunt's score.
 tested claim if not @is_released { @score == Score {} and @revealed == 0 and not @is_playing }
 tested claim if @is_settled { @shown.is_over() and @score == @shown.score() }
+tested claim if @is_settled { @herd_score == @shown.herd.score() }
 
 // Calls everyone back to their marks, for a cheetah with other wires.
 pub fn line_up(wiring: Wiring) {
@@ -75,8 +76,8 @@ fn work_out_hunt() {
   }
 }
 
-pub fn watch(gazelle: Gazelle) {
-  @watched = gazelle
+pub fn watch(chosen: Quarry) {
+  @quarry = chosen
   play_from_start()
 }
 
@@ -112,7 +113,7 @@ pub fn switch_camera() { @shows_whole_chase = not @shows_whole_chase }
 fn set_clock(to: F64) {
   @clock = to
 
-  // Nobody has to wait for the other heats once the one that they're watching is over.
+  // Nobody has to wait for the other chases once the one that they're watching is over.
   @revealed = if @tick == @reel.last_tick() { @shown.last_tick() } else { max(@revealed, @tick) }
 }
 

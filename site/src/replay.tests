@@ -1,8 +1,10 @@
 import test_tabs { BrowserTab, TestColor, css, wait }
 import ./paint/camera { Camera }
-import ./player { open_page, run_to_the_end, text_of, watch_heat }
+import ./player { open_herd, open_page, run_to_the_end, text_of, watch_heat }
 import ./rules/chase { Chase }
+import ./rules/helpers { herder }
 import ./rules/vector { Vector }
+import ./rules/gazelles { Gazelle }
 
 with test_tabs
 
@@ -85,4 +87,27 @@ test "each animal's track is drawn where it ran, in its own color" {
   pink = color_of(tab, chase, chase.at(160).gazelle.position)
   expect (gold.r, gold.g, gold.b) == (0xf7, 0xb9, 0x2e)
   expect (pink.r, pink.g, pink.b) == (0xf7, 0x92, 0xc4)
+}
+
+test "in Whole chase, the herd's sight lines are in the watched gazelle's color, edged with ink" {
+  herd = Reel(Hunt.played_out(herder()), :herd)
+  tab = open_herd()
+  run_to_the_end(tab)
+  tab.click("Whole chase")
+  box = tab.bounding_box(css("#field"))
+  camera = Camera.over_all(herd, Vector { x: box.width, y: box.height })
+  for (tick, gazelle, coat) in [
+    (220, Gazelle.dash, (0xff, 0x75, 0x63)),
+    (320, :hook, (0xf7, 0x92, 0xc4)),
+  ] {
+    eyes = camera.pixel_of(herd.at(tick).cheetah.position)
+    line = camera.pixel_of(herd.member_at(tick, gazelle).body.position) - eyes
+    middle = eyes + line * 0.6
+    found = tab.color_at(css("#field"), middle.x, middle.y)
+    expect (found.r - coat.0).abs() + (found.g - coat.1).abs() + (found.b - coat.2).abs() < 60
+
+    aside = Vector { x: -line.y, y: line.x } / line.length()
+    edge = [-2.0, -1.5, 1.5, 2.0].map(it => middle + aside * it)
+    expect edge.any(it => tab.color_at(css("#field"), it.x, it.y).g < 70)
+  }
 }

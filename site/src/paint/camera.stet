@@ -1,8 +1,9 @@
 // Which part of the plain a picture shows. It follows from the clock alone, so a replay looks the
 // same whether it's played or dragged.
 import ../rules/reel { Reel }
+import ../rules/sight { view_range }
 import ../rules/vector { Vector }
-import ./pose { mix, poses_at }
+import ./pose { mix, poses_at, tick_of }
 
 // Once a chase is over, the camera takes this long to pull back and show all of it.
 pub const pull_back_ticks = 50
@@ -22,12 +23,30 @@ fn Camera.framing(places: [Vector], margin: F64, size: Vector) -> Camera {
   Camera { size, center: (low + high) / 2.0, scale: min(size.x / span.x, size.y / span.y) }
 }
 
-// Keeps both animals close up. Averaging over the ticks around the clock steadies it.
+// What a close shot has to show. In the herd that's everyone who's untagged, but one who's too far
+// off to be watched only draws the camera her way.
+fn subjects(reel: Reel, clock: F64) -> List<Vector> {
+  poses = poses_at(reel, clock)
+  eyes = poses.cheetah.position
+  var places: List<Vector> = [eyes]
+  for index, member in reel.at(tick_of(clock)).members {
+    if reel.quarry != :herd {
+      places.push(poses.gazelles[index].position)
+    } else if member.tagged_at is none {
+      line = poses.gazelles[index].position - eyes
+      places.push(eyes + line * (view_range / max(line.length(), view_range)))
+    }
+  }
+
+  places
+}
+
+// Keeps the animals close up. Averaging over the ticks around the clock steadies it.
 fn Camera.following(reel: Reel, clock: F64, size: Vector) -> Camera {
-  shots = List.filled_by(9, step => {
-    poses = poses_at(reel, clock + F64(step - 4) * 4.0)
-    Camera.framing([poses.cheetah.position] + poses.gazelles.map(it => it.position), 4.2, size)
-  })
+  shots = List.filled_by(
+    9,
+    step => Camera.framing(subjects(reel, clock + F64(step - 4) * 4.0), 4.2, size),
+  )
 
   var center = Vector {}, scale = 0.0
   for shot in shots {

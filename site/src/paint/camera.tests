@@ -1,6 +1,8 @@
 import ../rules/chase { Chase }
+import ../rules/focus { Focus }
 import ../rules/gazelles { Gazelle }
-import ../rules/helpers { wired }
+import ../rules/helpers { herder, wired }
+import ../rules/hunt { Hunt }
 import ../rules/wiring { Wire }
 
 fn shows(camera: Camera, place: Vector) -> Bool {
@@ -15,5 +17,20 @@ test "the camera never loses either animal" (gazelle: Gazelle, wires: List<Wire>
     camera = Camera.directed(reel, F64(tick), Vector { x: 360.0, y: 300.0 })
     expect shows(camera, chase.at(tick).cheetah.position)
     expect shows(camera, chase.at(tick).gazelle.position)
+  }
+}
+
+test "in the herd, it never loses the cheetah or the gazelle that it's watching" (
+  focus: Focus,
+  wires: List<Wire>,
+) {
+  set_time_limit(120s)
+  reel = Reel(Hunt.played_out(wired(herder().wires + wires).with_focus(focus)), :herd)
+  for tick in 0..=reel.last_tick() + pull_back_ticks by 10 {
+    camera = Camera.directed(reel, F64(tick), Vector { x: 360.0, y: 300.0 })
+    expect shows(camera, reel.at(tick).cheetah.position)
+    if reel.at(tick).watched is some(gazelle) {
+      expect shows(camera, reel.member_at(tick, gazelle).body.position)
+    }
   }
 }

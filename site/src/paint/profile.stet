@@ -1,6 +1,7 @@
 // A gazelle from the side, in mid-leap. She's one unit long, and centered on the origin.
 import browser
 import ../rules/gazelles { Gazelle }
+import ../rules/vector { Vector }
 import ./colors { coat_of, cream, ink, steel }
 import ./sheet { Sheet, at }
 
@@ -33,12 +34,30 @@ pub fn paint_profile(sheet: Sheet, gazelle: Gazelle) {
 
 // Her picture against the sun, for while she waits for her heat.
 pub fn paint_portrait(sheet: Sheet, gazelle: Gazelle) {
+  paint_backdrop(sheet, 0.14 + 0.144 * F64(Int(gazelle)))
+  paint_leap(sheet, gazelle, at(sheet.width / 2.0, sheet.height * 0.58), sheet.height * 1.08)
+}
+
+pub fn paint_herd_portrait(sheet: Sheet) {
+  paint_backdrop(sheet, 0.5)
+  for index, gazelle in Gazelle.all {
+    across = 0.17 + 0.132 * F64(index)
+    down = if index % 2 == 0 { 0.4 } else { 0.72 }
+    paint_leap(sheet, gazelle, at(sheet.width * across, sheet.height * down), sheet.height * 0.58)
+  }
+}
+
+// The sun is this share of the way across.
+fn paint_backdrop(sheet: Sheet, sun: F64) {
   (width, height) = (sheet.width, sheet.height)
   sheet.box(at(0.0, 0.0), at(width, height), "#f6e9c8")
-  sheet.dot(at(width * (0.14 + 0.144 * F64(Int(gazelle))), height * 0.7), height * 0.34, "#f9cf6b")
+  sheet.dot(at(width * sun, height * 0.7), height * 0.34, "#f9cf6b")
   sheet.oval(at(width / 2.0, height), width * 0.7, height * 0.22, "#6f9a55")
-  sheet.placed(at(width / 2.0, height * 0.58), 0.0, () => {
-    sheet.pen.scale(height * 1.08, height * 1.08)
+}
+
+fn paint_leap(sheet: Sheet, gazelle: Gazelle, center: Vector, length: F64) {
+  sheet.placed(center, 0.0, () => {
+    sheet.pen.scale(length, length)
     paint_profile(sheet, gazelle)
   })
 }

@@ -10,8 +10,13 @@ import ./pose { poses_at, tick_of }
 import ./sheet { Sheet, at }
 import ./signs { paint_signs }
 import ./traces {
-  paint_field_of_view, paint_old_track, paint_sight_lines, paint_skids, paint_tracks,
+  paint_field_of_view, paint_herd_sight_lines, paint_herd_tracks, paint_old_track,
+  paint_sight_lines, paint_skids, paint_tracks,
 }
+
+// The herd covers so much ground that its animals are drawn at no fewer pixels to a meter than
+// this.
+const smallest_animal_scale = 17.0
 
 pub fn paint_scene(sheet: Sheet, reel: Reel, previous: Reel, clock: F64, shows_all: Bool) {
   size = at(sheet.width, sheet.height)
@@ -24,17 +29,36 @@ pub fn paint_scene(sheet: Sheet, reel: Reel, previous: Reel, clock: F64, shows_a
     paint_field_of_view(sheet, camera, poses.cheetah)
     paint_old_track(sheet, camera, previous.frames)
     paint_skids(sheet, so_far, clock)
-    paint_sight_lines(sheet, camera, reel, tick_of(clock), poses)
-    paint_tracks(sheet, camera, so_far)
+    if reel.quarry == :herd {
+      paint_herd_tracks(sheet, camera, so_far)
+      paint_herd_sight_lines(sheet, camera, so_far, poses)
+    } else {
+      paint_sight_lines(sheet, camera, so_far, poses)
+      paint_tracks(sheet, camera, so_far)
+    }
   })
 
   paint_signs(sheet, camera, reel, clock)
+  zoom = if reel.quarry == :herd { max(1.0, smallest_animal_scale / camera.scale) } else { 1.0 }
   in_meters(sheet, camera, () => {
     for index, member in reel.at(0).members {
-      paint_gazelle(sheet, poses.gazelles[index], member.gazelle)
+      pose = poses.gazelles[index]
+      enlarged(sheet, pose.position, zoom, () => paint_gazelle(sheet, pose, member.gazelle))
     }
 
-    paint_cheetah(sheet, poses.cheetah, poses.tail)
+    enlarged(
+      sheet,
+      poses.cheetah.position,
+      zoom,
+      () => paint_cheetah(sheet, poses.cheetah, poses.tail),
+    )
+  })
+}
+
+fn enlarged(sheet: Sheet, center: Vector, zoom: F64, paint: fn()) {
+  sheet.placed(center * (1.0 - zoom), 0.0, () => {
+    sheet.pen.scale(zoom, zoom)
+    paint()
   })
 }
 

@@ -1,8 +1,8 @@
 // The marks that explain a chase: what the cheetah could see, where it looked, and where it ran.
 import browser
 import math { tau }
+import ../rules/gazelles { Gazelle }
 import ../rules/herd { HerdFrame }
-import ../rules/reel { Reel }
 import ../rules/sight { half_view, view_range }
 import ../rules/vector { Vector }
 import ./camera { Camera }
@@ -16,7 +16,13 @@ const ticks_between_sight_lines = 5
 // A past sight line runs on this many meters beyond the gazelle, so that its angle is easy to see.
 const overrun = 2.5
 
+// In the herd, sight lines start at least this many pixels apart, at this many meters a tick.
+const sight_line_spacing = 22.0
+const typical_stride = 0.2
+
 const puff_ticks = 22.0
+
+type Gaze { gazelle: Gazelle, eyes: Vector, prey: Vector }
 
 // Shades all that the cheetah can't see.
 pub fn paint_field_of_view(sheet: Sheet, camera: Camera, eyes: Pose) {
@@ -40,8 +46,7 @@ pub fn paint_field_of_view(sheet: Sheet, camera: Camera, eyes: Pose) {
 }
 
 // Lines that stay parallel mean a collision course, and lines that fan out mean an overshoot.
-pub fn paint_sight_lines(sheet: Sheet, camera: Camera, reel: Reel, until: Int, now: Poses) {
-  so_far = reel.until(until)
+pub fn paint_sight_lines(sheet: Sheet, camera: Camera, so_far: [HerdFrame], now: Poses) {
   for tick in 0..so_far.size by ticks_between_sight_lines {
     frame = so_far[tick]
     seen = frame.sighting else continue
@@ -53,13 +58,58 @@ pub fn paint_sight_lines(sheet: Sheet, camera: Camera, reel: Reel, until: Int, n
   sheet.line([now.cheetah.position, now.gazelles[0].position], camera.meters(2.5), "white")
 }
 
+// These have the same colors as the tracks, so they're edged with ink and end in a bead. From far
+// off there are fewer, so that they don't run together.
+pub fn paint_herd_sight_lines(sheet: Sheet, camera: Camera, so_far: [HerdFrame], now: Poses) {
+  var past = List<Gaze>()
+  for tick in 0..so_far.size by ticks_between_herd_sight_lines(camera) {
+    frame = so_far[tick]
+    gazelle = frame.watched else continue
+    past.push(Gaze { gazelle, eyes: frame.cheetah.position, prey: frame.members[Int(gazelle)].body.position })
+  }
+
+  paint_gazes(sheet, camera, past, 2.2)
+  gazelle = so_far[so_far.size - 1].watched else return
+  present = Gaze { gazelle, eyes: now.cheetah.position, prey: now.gazelles[Int(gazelle)].position }
+  paint_gazes(sheet, camera, [present], 4.0)
+}
+
+// It doubles as the camera pulls back, so lines drop out but none of them moves.
+fn ticks_between_herd_sight_lines(camera: Camera) -> Int {
+  var ticks = 2 * ticks_between_sight_lines
+  while F64(ticks) * typical_stride < camera.meters(sight_line_spacing) { ticks *= 2 }
+  ticks
+}
+
+// All the ink goes down first, so that where lines overlap it doesn't hide their color.
+fn paint_gazes(sheet: Sheet, camera: Camera, gazes: [Gaze], pixels: F64) {
+  for gaze in gazes { paint_gaze(sheet, gaze, camera.meters(pixels + 2.2), ink) }
+  for gaze in gazes { paint_gaze(sheet, gaze, camera.meters(pixels), coat_of(gaze.gazelle)) }
+}
+
+fn paint_gaze(sheet: Sheet, gaze: Gaze, width: F64, color: Str) {
+  sheet.line([gaze.eyes, gaze.prey], width, color)
+  sheet.dot(gaze.prey, width, color)
+}
+
+// Six tracks would drown the sight lines, so they're thin and faint.
+pub fn paint_herd_tracks(sheet: Sheet, camera: Camera, so_far: [HerdFrame]) {
+  sheet.pen.global_alpha = 0.55
+  paint_gazelle_tracks(sheet, so_far, camera.meters(1.25))
+  sheet.pen.global_alpha = 1.0
+  sheet.line(so_far.map(frame => frame.cheetah.position), camera.meters(2.5), gold)
+}
+
 pub fn paint_tracks(sheet: Sheet, camera: Camera, so_far: [HerdFrame]) {
   width = camera.meters(if camera.scale > 6.0 { 3.5 } else { 2.0 })
+  paint_gazelle_tracks(sheet, so_far, width)
+  sheet.line(so_far.map(frame => frame.cheetah.position), width, gold)
+}
+
+fn paint_gazelle_tracks(sheet: Sheet, so_far: [HerdFrame], width: F64) {
   for index, member in so_far[0].members {
     sheet.line(so_far.map(it => it.members[index].body.position), width, coat_of(member.gazelle))
   }
-
-  sheet.line(so_far.map(frame => frame.cheetah.position), width, gold)
 }
 
 pub fn paint_old_track(sheet: Sheet, camera: Camera, frames: [HerdFrame]) {

@@ -9,6 +9,9 @@ import ./sight { Signals }
 
 pub type Quarry = heat(Gazelle) | herd
 
+// In the tabs' order.
+pub const quarries = Gazelle.all.map(it => Quarry.heat(it)) + [Quarry.herd]
+
 pub data Reel { quarry: Quarry, cheetah: Cheetah, frames: List<HerdFrame>, ending: Ending? }
 
 pub fn Reel.new(hunt: Hunt, quarry: Quarry) -> Reel {

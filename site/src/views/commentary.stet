@@ -7,7 +7,13 @@ pub view Commentary() {
   live beats = story_of(replay.reel, replay.revealed)
 
   <section class="plate padded">
-    <h2>"How {replay.watched.label}'s heat went"</h2>
+    <h2>
+      if replay.quarry is :heat(gazelle) {
+        "How {gazelle.label}'s heat went"
+      } else {
+        "How the chase of the herd went"
+      }
+    </h2>
     if @beats.is_empty() { <p class="muted">"Nothing has happened yet."</p> }
     <ol id="story">
       for index, beat in @beats key index {

@@ -1,6 +1,6 @@
 .heats {
   display: grid;
-  grid-template-columns: repeat(6, minmax(0, 1fr));
+  grid-template-columns: repeat(7, minmax(0, 1fr));
   gap: 0.5rem;
   overflow: visible;
   border: 0;
@@ -50,6 +50,12 @@ small { padding-right: 0; color: var(--muted-foreground); font-size: 0.78rem; te
   color: #2b2118;
 }
 
+@media (60rem <= width < 68rem) {
+  .heats { gap: 0.3rem }
+  b, small { padding-inline: 0.3rem 0 }
+  b { font-size: 0.8rem }
+}
+
 @media (prefers-reduced-motion: no-preference) {
   .rosette { transition: scale 0.35s cubic-bezier(0.3, 2.2, 0.6, 1) }
   @starting-style { .rosette { scale: 0 } }
@@ -58,4 +64,14 @@ small { padding-right: 0; color: var(--muted-foreground); font-size: 0.78rem; te
 @media (width < 44rem) {
   .heats { grid-template-columns: repeat(3, minmax(0, 1fr)) }
   .map { height: 2.5rem }
+
+  /* The herd has a slim row of its own, with its map at the side. */
+  .heats :global([role="tab"]:last-child) {
+    grid-column: 1 / -1;
+    grid-template-columns: minmax(0, 1fr) auto 6.5rem;
+    align-items: center;
+    padding: 0;
+  }
+
+  .heats :global([role="tab"]:last-child) .map { margin: 0 }
 }

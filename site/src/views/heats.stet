@@ -1,14 +1,14 @@
-// A tab for each gazelle, with her heat in miniature.
+// A tab for each gazelle and one for the herd, each with its chase in miniature.
 import icons { Icon }
 import widgets/tabs
 import ../paint/colors { coat_of }
-import ../paint/profile { paint_portrait }
+import ../paint/profile { paint_herd_portrait, paint_portrait }
 import ../paint/scene { paint_map }
 import ../paint/sheet { Sheet }
 import ../replay
 import ../rules/gazelles { Gazelle }
-import ../rules/reel { Reel }
-import ../words/labels { result_text, style_of }
+import ../rules/reel { Reel, quarries }
+import ../words/labels { herd_result_text, name_of, result_text, style_of }
 import ./canvas { Canvas }
 
 pub view Heats() {
@@ -16,11 +16,13 @@ pub view Heats() {
     id="heats"
     class="heats"
     aria-label="Gazelles"
-    items={Gazelle.all}
-    selected={replay.watched}
+    items={quarries}
+    selected={replay.quarry}
     on.select={replay.watch(value)}
   >
-    view label(gazelle) { <Heat gazelle={gazelle}/> }
+    view label(quarry) {
+      if quarry is :heat(gazelle) { <Heat gazelle={gazelle}/> } else { <WholeHerd/> }
+    }
   </tabs.Tabs>
 }
 
@@ -43,6 +45,29 @@ view Heat(gazelle: Gazelle) {
       "Running…"
     } else {
       {style_of(gazelle)}
+    }
+  </small>
+  if @ending == :tagged { <span class="rosette"><Icon name={icons.check}/></span> }
+}
+
+view WholeHerd() {
+  live reel = Reel(replay.shown, :herd)
+  live tick = min(replay.revealed, @reel.last_tick())
+  live ending = @reel.ending_by(@tick)
+
+  fn paint(sheet: Sheet) {
+    if replay.is_released { paint_map(sheet, @reel, @tick) } else { paint_herd_portrait(sheet) }
+  }
+
+  <Canvas class="map" aria-hidden="true" shows={(replay.edition, @tick)} on.paint={paint(value)}/>
+  <b>{name_of(:herd)}</b>
+  <small id="herd-result" class.tagged={@ending == :tagged}>
+    if @ending is not none {
+      {herd_result_text(replay.herd_score)}
+    } else if replay.is_released {
+      "Running…"
+    } else {
+      "All at once"
     }
   </small>
   if @ending == :tagged { <span class="rosette"><Icon name={icons.check}/></span> }

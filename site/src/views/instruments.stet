@@ -5,12 +5,17 @@ import ./canvas { Canvas }
 
 pub view Instruments() {
   live frame = replay.reel.at(replay.tick)
-  live moment = (replay.edition, replay.watched, replay.tick)
+  live moment = (replay.edition, replay.quarry, replay.tick)
 
   <figure class="eye">
     <Canvas id="eye" aria-hidden="true" shows={@moment} on.paint={paint_eye(value, @frame)}/>
     <figcaption>
-      if @frame.sighting is none { "It can't see her" } else { "What it sees" }
+      match (replay.quarry, @frame.watched) {
+        (:heat(_), some(_)) => "What it sees"
+        (:heat(_), none) => "It can't see her"
+        (:herd, some(gazelle)) => "It's watching {gazelle.label}"
+        (:herd, none) => "It has nobody to watch"
+      }
     </figcaption>
   </figure>
   <figure class="grip">

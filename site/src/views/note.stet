@@ -5,6 +5,7 @@ import ../rules/gazelles { Gazelle }
 import ../rules/ticks { time_text }
 import ../rules/wiring { Wiring }
 import ../words/advice { finding_of, hint_for }
+import ../words/labels { herd_result_text }
 
 live first_escape = replay.shown.chases.first_where(chase => chase.ending() != :tagged)?.gazelle
 
@@ -14,7 +15,7 @@ pub view Note() {
     <p id="note" aria-live="polite">{remark()}</p>
     if replay.is_settled and @first_escape is some(gazelle) {
       if replay.reel.ending == :tagged {
-        <button class="small" on.click={replay.watch(gazelle)}>
+        <button class="small" on.click={replay.watch(:heat(gazelle))}>
           "See how {gazelle.label} got away"
         </button>
       } else {
@@ -39,7 +40,8 @@ fn remark() -> Text {
       + "a tag. When they fan out, it's overshooting."
   }
 
-  if @first_escape is not none { return finding_of(replay.shown.chase_of(replay.watched)) }
+  :heat(gazelle) = replay.quarry else return herd_result_text(replay.herd_score)
+  if @first_escape is not none { return finding_of(replay.shown.chase_of(gazelle)) }
   "All six, in {time_text(replay.score.ticks)} altogether! Falcons and robber flies steer by drift "
     + "too. Can you do it sooner, or with fewer wires?"
 }

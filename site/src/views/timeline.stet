@@ -16,7 +16,7 @@ pub view Timeline() {
         id="timeline"
         role="img"
         aria-label="What each motor was told, and the grip used, over time"
-        shows={(replay.edition, replay.watched, replay.revealed)}
+        shows={(replay.edition, replay.quarry, replay.revealed)}
         on.paint={if replay.is_released { paint_timeline(value, replay.reel, replay.revealed) }}
       />
       if replay.is_released {

@@ -1,9 +1,15 @@
 // What the page calls things.
 import ../rules/chase { Chase }
 import ../rules/gazelles { Gazelle }
+import ../rules/hunt { Score }
+import ../rules/reel { Quarry }
 import ../rules/sight { Signal }
 import ../rules/ticks { time_text }
 import ../rules/wiring { Motor, Wire }
+
+pub fn name_of(quarry: Quarry) -> Text {
+  if quarry is :heat(gazelle) { gazelle.label } else { "The herd" }
+}
 
 // Each of these follows the gazelle's name.
 pub table habit_of(gazelle: Gazelle) -> Str {
@@ -28,6 +34,14 @@ pub table style_of(gazelle: Gazelle) -> Str {
 pub fn result_text(chase: Chase) -> Text {
   if chase.ending() == :tagged { return "Tagged in {time_text(chase.last_tick())}" }
   "Missed by {((chase.shortfall() * 10.0).ceil() / 10.0).to_fixed(1)} m"
+}
+
+pub fn herd_result_text(score: Score) -> Text {
+  if score.tags == 0 {
+    "No tags"
+  } else {
+    "{score.tags.with_noun("tag", "tags")} in {time_text(score.ticks)}"
+  }
 }
 
 pub fn signed_percent(percent: Int) -> Text {
