@@ -1,13 +1,14 @@
-// A chase along a line of time, with a lane for each motor and one for the grip.
+// A chase along a line of time, with a lane for each motor and one for the grip. The herd has one
+// more at the top, for who was watched.
 import browser
+import ../rules/herd { HerdFrame }
 import ../rules/reel { Reel }
 import ../rules/sight { fraction }
 import ../rules/vector { Vector }
 import ../rules/wiring { Motor }
-import ./colors { alarm, color_of, cream }
+import ../words/spells { spells_of }
+import ./colors { alarm, coat_of, color_of, ink }
 import ./sheet { Sheet, at }
-
-const lane_count = 4.0
 
 // `step` is a tick's width in pixels.
 type Lane { top: F64, height: F64, step: F64 }
@@ -15,7 +16,8 @@ type Lane { top: F64, height: F64, step: F64 }
 // Paints the ticks up to `revealed`.
 pub fn paint_timeline(sheet: Sheet, reel: Reel, revealed: Int) {
   step = sheet.width / F64(max(reel.last_tick(), 1))
-  height = sheet.height / lane_count
+  bands = if reel.quarry == :herd { 1.0 } else { 0.0 }
+  height = sheet.height / (bands + 4.0)
   frames = reel.until(revealed)
   for tick, frame in frames {
     // On whole pixels, the bars meet without a seam.
@@ -30,14 +32,29 @@ pub fn paint_timeline(sheet: Sheet, reel: Reel, revealed: Int) {
     sheet.box(at(left, sheet.height - bar), at(step + 1.0, bar), color)
   }
 
+  if reel.quarry == :herd { paint_band(sheet, Lane { top: 0.0, height, step }, frames) }
   for motor in Motor.all {
     paint_motor(
       sheet,
-      Lane { top: F64(Int(motor)) * height, height, step },
+      Lane { top: (bands + F64(Int(motor))) * height, height, step },
       reel,
       motor,
       frames.size,
     )
+  }
+}
+
+// Each spell is in its gazelle's color, and has her name if there's room.
+fn paint_band(sheet: Sheet, lane: Lane, frames: [HerdFrame]) {
+  sheet.pen.font = "600 11px system-ui, sans-serif"
+  sheet.pen.text_baseline = :middle
+  for spell in spells_of(frames) {
+    left = max(0.0, (F64(spell.from) - 0.5) * lane.step)
+    width = (F64(spell.until) - 0.5) * lane.step - left
+    sheet.box(at(left, 3.0), at(max(width, 1.0), lane.height - 6.0), coat_of(spell.gazelle))
+    if sheet.pen.measure_text(spell.gazelle.label).width + 6.0 > width { continue }
+    sheet.pen.fill_style = ink
+    sheet.pen.fill_text(spell.gazelle.label, left + 4.0, lane.height / 2.0)
   }
 }
 

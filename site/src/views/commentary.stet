@@ -1,4 +1,4 @@
-// The beats of the heat so far, each of which takes the replay to its moment.
+// The beats of the chase so far, each of which takes the replay to its moment.
 import ../replay
 import ../rules/ticks { time_text }
 import ../words/story { story_of }

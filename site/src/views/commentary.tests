@@ -1,5 +1,5 @@
 import test_tabs { css }
-import ../player { open_page, run_to_the_end, text_of, watch_heat }
+import ../player { open_herd, open_page, run_to_the_end, text_of, watch_heat }
 
 with test_tabs
 
@@ -31,4 +31,27 @@ test "the story doesn't give the ending away" {
   expect text_of(tab, "#story button").ends_with("Dash bolts")
   tab.type("Replay time", "214")
   expect text_of(tab, "#story button").ends_with("4.28 s The cheetah tags her")
+}
+
+test "the herd's story tells each tag and each change of gazelle" {
+  tab = open_herd()
+  expect tab.is_visible("Nothing has happened yet.")
+  run_to_the_end(tab)
+  beats = tab.texts(css("#story button"))
+    .filter(it => it.contains("cheetah") and not it.contains("skids"))
+  expect beats.map(it => it.replace(" The cheetah", "")) == [
+    "0.00 s watches Fibber",
+    "3.82 s watches Ziggy",
+    "3.86 s tags Ziggy",
+    "3.86 s watches Fibber",
+    "3.90 s tags Fibber",
+    "3.90 s watches Dash",
+    "5.84 s tags Dash",
+    "5.84 s watches Dusty",
+    "5.98 s tags Dusty",
+    "5.98 s watches Hook",
+    "7.44 s tags Hook",
+    "7.44 s loses the herd",
+    "8.62 s gives up",
+  ]
 }

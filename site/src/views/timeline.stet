@@ -1,4 +1,4 @@
-// The wires' activity over the whole heat. It's also the replay's slider.
+// The wires' activity over the whole chase. It's also the replay's slider.
 import ../paint/timeline { paint_timeline }
 import ../replay
 import ../rules/ticks { time_text }
@@ -6,8 +6,11 @@ import ../rules/wiring { Motor }
 import ./canvas { Canvas }
 
 pub view Timeline() {
+  live subject = if replay.quarry == :herd { "Who was watched, what" } else { "What" }
+
   <div class="timeline">
     <div class="lanes" aria-hidden="true">
+      if replay.quarry == :herd { <span>"Watching"</span> }
       for motor in Motor.all { <span>{motor.label}</span> }
       <span>"Grip used"</span>
     </div>
@@ -15,7 +18,7 @@ pub view Timeline() {
       <Canvas
         id="timeline"
         role="img"
-        aria-label="What each motor was told, and the grip used, over time"
+        aria-label="{@subject} each motor was told, and the grip used, over time"
         shows={(replay.edition, replay.quarry, replay.revealed)}
         on.paint={if replay.is_released { paint_timeline(value, replay.reel, replay.revealed) }}
       />

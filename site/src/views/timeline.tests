@@ -1,5 +1,5 @@
 import test_tabs { BrowserTab, TestColor, css }
-import ../player { open_page, run_to_the_end, text_of, watch_heat }
+import ../player { open_herd, open_page, run_to_the_end, text_of, watch_heat }
 import ../rules/chase { Chase }
 import ../rules/wiring { Wiring }
 
@@ -37,4 +37,17 @@ test "the chart has the wire's output, the skid and the blind stretch at their t
   // She was at the right edge of the view when it lost her, and the wire takes five ticks.
   expect color_at_tick(tab, chase, lost + 3, 2.0).r > 150
   expect color_at_tick(tab, chase, lost + 8, 2.0).r < 60
+}
+
+test "the herd's band has the color of whoever was watched, and none once nobody was" {
+  tab = open_herd()
+  run_to_the_end(tab)
+  expect tab.texts(css(".lanes span"))[0] == "Watching"
+  width = tab.bounding_box(css("#timeline")).width
+
+  // It watches Fibber, Ziggy for two ticks, Dash, Dusty and Hook, and the chase has 431 ticks.
+  ticks = [100.0, 191.5, 250.0, 295.0, 350.0, 400.0]
+  colors = ticks.map(it => tab.color_at(css("#timeline"), width * it / 431.0, 4.0))
+  expect colors.map(it => (it.r << 16) | (it.g << 8) | it.b)
+    == [0x6f9cff, 0x5fd4e6, 0xff7563, 0xf0904f, 0xf792c4, 0x2c3550]
 }

@@ -11,6 +11,13 @@ pub fn name_of(quarry: Quarry) -> Text {
   if quarry is :heat(gazelle) { gazelle.label } else { "The herd" }
 }
 
+// Such as "Dash, Hook and Whirl".
+pub fn names_text(gazelles: [Gazelle]) -> Text {
+  names = gazelles.map(it => it.label)
+  if names.size < 2 { return names.join("") }
+  "{names[..names.size - 1].join(", ")} and {names[names.size - 1]}"
+}
+
 // Each of these follows the gazelle's name.
 pub table habit_of(gazelle: Gazelle) -> Str {
   :dash   => "never swerves. She bolts when the cheetah gets near."
