@@ -21,6 +21,7 @@ test "the manual lists the keys, and closes" {
   tab = open_page()
   tab.click("How it works")
   expect tab.has_text(css("dialog"), "Step forward")
+  expect tab.has_text(css("dialog"), "Locked on keeps one until she's tagged")
   tab.click("Close")
   expect tab.count(css("dialog")) == 0
 }

@@ -22,6 +22,7 @@ pub view Manual(on.close) {
       "Turning, speeding up and braking all draw on the same grip, which is the circle on the dial. "
       "Ask for more and the cheetah skids. Dust has less than half the grip of grass."
     </p>
+    <TheHerd/>
     <h3>"Keys"</h3>
     <shortcuts.Sheet commands={keys.commands}/>
     <footer><button on.click={on.close()}>"Close"</button></footer>
@@ -54,4 +55,25 @@ view Motors() {
       <li><b>"Speed"</b>" sets its pace, from 6 to 18 m/s."</li>
     </ul>
   </div>
+}
+
+view TheHerd() {
+  <h3>"The herd"</h3>
+  <p>
+    "Every release also runs it after all six at once, on the seventh tab. Each dodges in her own way, "
+    "watched or not, and then heads back to the others. Any that it comes within a meter of is tagged "
+    "and winds down, and it runs on until it has all six, 30 s are up, or it has had nobody untagged "
+    "in view for 1.2 s. The herd has its own score: more tags win, and then the earlier last tag."
+  </p>
+  <p>"It watches one untagged gazelle in view at a time, and all five signals are hers."</p>
+  <ul>
+    <li><b>"Nearest"</b>" watches the closest."</li>
+    <li><b>"Straight ahead"</b>" watches the one at the smallest angle from its nose."</li>
+    <li><b>"Locked on"</b>" keeps one until she's tagged or out of view, then takes the nearest."</li>
+  </ul>
+  <p>
+    "Ties go by the tabs' order. Drift and Looming are zero on its first tick with another gazelle, "
+    "though what's already in a wire still arrives. The sight lines, and the band on the chart, have "
+    "the color of the one that it's watching."
+  </p>
 }

@@ -71,6 +71,6 @@ fn feeds(wiring: Wiring, signal: Signal, motor: Motor) -> Bool {
   strength_of(wiring, signal, motor) > 0
 }
 
-fn strength_of(wiring: Wiring, signal: Signal, motor: Motor) -> Int {
+pub fn strength_of(wiring: Wiring, signal: Signal, motor: Motor) -> Int {
   wiring.on(Route { signal, motor })?.strength else 0
 }
