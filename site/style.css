@@ -84,8 +84,23 @@ canvas { display: block; width: 100% }
   #herd-score { min-width: 6.5rem; color: var(--muted-foreground); font-size: 0.8rem }
 }
 
+/* Toasts go over the masthead, and keep to the left of the workbench, which has the note. */
+.toasts { --toasts-inset: -0.35rem max(26.25rem, 50vw - 21.75rem) auto auto }
+
 @media (width < 60rem) {
-  main { padding-inline: 0.6rem }
+  /* The workbench is far below the picture, so Release stays at the foot of the screen. */
+  .launch {
+    position: fixed;
+    inset: auto 0 0;
+    z-index: 5;
+    padding: 0.4rem max(0.6rem, 50vw - 15rem) 0.6rem;
+    border-top: 1px solid var(--border);
+    background: var(--background);
+  }
+
+  .toasts { --toasts-inset: auto 0.6rem 4.6rem auto }
+  html { scroll-padding-bottom: 4.25rem }
+  main { padding: 0.75rem 0.6rem 5rem }
   .table-top { grid-template-columns: minmax(0, 1fr) }
   .bench { width: min(100%, 30rem); margin-inline: auto }
 }

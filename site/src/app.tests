@@ -1,5 +1,5 @@
 import test_tabs { css, open_blank_tab }
-import ./player { open_page, run_to_the_end, wires_of }
+import ./player { champion_link, open_page, run_to_the_end, watch_heat, wires_of }
 
 with test_tabs
 
@@ -27,9 +27,39 @@ test "in a small window, no heat's result is cut off" {
   tab.resize(1000, 700)
   run_to_the_end(tab)
   expect not tab.overflows_horizontally(css(".result.tagged"))
+  expect not tab.overflows_horizontally(css("#herd-result"))
+  expect not tab.overflows_horizontally(css("[role=tab] b", text: "The herd"))
 }
 
 test "nothing that a person does at random breaks the page" {
   set_time_limit(120s)
   open_page().run_random_steps(60)
+}
+
+test "on a phone, Release is on the first screen, and stays clear of toasts and of the board" {
+  (width, height) = each((320, 568), (390, 800), (800, 380))
+  tab = open_blank_tab()
+  tab.resize(width, height)
+  tab.visit(champion_link)
+  button = tab.bounding_box("Release the cheetah")
+  toast = tab.bounding_box(css(".toast"))
+  expect toast.y + toast.height <= button.y and button.y + button.height <= F64(height)
+
+  tab.focus("Delay")
+  slider = tab.bounding_box("Delay")
+  expect slider.y + slider.height <= tab.bounding_box("Release the cheetah").y
+  watch_heat(tab, "The herd")
+  run_to_the_end(tab)
+  expect not tab.overflows_horizontally(css("html"))
+}
+
+test "in a wide window, no toast covers the toymaker's note" {
+  (width, height) = each((1280, 800), (1000, 700), (1920, 1080))
+  tab = open_blank_tab()
+  tab.resize(width, height)
+  tab.visit(champion_link)
+  for _ in 0..3 { tab.click("Share") }
+  note = tab.bounding_box(css(".note"))
+  toasts = tab.bounding_boxes(css(".toast"))
+  expect not toasts.is_empty() and toasts.all(it => 0.0 <= it.x and it.x + it.width <= note.x)
 }
