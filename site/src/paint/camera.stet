@@ -1,12 +1,14 @@
 // Which part of the plain a picture shows. It follows from the clock alone, so a replay looks the
 // same whether it's played or dragged.
 import ../rules/reel { Reel }
-import ../rules/sight { view_range }
 import ../rules/vector { Vector }
 import ./pose { mix, poses_at, tick_of }
 
 // Once a chase is over, the camera takes this long to pull back and show all of it.
 pub const pull_back_ticks = 50
+
+// A close shot of the herd takes in gazelles up to this many meters from the cheetah.
+const widest_shot = 40.0
 
 // `size` is the picture's, in pixels, and `scale` is pixels to a meter.
 pub data Camera { size: Vector, center: Vector, scale: F64 }
@@ -23,8 +25,8 @@ fn Camera.framing(places: [Vector], margin: F64, size: Vector) -> Camera {
   Camera { size, center: (low + high) / 2.0, scale: min(size.x / span.x, size.y / span.y) }
 }
 
-// What a close shot has to show. In the herd that's everyone who's untagged, but one who's too far
-// off to be watched only draws the camera her way.
+// What a close shot has to show. In the herd that's everyone who's untagged, but one who's far
+// off only draws the camera her way.
 fn subjects(reel: Reel, clock: F64) -> List<Vector> {
   poses = poses_at(reel, clock)
   eyes = poses.cheetah.position
@@ -34,7 +36,7 @@ fn subjects(reel: Reel, clock: F64) -> List<Vector> {
       places.push(poses.gazelles[index].position)
     } else if member.tagged_at is none {
       line = poses.gazelles[index].position - eyes
-      places.push(eyes + line * (view_range / max(line.length(), view_range)))
+      places.push(eyes + line * (widest_shot / max(line.length(), widest_shot)))
     }
   }
 

@@ -34,3 +34,9 @@ test "in the herd, it never loses the cheetah or the gazelle that it's watching"
     }
   }
 }
+
+test "all six are in the picture at their marks" {
+  reel = Reel(Hunt(herder()), :herd)
+  camera = Camera.directed(reel, 0.0, Vector { x: 840.0, y: 400.0 })
+  expect reel.at(0).members.all(it => shows(camera, it.body.position))
+}

@@ -33,7 +33,7 @@
 .map { height: 3.5rem; margin-bottom: 0.3rem }
 
 b, small { display: block; padding-inline: 0.5rem; line-height: 1.25 }
-b { font-family: var(--font-heading) }
+b { color: var(--foreground); font-family: var(--font-heading) }
 small { padding-right: 0; color: var(--muted-foreground); font-size: 0.78rem; text-wrap: balance }
 .tagged { color: var(--brass) }
 
