@@ -65,7 +65,11 @@ pub fn paint_herd_sight_lines(sheet: Sheet, camera: Camera, so_far: [HerdFrame],
   for tick in 0..so_far.size by ticks_between_herd_sight_lines(camera) {
     frame = so_far[tick]
     gazelle = frame.watched else continue
-    past.push(Gaze { gazelle, eyes: frame.cheetah.position, prey: frame.members[Int(gazelle)].body.position })
+    past.push(Gaze {
+      gazelle,
+      eyes: frame.cheetah.position,
+      prey: frame.members[Int(gazelle)].body.position,
+    })
   }
 
   paint_gazes(sheet, camera, past, 2.2)
@@ -84,7 +88,9 @@ fn ticks_between_herd_sight_lines(camera: Camera) -> Int {
 // All the ink goes down first, so that where lines overlap it doesn't hide their color.
 fn paint_gazes(sheet: Sheet, camera: Camera, gazes: [Gaze], pixels: F64) {
   for gaze in gazes { paint_gaze(sheet, gaze, camera.meters(pixels + 2.2), ink) }
-  for gaze in gazes { paint_gaze(sheet, gaze, camera.meters(pixels), coat_of(gaze.gazelle)) }
+  for gaze in gazes {
+    paint_gaze(sheet, gaze, camera.meters(pixels), coat_of(gaze.gazelle))
+  }
 }
 
 fn paint_gaze(sheet: Sheet, gaze: Gaze, width: F64, color: Str) {

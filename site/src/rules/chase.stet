@@ -45,7 +45,7 @@ pub type Chase {
     @cheetah.seen[tick] == Signals.between(@frames[tick - 1].sighting, @frames[tick].sighting)
   }
   // The cheetah starts alike wherever she is, and after that it only does as its wires say.
-  claim identical(@frames[0].cheetah, Runner(Vector {}, 0.0)) and @frames[0].tail == 0.0
+  claim identical(@frames[0].cheetah, Runner(Vector {}, 0.0)) and identical(@frames[0].tail, 0.0)
   claim every tick in 1..@frames.size {
     obeys(@cheetah.wiring.orders(@cheetah.seen[..tick]), @gazelle, @frames[tick - 1], @frames[tick])
   }
@@ -89,6 +89,17 @@ pub proof fn cannot_follow_the_unseen(chase: Chase, tick: Int) {
   }
 
   claim obeys(Orders {}, chase.gazelle, chase.frames[tick - 1], chase.frames[tick])
+}
+
+// A heat is the same, tick for tick, whatever the focus is.
+pub proof fn heats_ignore_the_focus(one: Chase, other: Chase, tick: Int) {
+  require one.gazelle == other.gazelle and one.cheetah.wiring.wires == other.cheetah.wiring.wires
+  require 0 <= tick < min(one.frames.size, other.frames.size)
+
+  claim identical(one.frames[..=tick], other.frames[..=tick])
+  claim one.cheetah.seen[..=tick] == other.cheetah.seen[..=tick]
+
+  if tick > 0 { heats_ignore_the_focus(one, other, tick - 1) }
 }
 
 // Both animals at their marks.

@@ -19,6 +19,9 @@ type Situation { gazelle: Gazelle, tick: Int, now: Frame }
 pub fn choose_plan(gazelle: Gazelle, so_far: [Frame]) -> Plan {
   require so_far.size >= 1
 
+  // The herd plans by `plan_after`, so the habits that are proved of this hold there too.
+  claim identical(result, plan_after(gazelle, so_far.size - 1, so_far[so_far.size - 1]))
+
   plan_after(gazelle, so_far.size - 1, so_far[so_far.size - 1])
 }
 

@@ -38,10 +38,20 @@ pub fn Focus.choose(self, eyes: Runner, places: [Vector?], had: Gazelle?) -> Gaz
     if @remoteness(eyes, places[Int(kept)]) is not none { return kept }
   }
 
-  var chosen: Gazelle? = none, least = F64.infinity()
-  for gazelle in Gazelle.all {
-    remoteness = @remoteness(eyes, places[Int(gazelle)]) else continue
-    if remoteness < least { (chosen, least) = (gazelle, remoteness) }
+  var chosen: Gazelle? = none, least = 0.0
+  for at, gazelle in Gazelle.all {
+    invariant if chosen is some(leader) {
+      Int(leader) < at and @remoteness(eyes, places[Int(leader)]) == least
+    }
+
+    invariant every earlier in 0..at {
+      if @remoteness(eyes, places[earlier]) is some(other) {
+        chosen is some(leader) and (least < other or (least == other and Int(leader) <= earlier))
+      }
+    }
+
+    remoteness = @remoteness(eyes, places[at]) else continue
+    if chosen is none or remoteness < least { (chosen, least) = (gazelle, remoteness) }
   }
 
   chosen
@@ -49,6 +59,9 @@ pub fn Focus.choose(self, eyes: Runner, places: [Vector?], had: Gazelle?) -> Gaz
 
 // In radians from the nose or in meters. It's none for a gazelle that can't be watched.
 fn Focus.remoteness(self, eyes: Runner, place: Vector?) -> F64? {
+  claim (result is not none) == can_watch(eyes, place)
+  claim if result is some(found) { found == how_far(self, eyes, place) }
+
   prey = try place
   seen = try look(eyes, prey)
   if self == :straight_ahead { seen.bearing.abs() } else { (prey - eyes.position).length() }

@@ -35,6 +35,13 @@ pub type Herd { pub readonly cheetah: Cheetah, pub readonly frames: List<HerdFra
   claim every tick in 1..@frames.size {
     watches(@cheetah.wiring, @frames[tick - 1], @frames[tick], @cheetah.seen[tick])
   }
+  // Every animal takes exactly one stride a tick, on the surface that's under it.
+  claim every tick in 1..@frames.size { all_stride(@frames[tick - 1], @frames[tick]) }
+  // Only a touch tags a gazelle, and nothing takes a tag away or gives her another.
+  claim every member in @frames[0].members { member.tagged_at is none }
+  claim every tick in 1..@frames.size { tags_by_touch(tick, @frames[tick - 1], @frames[tick]) }
+  // It never runs on past its end.
+  claim every tick in 1..@frames.size { ending_of(@frames[..tick]) is none }
 
 // Everyone at their marks.
 pub fn Herd.new(wiring: Wiring) -> Herd {

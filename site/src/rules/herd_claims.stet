@@ -82,14 +82,11 @@ spec fn look_at(gazelle: Gazelle, frame: HerdFrame) -> Sighting? {
   look(frame.cheetah, frame.members[Int(gazelle)].body.position)
 }
 
-// Every animal takes exactly one stride a tick, on the surface that's under it.
-pub proof fn everyone_keeps_within_grip(herd: Herd, tick: Int) {
-  require 1 <= tick < herd.frames.size
+spec fn all_stride(before: HerdFrame, after: HerdFrame) -> Bool {
+  require before.members.size == 6 and after.members.size == 6
 
-  spec before = herd.frames[tick - 1]
-  spec after = herd.frames[tick]
-  claim strides(before.cheetah, after.cheetah)
-  claim every at in 0..6 { strides(before.members[at].body, after.members[at].body) }
+  strides(before.cheetah, after.cheetah)
+    and every at in 0..6 { strides(before.members[at].body, after.members[at].body) }
 }
 
 spec fn strides(before: Runner, after: Runner) -> Bool {
@@ -101,14 +98,26 @@ pub proof fn is_tagged_at_first_touch(herd: Herd, gazelle: Gazelle, tick: Int) {
   require 0 <= tick < herd.frames.size
 
   spec tagged_at = herd.frames[tick].members[Int(gazelle)].tagged_at
-  claim if tagged_at is some(at) { 1 <= at <= tick and touches(herd.frames[at], gazelle) }
-  claim every earlier in 1..(tagged_at else tick + 1) { not touches(herd.frames[earlier], gazelle) }
+  claim if tagged_at is some(at) { 1 <= at <= tick and touches(herd.frames[at], Int(gazelle)) }
+  claim every earlier in 1..(tagged_at else tick + 1) {
+    not touches(herd.frames[earlier], Int(gazelle))
+  }
 
   if tick > 0 { is_tagged_at_first_touch(herd, gazelle, tick - 1) }
 }
 
-spec fn touches(frame: HerdFrame, gazelle: Gazelle) -> Bool {
-  require frame.members.size == 6
+spec fn tags_by_touch(tick: Int, before: HerdFrame, after: HerdFrame) -> Bool {
+  require before.members.size == 6 and after.members.size == 6
 
-  (frame.members[Int(gazelle)].body.position - frame.cheetah.position).length() <= 1.0
+  every at in 0..6 {
+    earlier = before.members[at].tagged_at
+    after.members[at].tagged_at
+      == if earlier is none and touches(after, at) { some(tick) } else { earlier }
+  }
+}
+
+spec fn touches(frame: HerdFrame, at: Int) -> Bool {
+  require 0 <= at < frame.members.size
+
+  (frame.members[at].body.position - frame.cheetah.position).length() <= 1.0
 }

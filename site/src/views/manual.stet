@@ -69,7 +69,9 @@ view TheHerd() {
   <ul>
     <li><b>"Nearest"</b>" watches the closest."</li>
     <li><b>"Straight ahead"</b>" watches the one at the smallest angle from its nose."</li>
-    <li><b>"Locked on"</b>" keeps one until she's tagged or out of view, then takes the nearest."</li>
+    <li>
+      <b>"Locked on"</b>" keeps one until she's tagged or out of view, then takes the nearest."
+    </li>
   </ul>
   <p>
     "Ties go by the tabs' order. Drift and Looming are zero on its first tick with another gazelle, "
