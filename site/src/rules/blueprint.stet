@@ -9,6 +9,8 @@ part blueprint_proofs
 
 // The same wires give the same text, in whatever order they were added.
 pub fn write(wiring: Wiring) -> Text {
+  claim if wiring.focus == :nearest { result.bytes == in_order(wiring).map(spelling).join("~") }
+
   wires = write_wires(wiring)
   if wiring.focus == :nearest { return wires }
   if wires.is_empty() { wiring.focus.name } else { "{wiring.focus.name}~{wires}" }
@@ -30,6 +32,14 @@ fn write_wire(wire: Wire) -> Text {
 
 // Gives none for anything that couldn't have been made on the board.
 pub fn parse(text: Str) -> Wiring? {
+  // A blueprint of wires alone reads as it always has, and means Nearest.
+  claim if text.is_empty() { result == Wiring() }
+  claim every meant: List<Wire> {
+    if spells(text.parts('~'), meant) and fits_the_board(meant) {
+      result?.wires == meant and result?.focus == :nearest
+    }
+  }
+
   (first, rest) = text.cut('~')
   focus = Focus.from_name(first) else return parse_wires(text)
   (try parse_wires(rest else "")).with_focus(focus)

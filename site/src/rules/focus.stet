@@ -44,6 +44,7 @@ pub fn Focus.choose(self, eyes: Runner, places: [Vector?], had: Gazelle?) -> Gaz
       Int(leader) < at and @remoteness(eyes, places[Int(leader)]) == least
     }
 
+    // The leader so far is the least remote, and the first of any equals.
     invariant every earlier in 0..at {
       if @remoteness(eyes, places[earlier]) is some(other) {
         chosen is some(leader) and (least < other or (least == other and Int(leader) <= earlier))

@@ -74,6 +74,16 @@ pub proof fn signals_are_of_one_gazelle(herd: Herd, tick: Int) {
       now.watched is not none
     }
   }
+
+  prove picks(herd.cheetah.wiring, if tick > 0 { herd.frames[tick - 1].watched } else { none }, now)
+  if tick > 0 {
+    spec before = herd.frames[tick - 1]
+    prove picks(
+      herd.cheetah.wiring,
+      if tick > 1 { herd.frames[tick - 2].watched } else { none },
+      before,
+    )
+  }
 }
 
 spec fn look_at(gazelle: Gazelle, frame: HerdFrame) -> Sighting? {
