@@ -1,6 +1,6 @@
 # The Tin Cheetah
 
-Wire a mechanical cheetah's eyes to its legs and tail, then release it after six clockwork gazelles, each of which dodges in her own way. It starts with one wire, aims straight at its prey, and catches only the gazelle that never swerves. The replay shows why.
+Wire a mechanical cheetah's eyes to its legs and tail, then release it after six clockwork gazelles, each of which dodges in her own way. It starts with one wire, aims straight at its prey, and catches only the gazelle that never swerves. The replay shows why. Then comes the harder job of picking one gazelle from the whole herd.
 
 It's a web page, written in Stet. Stet's pages are experimental, and this one has been tried only in Chromium.
 
@@ -14,23 +14,28 @@ It's a web page, written in Stet. Stet's pages are experimental, and this one ha
 1. **Release the cheetah.** It runs one heat against each gazelle. Choose a gazelle to watch hers.
 2. **Read the replay.** The lit wedge is the field of view, and the white lines are sight lines. Beads on the wires swell with what they carry. Drag across the chart to go to any moment.
 3. **Rewire it.** Drag from a signal to a motor, or click one and then the other. Set the wire's strength and delay, and release it again. The toymaker has a hint if you want one.
+4. **Chase the herd,** on the seventh tab. Choose on the board how it picks the gazelle to watch. The sight lines and the band on the chart have her color.
 
-Four wires are enough to tag all six. The browser keeps your wiring and a logbook of runs, and Share copies a link to your cheetah. "How it works" explains each signal, and lists the keys.
+Four wires are enough to win all six heats, and five to tag the whole herd. Add this to the page's address for a cheetah that does it in 7.62 s:
+
+    ?wires=locked_on~bearing.steering.110.5~drift.steering.120.2~drift.tail.170.3~size.speed.30.4~off_center.speed.-20.4
+
+The browser keeps your wiring and a logbook of runs, and Share copies a link to your cheetah. "How it works" explains each signal, and lists the keys.
 
 ## The rules, and how they're checked
 
 The proofs are about calls that return. That nothing panics is only tested. Distances and angles come from helpers that the claims share with the code, and those are only tested too.
 
 **The cheetah acts only on signals from inside its field of view,** which is 75° to each side and 30 m deep. A signal that's already in a wire still arrives, up to 0.4 s later.
-- Proved, at each tick of any chase: if the gazelle is out of view then every signal is zero, and if she's in view the eyes register her. Each wire delivers its signal at its strength and after its delay. The cheetah's next move follows from those orders, its own body and the surface under it, and from nothing else. So once she's been out of view for over 0.4 s, it moves as if it had no wires.
+- Proved, at each tick of any heat: if the gazelle is out of view then every signal is zero, and if she's in view the eyes register her. Each wire delivers its signal at its strength and after its delay. The cheetah's next move follows from those orders, its own body and the surface under it, and from nothing else. So once she's been out of view for over 0.4 s, it moves as if it had no wires.
 - Tested: that the formula for "in view" is that wedge, the signals' values, and how the body and the tail answer an order.
 
 **Turning and acceleration share one limit of grip,** which is 14 m/s² on grass and 6 on dust. The gazelles have the same limit, and the tail adds nothing to it.
-- Proved: the forward and sideways pushes together never exceed the surface's grip, apart from rounding. Legs get all that they ask for within it, and a skid uses all of it. In any chase, each animal takes exactly one stride a tick, on the surface under it. That stride's push sets its new speed and heading, and those set its new position.
+- Proved: the forward and sideways pushes together never exceed the surface's grip, apart from rounding. Legs get all that they ask for within it, and a skid uses all of it. In any heat, and in the herd, each animal takes exactly one stride a tick, on the surface under it. That stride's push sets its new speed and heading, and those set its new position.
 - Tested: what the legs ask for, and that the tracks themselves, measured point by point, stay within the limit.
 
 **Each gazelle chooses her dodge from the chase so far.**
-- Proved: her plan at each tick is a function of who she is and of the frames before it. It uses no chance, and nothing about the wires. She plans her dodges just as the table says. Each of her strides is taken by that tick's plan.
+- Proved: her plan at each tick is a function of who she is and of the frames before it. It uses no chance, and nothing about the wires. She plans her dodges just as the table says. In a heat, each of her strides is taken by that tick's plan. In the herd she plans in the same way until she's tagged, watched or not, and each stride of a dodge is taken by its plan.
 - Tested: the paces that she plans, through three wirings' times, that keeping to a plan brings her to its aim and pace, that her track turns to the side that she chose, that Dash's is straight and Whirl's circle is tight, how the closing speed is measured, and that nobody dodges a cheetah that turns away.
 
 | | Dodges when the cheetah is | By |
@@ -44,8 +49,9 @@ The proofs are about calls that return. That nothing panics is only tested. Dist
 
 A dodge's first turn is to the side that the cheetah isn't on.
 
-**Each gazelle contributes at most one tag.**
+**Each gazelle contributes at most one tag to each score.**
 - Proved: a run has one heat for each gazelle, and each is run to its end with that run's wires. A heat ends at its first touch, which is being within a meter at a tick. The score is the number of gazelles that were touched, and its time is the sum of theirs.
+- Proved, in the herd: a gazelle is tagged at her first tick within a meter after the start, and no later touch changes that. A tick's score counts the tagged gazelles, and its time is that of the last tag.
 - Tested: that replaying a tag doesn't score it again.
 
 **A tag is being within a meter at a tick,** and there are fifty ticks a second. The cheetah needn't see her. A graze between two ticks isn't a tag.
@@ -53,22 +59,29 @@ A dodge's first turn is to the side that the cheetah isn't on.
 **The Delay slider runs from 0.04 to 0.40 s,** though from 0.28 s a lone Bearing → Steering wire weaves, and now and then blunders into a gazelle that swerves.
 
 **Every release also runs the herd,** with the same wires. All six gazelles start from fixed marks on one plain. Each dodges by her own rule, watched or not, and between dodges heads back to run with the others. They don't collide. Any untagged gazelle within a meter is tagged, once, and winds down to a stop. The chase ends when all six are tagged, at 30 s, or after 1.2 s with no untagged gazelle in view.
+- Proved: a run's herd is chased with that run's wiring, from the marks, and ends at the first tick at which one of those three is so. The cheetah's next move follows from its wires' orders, its own body and the surface under it.
+- Tested: that a stray rejoins the others, that a tagged gazelle stops, and what the marks allow. Under Nearest, Straight ahead and Locked on, the first cheetah tags 2, 0 and 2, and the four wires of the ticket's case 5 tag 3 each time.
 
 **In the herd, all five signals come from one untagged gazelle in view, or all are zero.** The board chooses which: the Nearest, the one most Straight ahead, or Locked on, which keeps the one it has until she's tagged or out of view, and then takes the nearest. Ties go by the tabs' order. Drift and Looming are zero on the first tick with a different gazelle, so no signal is measured from one to another. What's already in a wire still arrives.
+- Proved, at each tick: it watches an untagged gazelle in view whenever there is one, and she's the one that this rule names. The signals come from that tick's look at her, and from the look before only if that was at her too. With nobody to watch they're zero.
+- Tested: the same, with the signals' values, against a plain account that goes only by the tracks.
 
-**That choice is part of the wiring, and makes no difference to the six heats.** Changing it is like changing a wire. Old saves and links mean Nearest.
+**That choice is part of the wiring, and makes no difference to the six heats.** Changing it is like changing a wire. Old saves and links mean Nearest. The code calls it the focus.
+- Proved: two heats against one gazelle with the same wires are the same at every tick, whatever their choices. The choice reads back from a save, a link or an entry, one that has only wires means Nearest, and adding, tuning or cutting a wire keeps it.
+- Tested: that three wirings' heats take as long as they did before there was a herd, and the control itself.
 
 **The herd has its own score,** which is never added to the heats'. More tags win, and then the earlier last tag.
+- Tested: that the page shows the two apart, and sorts by either.
 
 **The score and the logbook's entry belong to the wires on the board.**
-- Proved: releasing the cheetah keeps its wires. Logging a run enters that run's own wires and score, and a run that isn't over is never entered. Every score that's read from a saved logbook is the one that its wires get. Wires whose strengths are in steps of 10%, as the slider's are, read back the same from a save, a link or an entry, and their order makes no difference to the motors.
-- Tested, after every event of every page test: that the board has the run's wires, that nothing is scored before a release, and that the score at the end is the whole run's. Two random sessions also compare the score and the logbook on the screen with a plain account of them.
+- Proved: releasing the cheetah keeps its wires. Logging a run enters that run's own wires and both its scores, and a run that isn't over is never entered. Every score that's read from a saved logbook is the one that its wires get. Wires whose strengths are in steps of 10%, as the slider's are, read back the same from a save, a link or an entry, and their order makes no difference to the motors.
+- Tested, after every event of every page test: that the board has the run's wires, that nothing is scored before a release, and that the scores at the end are the whole run's. Two random sessions also compare the score and the logbook on the screen with a plain account of them.
 
 **The logbook holds twelve runs, and never drops the best for the heats or the best for the herd.** A full book drops its oldest run that is neither.
-- Proved: it has at most twelve entries, and none twice. Logging a run loses no other while there's room. A full book loses one of its two oldest, and not the best unless the new run beats it.
+- Proved: it has at most twelve entries, and none twice. Logging a run loses no other while there's room. A full book loses one of its three oldest, and neither best unless the new run beats it. A best is the earliest run that no other beats, if it tagged anyone.
 - Proved: if a saved logbook can be read at all, reading it loses no entry whose wires are written as the page writes them.
 - Checked whenever a saved logbook is read: that it has at most twelve entries, in order and none twice.
-- Tested: that the earlier of two equal runs is the best, and what becomes of a damaged save.
+- Tested: that the run that goes is the oldest of those that can, that a book from before the herd opens whole, and what becomes of a damaged save.
 
 **A wiring that hasn't been run isn't lost to a link, a Refit or another tab.** It's listed under "Set aside", until it's on the board again.
 - Proved: the shelf takes in the wiring that it's given, and loses none, apart from those that it's told are accounted for.
@@ -78,27 +91,32 @@ It's also proved that a cheetah has at most six wires, with at most one from any
 
 Everything else is only tested: the pictures, the words, the causes that the toymaker gives for a miss, the controls, saving, and Share, with the dialog that it shows when the clipboard is refused. So is the lesson, that a lone wire from Bearing to Steering misses every gazelle that swerves. The test tries every positive strength, with every delay up to 0.2 s.
 
-## What the brief left open
+## What the brief and the ticket left open
 
 - A heat ends at a tag, after 10 s, or when the gazelle has been out of view for 1.2 s.
 - Drift is measured against the horizon, so the cheetah's own turning doesn't count.
 - A wiring always gives the same chase. Between equal scores, the lower total time to tag is better.
-- Changing a wire calls everyone back to their marks. A run is logged once the heat that you're watching has reached its end.
+- Changing a wire calls everyone back to their marks. A run is logged, with both scores, once the chase on show has reached its end.
+- The herd travels one way at 7.5 m/s. Between dodges, a gazelle that's over 7 m from the middle of the untagged others heads for it, and can hurry 2 m/s above her own pace. So in the herd even Dash's track bends.
+- At each tick the tags come before the choice, so the cheetah never watches a gazelle at the tick of her tag.
+- The herd's story tells only the watched gazelle's dodges. Changes of gazelle are dithering if each comes within 0.5 s of the last, with no tag between, and they come back to one that it had left.
+- A run that tagged nobody isn't a best. The bests are settled with the new run counted, so one that it beats can be dropped for it.
+- The logbook's Heats and Herd columns sort by the whole score: tags, and then time.
 - Each tab has its own board, and the page opens with the wiring that was saved last in any of them.
 - A damaged saved wiring gives way to the first cheetah's. A logbook that can't be read says so, and the next run sets it aside and starts a new one. In one that can be read, an entry whose wires the board couldn't have made is left out.
-- A saved score isn't believed. Each logged wiring is run again as the page opens, which took 0.2 s for a full book of slow cheetahs. A test pins three wirings' heats, so that a change to the physics is noticed before it changes old scores.
+- A saved score isn't believed. Each logged wiring is run again as the page opens, which took 0.4 to 0.6 s in Chromium for a full book whose every chase runs to its time limit. A test pins three wirings' heats, so that a change to the physics is noticed before it changes old scores.
 
 ## The code
 
 | In site/src | |
 |-|-|
 | rules/ | The simulation, the score and their claims, with no vars or views |
-| words/ | Labels, the story of a heat, and the toymaker's advice |
+| words/ | Labels, the story of a chase, and the toymaker's advice |
 | paint/ | What's drawn on the canvases |
 | views/ | The markup and its styles |
 | replay.stet, bench.stet, history.stet | The page's state: the hunt on show and its clock, the wires being edited, and the logbook |
 
-The page uses Stet's look, icons, tabs, dialog, toasts, shortcuts and data_table. The few wirings that are set aside are a plain list, with nothing to sort. It leaves out three parts that might have fitted:
+The page uses Stet's look, icons, tabs, dialog, toasts, shortcuts and data_table. The few wirings that are set aside are a plain list, with nothing to sort, and the three ways to watch are the look's segmented buttons. It leaves out three parts that might have fitted:
 - zoomable, because the camera follows the chase by itself, and repaints at each scale.
 - panes, because the workbench needs just one width.
 - tooltips, because each terminal says what it's for on its face, where a finger can read it too.
