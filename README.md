@@ -58,7 +58,7 @@ A dodge's first turn is to the side that the cheetah isn't on.
 
 **The Delay slider runs from 0.04 to 0.40 s,** though from 0.28 s a lone Bearing → Steering wire weaves, and now and then blunders into a gazelle that swerves.
 
-**Every release also runs the herd,** with the same wires. All six gazelles start from fixed marks on one plain. Each dodges by her own rule, watched or not, and between dodges heads back to run with the others. They don't collide. Any untagged gazelle within a meter is tagged, once, and winds down to a stop. The chase ends when all six are tagged, at 30 s, or after 1.2 s with no untagged gazelle in view.
+**Every release also runs the herd,** with the same wires. All six gazelles start from fixed marks on one plain. Each dodges by her own rule, watched or not, and between dodges heads back to run with the others. They don't collide. Any untagged gazelle within a meter is tagged, once, and winds down to a stop. The chase ends when all six are tagged, at 30 s, or after 1.2 s with no untagged gazelle in view, which is 3 s with Search on.
 - Proved: a run's herd is chased with that run's wiring, from the marks, and ends at the first tick at which one of those three is so. The cheetah's next move follows from its wires' orders, its own body and the surface under it.
 - Tested: that a stray rejoins the others, that a tagged gazelle stops, and what the marks allow. Under Nearest, Straight ahead and Locked on, the first cheetah tags 2, 0 and 2, and the four wires of the ticket's case 5 tag 3 each time.
 
@@ -69,6 +69,14 @@ A dodge's first turn is to the side that the cheetah isn't on.
 **That choice is part of the wiring, and makes no difference to the six heats.** Changing it is like changing a wire. Old saves and links mean Nearest. The code calls it the focus.
 - Proved: two heats against one gazelle with the same wires are the same at every tick, whatever their choices. The choice reads back from a save, a link or an entry, one that has only wires means Nearest, and adding, tuning or cutting a wire keeps it.
 - Tested: that three wirings' heats take as long as they did before there was a herd, and the control itself.
+
+**With Search on, it comes round to look for her.** From the first tick with nobody to watch, Steering is told 100% to her side and Speed −50%, in place of what their wires deliver. The tail still answers to its wires. The search stops on the first tick with someone to watch. It gives up after 3 s with nobody to watch, and not after 1.2 s, and the limits of 10 s and 30 s stay.
+
+**Her side is the side that it last saw her on,** since it acts only on what it has seen. That's left if the last Bearing was to the left, and otherwise right. In the herd she's the gazelle that it watched last, even if it has just tagged her, and wherever the others are.
+
+**Search changes nothing until it has nobody to watch,** and with Search off every chase runs as it did before there was one.
+
+**The switch is part of the wiring, and isn't one of the six wires.** Changing it is like changing a wire. It starts off, and old saves and links have it off.
 
 **The herd has its own score,** which is never added to the heats'. More tags win, and then the earlier last tag.
 - Tested: that the page shows the two apart, and sorts by either.
@@ -93,7 +101,7 @@ Everything else is only tested: the pictures, the words, the causes that the toy
 
 ## What the brief and the ticket left open
 
-- A heat ends at a tag, after 10 s, or when the gazelle has been out of view for 1.2 s.
+- A heat ends at a tag, after 10 s, or when the gazelle has been out of view for 1.2 s, or 3 s with Search on.
 - Drift is measured against the horizon, so the cheetah's own turning doesn't count.
 - A wiring always gives the same chase. Between equal scores, the lower total time to tag is better.
 - Changing a wire calls everyone back to their marks. A run is logged, with both scores, once the chase on show has reached its end.
