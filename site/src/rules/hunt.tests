@@ -1,6 +1,8 @@
+import random
 import ./focus { Focus }
 import ./helpers { champion, wire, wired }
-import ./wiring { Wire }
+import ./sight { Signal }
+import ./wiring { Motor, Wire }
 
 test "each idea earns another tag" {
   aim = wire(:bearing, :steering, 100)
@@ -39,4 +41,31 @@ test "the focus changes no frame of any heat" (wires: List<Wire>, gazelle: Gazel
   wiring = wired([wire(:bearing, :steering, 100)] + wires)
   focused = wiring.with_focus(each(Focus.straight_ahead, :locked_on))
   expect Chase.played_out(gazelle, focused).frames == Chase.played_out(gazelle, wiring).frames
+}
+
+// Any wires at all, or ones that are added to a cheetah that gets near.
+fn drawn_wiring(seed: Int) -> Wiring {
+  var dice = random.new(u64(seed))
+  wires = List.filled_by(1 + dice.below(4), _ => {
+    (signal, motor) = (Signal.all[dice.below(5)], Motor.all[dice.below(3)])
+    wire(signal, motor, 10 * dice.below(41) - 200, delay: 2 + dice.below(19))
+  })
+
+  wired(if seed % 2 == 0 { champion().wires + wires } else { wires })
+    .with_focus(Focus.all[seed % 3])
+}
+
+// How many ticks the seven chases last, and how many millimeters apart they all end.
+fn outline_of(hunt: Hunt) -> (Int, Int) {
+  last = hunt.herd.frames[hunt.herd.last_tick()]
+  gaps = hunt.chases.map(it => it.at(it.last_tick()).gap())
+    + last.members.map(it => it.facing(last.cheetah).gap())
+  ticks = hunt.chases.sum(it => it.last_tick()) + hunt.herd.last_tick()
+  (ticks, (gaps.sum() * 1000.0).round().to_int() else panic("the gaps should be finite"))
+}
+
+// These totals were taken before there was a search.
+test "sixty wirings' heats and herds end when and where they always have" {
+  outlines = List.filled_by(60, seed => outline_of(Hunt.played_out(drawn_wiring(seed))))
+  expect (outlines.sum(it => it.0), outlines.sum(it => it.1)) == (99_038, 12_735_263)
 }
