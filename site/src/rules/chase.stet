@@ -5,6 +5,7 @@ import ./frame { Frame, Plan }
 import ./gazelles { Gazelle, dust_of, start_of, surface_at }
 import ./grip { Surface }
 import ./runner { Runner, is_one_stride }
+import ./search { her_side }
 import ./sight { Signals, is_in_view, look }
 import ./ticks { ticks_per_second }
 import ./vector { Vector }
@@ -15,9 +16,6 @@ pub const reach = 1.0
 
 // Its spring runs down after this many ticks.
 pub const max_ticks = 10 * ticks_per_second
-
-// It gives up after this many ticks without a sight of her.
-pub const patience = 60
 
 pub type Ending = tagged | lost | wound_down
 
@@ -44,7 +42,7 @@ pub type Chase {
   claim every tick in 1..@frames.size {
     @cheetah.seen[tick] == Signals.between(@frames[tick - 1].sighting, @frames[tick].sighting)
   }
-  // The cheetah starts alike wherever she is, and after that it only does as its wires say.
+  // The cheetah starts alike wherever she is, and after that it only does as its wiring says.
   claim identical(@frames[0].cheetah, Runner(Vector {}, 0.0)) and identical(@frames[0].tail, 0.0)
   claim every tick in 1..@frames.size {
     obeys(@cheetah.wiring.orders(@cheetah.seen[..tick]), @gazelle, @frames[tick - 1], @frames[tick])
@@ -81,19 +79,26 @@ spec fn both_stride(gazelle: Gazelle, before: Frame, after: Frame) -> Bool {
 }
 
 // A gazelle that has been out of view for more than 0.4 s can't be followed. Whatever its wires
-// are, the cheetah moves as if it had none.
+// are, the cheetah moves as if it had none. With Search on it only turns to where it last saw her.
 pub proof fn cannot_follow_the_unseen(chase: Chase, tick: Int) {
   require 1 <= tick < chase.frames.size
   require every earlier in max(0, tick - 21)..tick {
     not is_in_view(chase.frames[earlier].cheetah, chase.frames[earlier].gazelle.position)
   }
 
-  claim obeys(Orders {}, chase.gazelle, chase.frames[tick - 1], chase.frames[tick])
+  spec orders = match (chase.cheetah.wiring.searches, her_side(chase.cheetah.seen[..tick])) {
+    (false, _) => Orders {}
+    (true, :left) => Orders { steering: -1000, speed: -500 }
+    (true, :right) => Orders { steering: 1000, speed: -500 }
+  }
+
+  claim obeys(orders, chase.gazelle, chase.frames[tick - 1], chase.frames[tick])
 }
 
 // A heat is the same, tick for tick, whatever the focus is.
 pub proof fn heats_ignore_the_focus(one: Chase, other: Chase, tick: Int) {
   require one.gazelle == other.gazelle and one.cheetah.wiring.wires == other.cheetah.wiring.wires
+  require one.cheetah.wiring.searches == other.cheetah.wiring.searches
   require 0 <= tick < min(one.frames.size, other.frames.size)
 
   claim identical(one.frames[..=tick], other.frames[..=tick])
@@ -147,12 +152,18 @@ pub fn Chase.ending(self) -> Ending? {
 
   // A cheetah that can still see her gets its full ten seconds.
   claim if result == :wound_down { @last_tick() >= 500 }
-  claim if result == :lost {
-    every tick in max(0, @frames.size - 60)..@frames.size { @frames[tick].sighting is none }
+
+  // It gives up after 1.2 s without a sight of her, or 3 s with Search on, and no sooner.
+  spec wait = if @cheetah.wiring.searches { 150 } else { 60 }
+  spec is_blind = every tick in max(0, @frames.size - wait)..@frames.size {
+    @frames[tick].sighting is none
   }
 
+  claim (result == :lost) == (is_blind and result != :tagged)
+
   if is_touch(@frames[@last_tick()]) { return :tagged }
-  if @frames[max(0, @frames.size - patience)..].all(it => it.sighting is none) { return :lost }
+  lately = @frames[max(0, @frames.size - @cheetah.wiring.patience())..]
+  if lately.all(it => it.sighting is none) { return :lost }
   if @last_tick() >= max_ticks { return :wound_down }
   none
 }

@@ -17,7 +17,8 @@ test "no track bends or quickens more than the ground under it allows" (
   gazelle: Gazelle,
   wires: List<Wire>,
 ) {
-  chase = Chase.played_out(gazelle, wired([wire(:bearing, :steering, 100)] + wires))
+  wiring = wired([wire(:bearing, :steering, 100)] + wires).with_search(each(false, true))
+  chase = Chase.played_out(gazelle, wiring)
   expect_within_grip(chase.frames.map(it => it.cheetah.position), dust_of(gazelle))
   expect_within_grip(chase.frames.map(it => it.gazelle.position), dust_of(gazelle))
 }
@@ -62,4 +63,27 @@ test "the closing speed that gazelles go by is how fast the gap shrinks" {
     expect frames[tick].closing_speed()
       .is_near((a_moment_ago.length() - now.length()) / 0.00002, 0.01)
   }
+}
+
+// The cheetah is held at its mark, with Dash ahead until a tick and then out of view on its left.
+fn losing_her_after(last_seen: Int, searches: Bool) -> Chase {
+  var cheetah = Cheetah(Wiring().with_search(searches)), frames = List<Frame>()
+  loop {
+    degrees = if frames.size <= last_seen { -70.0 } else { -100.0 }
+    prey = Runner(Vector.toward(degrees.to_radians()) * 8.0, 0.0)
+    cheetah.watch(prey.position)
+    frames.push(snapshot(cheetah, prey, Plan { aim: 0.0, pace: 0.0 }))
+    chase = Chase { gazelle: :dash, cheetah, frames }
+    if chase.ending() is not none { return chase }
+  }
+}
+
+test "it gives up 3 s after it last saw her with Search on, unless its spring runs down first" {
+  (last_seen, searches, ending, tick) = each(
+    (200, true, Ending.lost, 350),
+    (200, false, Ending.lost, 260),
+    (400, true, Ending.wound_down, 500),
+  )
+  chase = losing_her_after(last_seen, searches)
+  expect chase.ending() == ending and chase.last_tick() == tick
 }

@@ -65,7 +65,7 @@ pub fn Cheetah.watch_afresh(edit self, prey: Vector?) {
 
 pub fn Cheetah.orders(self) -> Orders { @wiring.orders(@seen) }
 
-// Runs for one tick, as the wires say.
+// Runs for one tick, as its wiring says.
 pub fn Cheetah.run(edit self, surface: Surface) {
   claim @body.push.surface == surface
   claim identical((@body, @tail), obey(old @orders(), old @body, old @tail, surface))

@@ -62,7 +62,8 @@ test "turning from Dash to Hook blanks Drift and Looming for a tick, but not wha
   }
 
   // She fills 0.12484 and then 0.12588 radians, and half a degree a tick is 0.436 radians a second.
-  expect cheetah.seen[10] == Signals { bearing: 67, size: 250 }
-  expect cheetah.seen[11] == Signals { bearing: 73, drift: 436, size: 252, looming: 105 }
+  expect cheetah.seen[10] == Signals { bearing: 67, size: 250, is_watching: true }
+  expect cheetah.seen[11]
+    == Signals { bearing: 73, drift: 436, size: 252, looming: 105, is_watching: true }
   expect steering == [-533, -533, -533, -533, -533, 67]
 }

@@ -27,6 +27,11 @@ pub fn champion() -> Wiring {
 // The same with a brake, which tags five of the herd.
 pub fn herder() -> Wiring { wired(champion().wires + [wire(:off_center, :speed, -100)]) }
 
+// It tags three in the heats, and with Search on it tags Fibber too.
+pub fn tail_flicker() -> Wiring {
+  wired([wire(:bearing, :steering, 100), wire(:drift, :steering, 100), wire(:drift, :tail, 100)])
+}
+
 // This measures a track as a surveyor would, without the pushes that the runners report.
 pub fn expect_within_grip(track: [Vector], dust: [Patch]) {
   for at in 1..track.size - 1 {

@@ -1,5 +1,5 @@
 // The cheetah after all six gazelles at once, recorded tick by tick.
-import ./chase { Ending, patience }
+import ./chase { Ending }
 import ./cheetah { Cheetah, obey }
 import ./gazelles { Gazelle, herd_dust, surface_at }
 import ./hunt { Score }
@@ -41,7 +41,7 @@ pub type Herd { pub readonly cheetah: Cheetah, pub readonly frames: List<HerdFra
   claim every member in @frames[0].members { member.tagged_at is none }
   claim every tick in 1..@frames.size { tags_by_touch(tick, @frames[tick - 1], @frames[tick]) }
   // It never runs on past its end.
-  claim every tick in 1..@frames.size { ending_of(@frames[..tick]) is none }
+  claim every tick in 1..@frames.size { ending_of(@frames[..tick], @cheetah.wiring) is none }
 
 // Everyone at their marks.
 pub fn Herd.new(wiring: Wiring) -> Herd {
@@ -62,13 +62,14 @@ pub fn Herd.played_out(wiring: Wiring) -> Herd {
 
 pub fn Herd.last_tick(self) -> Int { @frames.size - 1 }
 
-pub fn Herd.ending(self) -> Ending? { ending_of(@frames) }
+pub fn Herd.ending(self) -> Ending? { ending_of(@frames, @cheetah.wiring) }
 
-fn ending_of(frames: [HerdFrame]) -> Ending? {
+fn ending_of(frames: [HerdFrame], wiring: Wiring) -> Ending? {
   require frames.size >= 1
 
   spec is_swept = every member in frames[frames.size - 1].members { member.tagged_at is not none }
-  spec is_blind = every tick in max(0, frames.size - 60)..frames.size {
+  spec wait = if wiring.searches { 150 } else { 60 }
+  spec is_blind = every tick in max(0, frames.size - wait)..frames.size {
     frames[tick].watched is none
   }
 
@@ -77,7 +78,10 @@ fn ending_of(frames: [HerdFrame]) -> Ending? {
   claim (result is none) == (not is_swept and not is_blind and frames.size <= 1500)
 
   if frames[frames.size - 1].members.all(it => it.tagged_at is not none) { return :tagged }
-  if frames[max(0, frames.size - patience)..].all(it => it.watched is none) { return :lost }
+  if frames[max(0, frames.size - wiring.patience())..].all(it => it.watched is none) {
+    return :lost
+  }
+
   if frames.size > max_herd_ticks { return :wound_down }
   none
 }

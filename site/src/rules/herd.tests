@@ -15,8 +15,9 @@ test "no wires tag nobody, the first cheetah two, the champion three, and with a
 }
 
 // Most wirings lose the herd at once, so these start from one that doesn't.
-fn pursued(wires: [Wire], focus: Focus) -> Herd {
-  Herd.played_out(wired(herder().wires + wires[..min(wires.size, 2)]).with_focus(focus))
+fn pursued(wires: [Wire], focus: Focus, searches: Bool) -> Herd {
+  wiring = wired(herder().wires + wires[..min(wires.size, 2)])
+  Herd.played_out(wiring.with_focus(focus).with_search(searches))
 }
 
 fn line_to(frame: HerdFrame, gazelle: Gazelle) -> Vector {
@@ -29,7 +30,8 @@ test "the tags, the watch, the signals and the end are what the tracks show" (
   focus: Focus,
 ) {
   set_time_limit(120s)
-  herd = pursued(wires, focus)
+  searches = each(false, true)
+  herd = pursued(wires, focus, searches)
   var untagged = Gazelle.all.map(it => it)
   var score = Score {}
   var had: Gazelle? = none
@@ -62,7 +64,8 @@ test "the tags, the watch, the signals and the end are what the tracks show" (
     }
 
     had = watched
-    is_over = untagged.is_empty() or tick == 1500 or tick == last_seen + 60
+    is_over =
+      untagged.is_empty() or tick == 1500 or tick == last_seen + (if searches { 150 } else { 60 })
     expect is_over == (tick == herd.last_tick())
   }
 }
@@ -80,7 +83,7 @@ test "no track in the herd bends or quickens more than the ground under it allow
   focus: Focus,
 ) {
   set_time_limit(120s)
-  frames = pursued(wires, focus).frames
+  frames = pursued(wires, focus, each(false, true)).frames
   expect_within_grip(frames.map(it => it.cheetah.position), herd_dust)
   for at in 0..6 {
     expect_within_grip(frames.map(it => it.members[at].body.position), herd_dust)
@@ -141,7 +144,7 @@ test "two gazelles within a meter are two tags, and neither is watched" {
 test "with tags at 3.00 and 7.50 s, and nobody untagged in view after 8.00 s, it ends at 9.20 s" {
   var cheetah = Cheetah(Wiring()), frames = List<HerdFrame>()
   var members = around_the_cheetah([(:dash, Vector { x: 12.0, y: 0.0 })])
-  while frames.is_empty() or ending_of(frames) is none {
+  while frames.is_empty() or ending_of(frames, cheetah.wiring) is none {
     tick = frames.size
     if tick == 150 { members[Int(Gazelle.dash)].tagged_at = tick }
     if tick == 375 { members[Int(Gazelle.ziggy)].tagged_at = tick }
@@ -153,7 +156,7 @@ test "with tags at 3.00 and 7.50 s, and nobody untagged in view after 8.00 s, it
   }
 
   score = frames[460].score()
-  expect frames.size == 461 and ending_of(frames) == :lost
+  expect frames.size == 461 and ending_of(frames, cheetah.wiring) == :lost
   expect score == Score { tags: 2, ticks: 375 } and frames[250].score().tags == 1
   expect score.beats(Score { tags: 2, ticks: 400 }) and Score { tags: 3, ticks: 1000 }.beats(score)
 }

@@ -19,7 +19,7 @@ spec fn starts(wiring: Wiring, first: HerdFrame, signals: Signals) -> Bool {
     and signals == Signals.between(none, first.sighting)
 }
 
-// The cheetah only does as its wires say. Each gazelle runs by the tick before, in which there's
+// The cheetah only does as its wiring says. Each gazelle runs by the tick before, in which there's
 // nothing of the wires or of who's watched, and is then tagged if she's within reach.
 spec fn runs(orders: Orders, tick: Int, before: HerdFrame, after: HerdFrame) -> Bool {
   require tick >= 1 and before.members.size == 6 and after.members.size == 6

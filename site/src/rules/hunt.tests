@@ -38,7 +38,7 @@ test "a wiring's heats take as long as they always have, whatever its focus" (fo
 }
 
 test "the focus changes no frame of any heat" (wires: List<Wire>, gazelle: Gazelle) {
-  wiring = wired([wire(:bearing, :steering, 100)] + wires)
+  wiring = wired([wire(:bearing, :steering, 100)] + wires).with_search(each(false, true))
   focused = wiring.with_focus(each(Focus.straight_ahead, :locked_on))
   expect Chase.played_out(gazelle, focused).frames == Chase.played_out(gazelle, wiring).frames
 }

@@ -52,15 +52,27 @@ pub fn look(eyes: Runner, prey: Vector) -> Sighting? {
   Sighting { bearing, direction: line.angle(), size: 2.0 * gazelle_radius.atan2(line.length()) }
 }
 
-pub data Signals { bearing: Level = 0, drift: Level = 0, size: Level = 0, looming: Level = 0 }
+// `is_watching` is whether there's anyone for the levels to be of. No wire can carry it.
+pub data Signals {
+  bearing: Level = 0,
+  drift: Level = 0,
+  size: Level = 0,
+  looming: Level = 0,
+  is_watching: Bool = false,
+}
 
 // Drift and looming are changes, so they need the gazelle in view for two ticks running.
 pub fn Signals.between(before: Sighting?, now: Sighting?) -> Signals {
-  claim if now is none { result == Signals {} }
+  claim if now is none { result == Signals {} } else { result.is_watching }
   claim if before is none { result.drift == 0 and result.looming == 0 }
 
   seen = now else return Signals {}
-  still = Signals { bearing: level(seen.bearing / half_view), size: level(seen.size / full_size) }
+  still = Signals {
+    bearing: level(seen.bearing / half_view),
+    size: level(seen.size / full_size),
+    is_watching: true,
+  }
+
   last = before else return still
   Signals {
     ..still,

@@ -1,6 +1,10 @@
-// The wires that a player runs from the cheetah's eyes to its motors. They're all the brain it has.
+// The wires that a player runs from the cheetah's eyes to its motors. With two switches, they're
+// all the brain it has.
 import ./focus { Focus }
+import ./frame { Side }
+import ./search { her_side, search_speed, search_steering }
 import ./sight { Level, Signal, Signals, full_level }
+import ./ticks { ticks_per_second }
 
 pub table Motor | label: Str {
   steering      | "Steering"
@@ -34,8 +38,13 @@ pub fn Wire.carried(self, seen: [Signals], age: Size) -> Int {
 // What is coming out of its far end.
 pub fn Wire.output(self, seen: [Signals]) -> Int { @carried(seen, @delay) }
 
-// `focus` chooses which gazelle of a herd the wires are told about.
-pub type Wiring { pub readonly wires: List<Wire> = [], pub readonly focus: Focus = :nearest }
+// `focus` chooses which gazelle of a herd the wires are told about, and `searches` is the Search
+// switch.
+pub type Wiring {
+  pub readonly wires: List<Wire> = [],
+  pub readonly focus: Focus = :nearest,
+  pub readonly searches: Bool = false,
+}
   claim @wires.size <= max_wires
   claim every later in 0..@wires.size {
     every earlier in 0..later { @wires[earlier].route != @wires[later].route }
@@ -49,6 +58,12 @@ pub fn Wiring.straight_aim() -> Wiring {
 }
 
 pub fn Wiring.with_focus(self, focus: Focus) -> Wiring { Wiring { ..self, focus } }
+pub fn Wiring.with_search(self, searches: Bool) -> Wiring { Wiring { ..self, searches } }
+
+// It gives up after this many ticks with nobody to watch.
+pub fn Wiring.patience(self) -> Size {
+  if @searches { 3 * ticks_per_second } else { 60 }
+}
 
 pub fn Wiring.on(self, route: Route) -> Wire? { @wires.first_where(wire => wire.route == route) }
 
@@ -58,7 +73,7 @@ pub fn Wiring.connect(edit self, wire: Wire) -> Bool {
   claim if result { @wires.has(wire) } else { identical(self, old self) }
   claim every other in old @wires { other.route == wire.route or @wires.has(other) }
   claim every other in @wires { other == wire or (old @wires).has(other) }
-  claim @focus == old @focus
+  claim @focus == old @focus and @searches == old @searches
 
   if @wires.find_where(other => other.route == wire.route) is some(at) {
     @wires[at] = wire
@@ -73,7 +88,7 @@ pub fn Wiring.connect(edit self, wire: Wire) -> Bool {
 pub fn Wiring.cut(edit self, route: Route) {
   claim every wire in @wires { wire.route != route and (old @wires).has(wire) }
   claim every wire in old @wires { wire.route == route or @wires.has(wire) }
-  claim @focus == old @focus
+  claim @focus == old @focus and @searches == old @searches
 
   at = @wires.find_where(wire => wire.route == route) else return
   _ = @wires.remove(at)
@@ -104,13 +119,36 @@ spec fn delivered_by(wire: Wire, motor: Motor, seen: [Signals]) -> Int {
 
 // A blueprint sorts the wires, so a link or a refit must drive the motors as the board did.
 pub proof fn order_of_wires_is_ignored(one: Wiring, other: Wiring, seen: [Signals]) {
-  require is_permutation(one.wires, other.wires)
+  require is_permutation(one.wires, other.wires) and one.searches == other.searches
 
   claim one.orders(seen) == other.orders(seen)
 }
 
+// The way that it's turning, if it's searching at the last of these ticks.
+pub fn Wiring.search(self, seen: [Signals]) -> Side? {
+  claim (result is not none)
+    == (@searches and seen.size > 0 and not seen[seen.size - 1].is_watching)
+  claim if result is some(side) { side == her_side(seen) }
+
+  if @searches and seen.last() is some(now) and not now.is_watching { her_side(seen) } else { none }
+}
+
+// A search takes Steering and Speed from their wires, and leaves the tail to its own.
 pub fn Wiring.orders(self, seen: [Signals]) -> Orders {
-  // Once the last thing seen has left the longest wire, no motor is told anything.
+  claim result.tail == delivered(@wires, :tail, seen)
+  claim (result.steering, result.speed) == match @search(seen) {
+    some(:left) => (-1000, -500)
+    some(:right) => (1000, -500)
+    none => (delivered(@wires, :steering, seen), delivered(@wires, :speed, seen))
+  }
+
+  wired = @deliveries(seen)
+  side = @search(seen) else return wired
+  Orders { ..wired, steering: search_steering(side), speed: search_speed }
+}
+
+pub fn Wiring.deliveries(self, seen: [Signals]) -> Orders {
+  // Once the last thing seen has left the longest wire, the wires deliver nothing.
   spec is_dark = every at in max(0, seen.size - 1 - max_delay)..seen.size { seen[at] == Signals {} }
   claim if is_dark { result == Orders {} }
   claim result.steering == delivered(@wires, :steering, seen)
