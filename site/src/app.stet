@@ -10,6 +10,7 @@ import ./views/heats { Heats }
 import ./views/masthead { BrowserCopier, Copier, Masthead }
 import ./views/note { Note }
 import ./views/runs { Runs }
+import ./views/search_switch { SearchSwitch }
 import ./views/spares { Spares }
 import ./views/stage { Stage }
 import ./views/timeline { Timeline }
@@ -28,7 +29,7 @@ view Page() {
       </section>
       <section class="bench" aria-label="The workbench">
         <Launch/>
-        <div class="plate padded"><Board/><FocusSwitch/><Tuner/></div>
+        <div class="plate padded"><Board/><FocusSwitch/><SearchSwitch/><Tuner/></div>
         <Note/>
         <Spares/>
       </section>

@@ -52,6 +52,10 @@ pub fn set_focus(focus: Focus) {
   if focus != @wiring.focus { fit_by_hand(@wiring.with_focus(focus)) }
 }
 
+pub fn set_search(is_on: Bool) {
+  if is_on != @wiring.searches { fit_by_hand(@wiring.with_search(is_on)) }
+}
+
 // An Undo that's still on offer would throw this change away too, so it's withdrawn.
 fn fit_by_hand(changed: Wiring) {
   swap_in.stop()

@@ -42,3 +42,10 @@ pub fn open_herd() -> BrowserTab {
   watch_heat(tab, "The herd")
   tab
 }
+
+// It tags three in the heats, and with Search on it tags Fibber too.
+pub const tail_flicker_link = "/?wires=bearing.steering.100.5~drift.steering.100.5~drift.tail.100.5"
+
+// It tags all six in the heats, and the whole herd.
+pub const readme_link = "/?wires=locked_on~bearing.steering.110.5~drift.steering.120.2"
+  + "~drift.tail.170.3~size.speed.30.4~off_center.speed.-20.4"

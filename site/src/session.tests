@@ -19,15 +19,31 @@ const spares = [
   wire(:drift, :tail, 150),
 ]
 
-type Step = solder | cut | focus | release | finish | watch | refit | refit_and_undo | reload
+type Step =
+  | solder
+  | cut
+  | focus
+  | search
+  | release
+  | finish
+  | watch
+  | refit
+  | refit_and_undo
+  | reload
+
 type Stage = at_marks | running | finished
 
 data Account {
   wires: List<Wire> = [spares[0]],
   focus: Focus = :nearest,
+  searches: Bool = false,
   stage: Stage = :at_marks,
-  logged: List<(List<Wire>, Focus)> = [],
+  logged: List<Build> = [],
 }
+
+data Build { wires: List<Wire>, focus: Focus, searches: Bool }
+
+fn Account.build(self) -> Build { Build { wires: @wires, focus: @focus, searches: @searches } }
 
 fn Account.rewire(edit self, wires: List<Wire>) {
   @wires = wires.sorted_by(it => it.route.label())
@@ -55,6 +71,10 @@ fn Account.try_step(edit self, tab: BrowserTab, step: Step, choice: Int) -> Bool
       tab.click(css("#focus button", text: focus.label))
       if focus != @focus { (@focus, @stage) = (focus, :at_marks) }
     }
+    :search => {
+      tab.click("Search")
+      (@searches, @stage) = (not @searches, :at_marks)
+    }
     :release => {
       tab.click(css(".launch button"))
       if @stage == :at_marks { @stage = :running }
@@ -63,14 +83,17 @@ fn Account.try_step(edit self, tab: BrowserTab, step: Step, choice: Int) -> Bool
       if @stage == :at_marks { tab.click("Release the cheetah") }
       tab.click("Skip to the end")
       @stage = :finished
-      if not @logged.has((@wires, @focus)) { @logged.push((@wires, @focus)) }
+      if not @logged.has(@build()) { @logged.push(@build()) }
     }
     :watch => watch_heat(tab, Gazelle.all[choice % 6].label)
     :refit | :refit_and_undo => {
-      at = @logged.find_last_where(it => it != (@wires, @focus)) else return false
+      at = @logged.find_last_where(it => it != @build()) else return false
       tab.click("Refit run {at + 1}")
       if step == :refit_and_undo { tab.click("Undo") }
-      if step == :refit { (@wires, @focus) = @logged[at] }
+      if step == :refit {
+        (@wires, @focus, @searches) = (@logged[at].wires, @logged[at].focus, @logged[at].searches)
+      }
+
       @stage = :at_marks
     }
     :reload => {
@@ -83,14 +106,14 @@ fn Account.try_step(edit self, tab: BrowserTab, step: Step, choice: Int) -> Bool
 }
 
 // This goes by the distances in each chase, and not by Hunt's score.
-fn tags_of(wires: [Wire]) -> Int {
-  Gazelle.all.count(
-    it => Chase.played_out(it, wired(wires)).frames.any(frame => frame.gap() <= 1.0)
-  )
+fn tags_of(build: Build) -> Int {
+  wiring = wired(build.wires).with_search(build.searches)
+  Gazelle.all.count(it => Chase.played_out(it, wiring).frames.any(frame => frame.gap() <= 1.0))
 }
 
-fn herd_tags_of(wires: [Wire], focus: Focus) -> Int {
-  frames = Herd.played_out(wired(wires).with_focus(focus)).frames
+fn herd_tags_of(build: Build) -> Int {
+  wiring = wired(build.wires).with_focus(build.focus).with_search(build.searches)
+  frames = Herd.played_out(wiring).frames
   Gazelle.all.count(
     gazelle => frames.any(it => it.members[Int(gazelle)].facing(it.cheetah).gap() <= 1.0)
   )
@@ -107,13 +130,14 @@ test "the score and the logbook always belong to the wires on the board" {
     taken.add(step)
 
     expect wires_of(tab).sorted() == account.wires.map(it => it.route.label())
-    tags = if account.stage == :finished { tags_of(account.wires) } else { 0 }
+    tags = if account.stage == :finished { tags_of(account.build()) } else { 0 }
     expect text_of(tab, "#score") == "{tags} of 6 tagged"
     expect tab.texts(css("#logbook td:nth-child(3)"))
-      == account.logged.reversed().map(it => "{tags_of(it.0)}")
+      == account.logged.reversed().map(it => "{tags_of(it)}")
     expect text_of(tab, "#focus [aria-pressed=true]") == account.focus.label
+    expect tab.is_checked("Search") == account.searches
     expect tab.texts(css("#logbook td:nth-child(5)"))
-      == account.logged.reversed().map(it => "{herd_tags_of(it.0, it.1)}")
+      == account.logged.reversed().map(it => "{herd_tags_of(it)}")
   }
 
   expect taken.size == Step.all.size and account.logged.size >= 3

@@ -1,19 +1,28 @@
 // A wiring as text, to save or to put in a link, such as "bearing.steering.100.5~drift.tail.-80.2".
-// Any focus but Nearest goes first, as in "locked_on~bearing.steering.100.5". So a blueprint from
-// before there was a choice means Nearest, and is still written the same.
+// Any focus but Nearest goes first, and then Search if it's on, as in
+// "locked_on~search~bearing.steering.100.5". So a blueprint from before either switch means Nearest
+// with Search off, and is still written the same.
 import ./focus { Focus }
 import ./sight { Signal }
 import ./wiring { Delay, Motor, Route, Strength, Wire, Wiring, strength_step }
 
 part blueprint_proofs
 
+const search_word = "search"
+
 // The same wires give the same text, in whatever order they were added.
 pub fn write(wiring: Wiring) -> Text {
-  claim if wiring.focus == :nearest { result.bytes == in_order(wiring).map(spelling).join("~") }
+  claim if wiring.focus == :nearest and not wiring.searches {
+    result.bytes == in_order(wiring).map(spelling).join("~")
+  }
 
   wires = write_wires(wiring)
-  if wiring.focus == :nearest { return wires }
-  if wires.is_empty() { wiring.focus.name } else { "{wiring.focus.name}~{wires}" }
+  rest = if wiring.searches { put_first(search_word, wires) } else { wires }
+  if wiring.focus == :nearest { rest } else { put_first(wiring.focus.name, rest) }
+}
+
+fn put_first(word: Str, rest: Str) -> Text {
+  if rest.is_empty() { word } else { "{word}~{rest}" }
 }
 
 fn write_wires(wiring: Wiring) -> Text {
@@ -32,21 +41,27 @@ fn write_wire(wire: Wire) -> Text {
 
 // Gives none for anything that couldn't have been made on the board.
 pub fn parse(text: Str) -> Wiring? {
-  // A blueprint of wires alone reads as it always has, and means Nearest.
+  // A blueprint of wires alone reads as it always has, and means Nearest with Search off.
   claim if text.is_empty() { result == Wiring() }
   claim every meant: List<Wire> {
     if spells(text.parts('~'), meant) and fits_the_board(meant) {
-      result?.wires == meant and result?.focus == :nearest
+      result?.wires == meant and result?.focus == :nearest and result?.searches == false
     }
   }
 
   (first, rest) = text.cut('~')
-  focus = Focus.from_name(first) else return parse_wires(text)
-  (try parse_wires(rest else "")).with_focus(focus)
+  focus = Focus.from_name(first) else return parse_after_focus(text)
+  (try parse_after_focus(rest else "")).with_focus(focus)
+}
+
+fn parse_after_focus(text: Str) -> Wiring? {
+  (first, rest) = text.cut('~')
+  if first != search_word { return parse_wires(text) }
+  (try parse_wires(rest else "")).with_search(true)
 }
 
 fn parse_wires(text: Str) -> Wiring? {
-  claim if result is some(wiring) { wiring.focus == :nearest }
+  claim if result is some(wiring) { wiring.focus == :nearest and not wiring.searches }
   claim if text.is_empty() { result == Wiring() }
   claim every meant: List<Wire> {
     if spells(text.parts('~'), meant) and fits_the_board(meant) { result?.wires == meant }

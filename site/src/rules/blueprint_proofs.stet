@@ -7,6 +7,7 @@ pub proof fn reads_back(wiring: Wiring) {
   claim parse(write(wiring)) is some(found)
     and is_permutation(found.wires, wiring.wires)
     and found.focus == wiring.focus
+    and found.searches == wiring.searches
 
   spec sorted = in_order(wiring)
   if sorted.size > 0 {

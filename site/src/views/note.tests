@@ -1,5 +1,5 @@
 import test_tabs { css }
-import ../player { champion_link, open_page, run_to_the_end, text_of, watch_heat }
+import ../player { champion_link, open_page, readme_link, run_to_the_end, text_of, watch_heat }
 
 with test_tabs
 
@@ -33,10 +33,7 @@ test "once all six heats are won, the note points to the herd, and has a finding
 }
 
 test "the README's link tags the whole herd, which needs no hint" {
-  tab = open_page(
-    "/?wires=locked_on~bearing.steering.110.5~drift.steering.120.2~drift.tail.170.3"
-      + "~size.speed.30.4~off_center.speed.-20.4"
-  )
+  tab = open_page(readme_link)
   watch_heat(tab, "The herd")
   tab.click("Release the cheetah")
   expect text_of(tab, "#note").starts_with("Each sight line has the color")

@@ -3,10 +3,13 @@ import ../rules/ticks { time_text }
 import ../rules/wiring { Wiring }
 import ../words/labels { signed_percent }
 
-// A wiring that isn't on the board, wire by wire, under its focus.
+// A wiring that isn't on the board, wire by wire, under its switches.
 pub view Parts(wiring: Wiring) {
   <div>
-    <small class="focus">{wiring.focus.label}</small>
+    <small class="focus">
+      {wiring.focus.label}
+      if wiring.searches { ", Search on" }
+    </small>
     <div class="parts">
       if wiring.wires.is_empty() { "None" }
       for wire in wiring.wires {

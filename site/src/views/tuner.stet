@@ -24,7 +24,10 @@ pub view Tuner() {
     if bench.selected is some(wire) {
       <Sliders wire={wire}/>
     } else {
-      <p id="effect">"With no wires, the cheetah runs straight ahead."</p>
+      <p id="effect">
+        "With no wires, the cheetah runs straight ahead"
+        if bench.wiring.searches { ", except when it's searching." } else { "." }
+      </p>
     }
   </div>
 }
