@@ -7,7 +7,7 @@ import ../rules/sight { fraction }
 import ../rules/vector { Vector }
 import ../rules/wiring { Motor }
 import ../words/spells { spells_of }
-import ./colors { alarm, coat_of, color_of, ink }
+import ./colors { alarm, coat_of, color_of, cream, ink }
 import ./sheet { Sheet, at }
 
 // `step` is a tick's width in pixels.
@@ -58,16 +58,22 @@ fn paint_band(sheet: Sheet, lane: Lane, frames: [HerdFrame]) {
   }
 }
 
-// Each wire is a line in its signal's color, over the shaded total that the motor gets.
+// Each wire is a line in its signal's color, over the shaded total that the motor gets. Where
+// a search has the motor, that total has a cream edge.
 fn paint_motor(sheet: Sheet, lane: Lane, reel: Reel, motor: Motor, ticks: Size) {
   wiring = reel.cheetah.wiring
   sheet.box(at(0.0, lane.top + lane.height), at(sheet.width, 1.0), "#33524d")
-  total =
-    List.filled_by(ticks, tick => lane.point(tick, wiring.orders(reel.seen_by(tick)).level(motor)))
+  total = List.filled_by(ticks, tick => lane.point(tick, reel.orders_at(tick).level(motor)))
   sheet.polygon(total + [lane.point(ticks - 1, 0)], "rgb(255 243 214 / 0.3)")
   for wire in wiring.wires.filter(it => it.route.motor == motor) {
     points = List.filled_by(ticks, tick => lane.point(tick, wire.output(reel.seen_by(tick))))
     sheet.line(points, 1.5, color_of(wire.route.signal))
+  }
+
+  if motor == :tail { return }
+  for tick, point in total {
+    if reel.search_at(tick) is none { continue }
+    sheet.box(at((point.x - lane.step / 2.0).floor(), point.y - 1.0), at(lane.step + 1.0, 2.0), cream)
   }
 }
 

@@ -1,11 +1,13 @@
 // A chase as the replay shows it. A heat is a herd of one, so the same code can show either.
 import ./chase { Chase, Ending, is_touch }
 import ./cheetah { Cheetah }
+import ./frame { Side }
 import ./gazelles { Gazelle, Patch, dust_of, herd_dust }
 import ./herd { HerdFrame }
 import ./hunt { Hunt }
 import ./member { Member }
 import ./sight { Signals }
+import ./wiring { Orders }
 
 pub type Quarry = heat(Gazelle) | herd
 
@@ -52,6 +54,16 @@ pub fn Reel.seen_by(self, tick: Int) -> [Signals] { @cheetah.seen[..=tick.clamp(
 // How it ended, if it had by this tick.
 pub fn Reel.ending_by(self, tick: Int) -> Ending? {
   if tick >= @last_tick() { @ending } else { none }
+}
+
+// The way that it's turning, if it's searching. After the last tag there's nobody to look for.
+pub fn Reel.search_at(self, tick: Int) -> Side? {
+  if @ending_by(tick) == :tagged { none } else { @cheetah.wiring.search(@seen_by(tick)) }
+}
+
+pub fn Reel.orders_at(self, tick: Int) -> Orders {
+  seen = @seen_by(tick)
+  if @search_at(tick) is none { @cheetah.wiring.deliveries(seen) } else { @cheetah.wiring.orders(seen) }
 }
 
 // Where a gazelle is among each frame's members.

@@ -53,7 +53,7 @@ fn level_at(terminal: Terminal) -> Int {
   seen = replay.reel.seen_by(replay.tick)
   match terminal {
     :eye(signal) => seen[seen.size - 1].level(signal)
-    :motor(motor) => bench.wiring.orders(seen).level(motor)
+    :motor(motor) => replay.reel.orders_at(replay.tick).level(motor)
   }
 }
 

@@ -1,5 +1,5 @@
 import test_tabs { css }
-import ../player { open_page, run_to_the_end, watch_heat }
+import ../player { open_page, readme_link, run_to_the_end, tail_flicker_link, text_of, watch_heat }
 
 with test_tabs
 
@@ -26,4 +26,33 @@ test "the board goes quiet once the gazelle is behind the cheetah" {
   run_to_the_end(tab)
   readings = tab.texts(css(".reading"))
   expect readings[..5].all(it => it == "out of view") and readings[5..] == ["0%", "0%", "0%"]
+}
+
+test "the motors show a search from its first tick to its last, and the tail shows its wire" {
+  tab = open_page(tail_flicker_link)
+  tab.click("Search")
+  watch_heat(tab, "Fibber")
+  run_to_the_end(tab)
+  tab.type("Replay time", "261")
+  drift = tab.texts(css(".reading"))[1]
+  tab.type("Replay time", "265")
+  expect tab.texts(css(".reading"))[7] == "0%" and tab.count(css(".searching")) == 0
+
+  tab.type("Replay time", "266")
+  expect drift != "0%" and tab.texts(css(".reading"))[5..] == ["100% right", drift[..], "−50%"]
+  expect text_of(tab, "#search-reading") == "Searching to the right"
+  tab.type("Replay time", "286")
+  expect tab.texts(css(".reading"))[5..] == ["100% right", "0%", "−50%"]
+  tab.type("Replay time", "287")
+  expect tab.texts(css(".reading"))[5..] == ["0%", "0%", "0%"] and tab.count(css(".searching")) == 0
+}
+
+test "the board shows no search once the whole herd is tagged" {
+  tab = open_page(readme_link)
+  watch_heat(tab, "The herd")
+  run_to_the_end(tab)
+  without = text_of(tab, ".reading, #search-reading")
+  tab.click("Search")
+  run_to_the_end(tab)
+  expect text_of(tab, "#time") == "7.62 s" and text_of(tab, ".reading, #search-reading") == without
 }

@@ -1,7 +1,10 @@
 // The switch that has the cheetah come round when it has nobody to watch.
 import ../bench
+import ../replay
 
 pub view SearchSwitch() {
+  live side = replay.reel.search_at(replay.tick)
+
   <div class="search-switch">
     <label>
       <input
@@ -13,6 +16,8 @@ pub view SearchSwitch() {
       />
       "Search"
     </label>
-    <small id="search-reading">"Come round when she's out of view"</small>
+    <small id="search-reading" class.searching={@side is not none}>
+      if @side is some(side) { "Searching to the {side.name}" } else { "Come round when she's out of view" }
+    </small>
   </div>
 }

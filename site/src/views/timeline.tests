@@ -51,3 +51,20 @@ test "the herd's band has the color of whoever was watched, and none once nobody
   expect colors.map(it => (it.r << 16) | (it.g << 8) | it.b)
     == [0x6f9cff, 0x5fd4e6, 0xff7563, 0xf0904f, 0xf792c4, 0x2c3550]
 }
+
+test "the chart has a search's full turn and half brake, for as long as it lasts" {
+  chase = Chase.played_out(:ziggy, Wiring.straight_aim().with_search(true))
+  tab = open_page()
+  tab.click("Search")
+  watch_heat(tab, "Ziggy")
+  run_to_the_end(tab)
+
+  // It searches from tick 133 to tick 261. Steering's lane has its middle at 15, and Speed's at 75.
+  for (y, is_shaded) in [(8.0, true), (22.0, false), (38.0, false), (78.0, true), (86.0, false)] {
+    expect (color_at_tick(tab, chase, 200, y).r > 80) == is_shaded
+  }
+
+  for (tick, is_searching) in [(130, false), (135, true), (259, true), (264, false)] {
+    expect (color_at_tick(tab, chase, tick, 81.0).r > 200) == is_searching
+  }
+}
