@@ -73,7 +73,11 @@ fn paint_motor(sheet: Sheet, lane: Lane, reel: Reel, motor: Motor, ticks: Size) 
   if motor == :tail { return }
   for tick, point in total {
     if reel.search_at(tick) is none { continue }
-    sheet.box(at((point.x - lane.step / 2.0).floor(), point.y - 1.0), at(lane.step + 1.0, 2.0), cream)
+    sheet.box(
+      at((point.x - lane.step / 2.0).floor(), point.y - 1.0),
+      at(lane.step + 1.0, 2.0),
+      cream,
+    )
   }
 }
 

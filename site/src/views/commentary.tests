@@ -55,3 +55,20 @@ test "the herd's story tells each tag and each change of gazelle" {
     "8.62 s gives up",
   ]
 }
+
+test "the story says when a search begins and which way it turns, and Dash's heat has none" {
+  tab = open_page()
+  tab.click("Search")
+  run_to_the_end(tab)
+  expect not text_of(tab, "#story").contains("search")
+
+  watch_heat(tab, "Ziggy")
+  beats = tab.texts(css("#story button"))
+  expect beats.has("2.66 s The cheetah loses sight, and turns right to search")
+  expect beats.has("5.24 s The cheetah sees her again")
+  expect beats.last() == "10.00 s The cheetah winds down"
+
+  watch_heat(tab, "Hook")
+  expect tab.is_visible("2.50 s The cheetah loses sight, and turns left to search")
+  expect tab.is_visible("3.56 s The cheetah sees her again")
+}

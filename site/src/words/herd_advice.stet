@@ -20,7 +20,7 @@ pub fn herd_finding_of(herd: Herd) -> Text {
     else => "It tagged {score.tags} of the herd, the last at {time_text(score.ticks)}."
   }
 
-  changes = dithers_of(herd.frames).sum(it => it.changes)
+  changes = dithers_of(herd.frames, herd.cheetah.wiring.searches).sum(it => it.changes)
   if changes == 0 { return "{tally} {escape_of(herd)}" }
   "{tally} It dithered, and {changes} quick changes of gazelle each blanked Drift. {escape_of(herd)}"
 }
@@ -63,7 +63,8 @@ pub fn HerdHint.text(self) -> Text {
 
 pub fn herd_hint_for(herd: Herd) -> HerdHint {
   wiring = herd.cheetah.wiring
-  would_lock_help = wiring.focus != :locked_on and not dithers_of(herd.frames).is_empty()
+  has_dithered = not dithers_of(herd.frames, wiring.searches).is_empty()
+  would_lock_help = wiring.focus != :locked_on and has_dithered
   match hint_for(wiring) {
     :aim => :as_in_a_heat(:aim)
     _ if would_lock_help => :lock

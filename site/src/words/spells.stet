@@ -25,9 +25,20 @@ pub fn spells_of(frames: [HerdFrame]) -> List<Spell> {
 // Rapid changes that come back to a gazelle it has just left. `among` is in the tabs' order.
 pub data Dither { from: Size, to: Size, changes: Int, among: List<Gazelle>, last: Gazelle }
 
-// A tag is a good reason to change, so no dither runs across one.
-pub fn dithers_of(frames: [HerdFrame]) -> List<Dither> {
+// A tag is a good reason to change, so no dither runs across one. So is a search, if Search is on.
+pub fn dithers_of(frames: [HerdFrame], searches: Bool) -> List<Dither> {
   spells = spells_of(frames)
+  var dithers = List<Dither>(), first = 0
+  for at, spell in spells {
+    if at + 1 < spells.size and (not searches or spells[at + 1].from == spell.until) { continue }
+    dithers.append(dithers_among(frames, spells[first..=at]))
+    first = at + 1
+  }
+
+  dithers
+}
+
+fn dithers_among(frames: [HerdFrame], spells: [Spell]) -> List<Dither> {
   var dithers = List<Dither>(), first = 1
   for at in 1..spells.size {
     if at + 1 < spells.size and is_rapid(frames, spells[at], spells[at + 1]) { continue }

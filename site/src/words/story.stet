@@ -5,7 +5,9 @@ import ../rules/gazelles { Gazelle }
 import ../rules/grip { Surface }
 import ../rules/herd { HerdFrame }
 import ../rules/reel { Reel }
+import ../rules/ticks { time_text }
 import ./labels { names_text }
+import ./searches { Flurry, flurries_of, searches_of }
 import ./spells { Dither, dithers_of }
 
 // A skid that starts within this many ticks of the last one is part of it.
@@ -16,6 +18,8 @@ pub type Happening =
   | dodge(Gazelle, Move, Side)
   | skid(Surface)
   | lost_sight
+  | search(Side)
+  | flurry(Flurry)
   | regained_sight
   | end(Ending)
   | watch(Gazelle)
@@ -29,20 +33,23 @@ pub data Beat { tick: Int, happening: Happening }
 // The beats up to a tick, in order.
 pub fn story_of(reel: Reel, until: Int) -> List<Beat> {
   so_far = reel.until(until)
-  dithers = dithers_of(so_far)
+  dithers = dithers_of(so_far, reel.cheetah.wiring.searches)
+  flurries = flurries_of(searches_of(reel, until))
   var beats = List<Beat>()
   if reel.quarry == :herd and so_far.size > 1 and so_far[0].watched is some(first) {
     beats.push(Beat { tick: 0, happening: :watch(first) })
   }
 
   for tick in 1..so_far.size {
-    for happening in happenings_at(reel, tick, dithers) { beats.push(Beat { tick, happening }) }
+    for happening in happenings_at(reel, tick, dithers, flurries) {
+      beats.push(Beat { tick, happening })
+    }
   }
 
   beats
 }
 
-fn happenings_at(reel: Reel, tick: Int, dithers: [Dither]) -> List<Happening> {
+fn happenings_at(reel: Reel, tick: Int, dithers: [Dither], flurries: [Flurry]) -> List<Happening> {
   (before, now) = (reel.at(tick - 1), reel.at(tick))
   is_herd = reel.quarry == :herd
   var found = List<Happening>()
@@ -55,18 +62,33 @@ fn happenings_at(reel: Reel, tick: Int, dithers: [Dither]) -> List<Happening> {
     }
   }
 
-  if is_skid(now) and not reel.frames[max(0, tick - skid_gap)..tick].any(is_skid) {
+  // Nearly every search skids, so a line for each skid would tell a flurry all over again.
+  is_flurried =
+    reel.search_at(tick - 1) is not none and flurries.any(it => it.from < tick <= it.until)
+  if is_skid(now)
+      and not is_flurried
+      and not reel.frames[max(0, tick - skid_gap)..tick].any(is_skid) {
     found.push(:skid(now.cheetah.push.surface))
   }
 
-  if is_herd { return found + herd_happenings_at(reel, tick, dithers) }
-  if before.sighting is not none and now.sighting is none { found.push(:lost_sight) }
-  if before.sighting is none and now.sighting is not none { found.push(:regained_sight) }
+  if is_herd {
+    return found + herd_happenings_at(reel, tick, dithers, flurries)
+  }
+
+  if now.watched != before.watched and change_at(reel, tick, flurries) is some(change) {
+    found.push(change)
+  }
+
   if reel.ending_by(tick) is some(ending) { found.push(:end(ending)) }
   found
 }
 
-fn herd_happenings_at(reel: Reel, tick: Int, dithers: [Dither]) -> List<Happening> {
+fn herd_happenings_at(
+  reel: Reel,
+  tick: Int,
+  dithers: [Dither],
+  flurries: [Flurry],
+) -> List<Happening> {
   now = reel.at(tick)
   var found = List<Happening>()
   for member in now.members {
@@ -77,11 +99,30 @@ fn herd_happenings_at(reel: Reel, tick: Int, dithers: [Dither]) -> List<Happenin
   if dithers.first_where(it => it.from <= tick <= it.to) is some(dither) {
     if dither.from == tick { found.push(:dither(dither)) }
   } else if now.watched != reel.at(tick - 1).watched {
-    found.push(if now.watched is some(gazelle) { :watch(gazelle) } else { :lost_herd })
+    if change_at(reel, tick, flurries) is some(change) { found.push(change) }
   }
 
   if reel.ending_by(tick) is some(ending) { found.push(:end(ending)) }
   found
+}
+
+// What to tell of a tick at which it loses a gazelle or takes one up. A flurry's one line stands
+// for all of its searches, and for each time that it finds the gazelle that it had just lost.
+fn change_at(reel: Reel, tick: Int, flurries: [Flurry]) -> Happening? {
+  is_herd = reel.quarry == :herd
+  watched = reel.at(tick).watched
+  if flurries.first_where(it => it.from <= tick <= it.until) is some(flurry) {
+    if flurry.from == tick { return :flurry(flurry) }
+    had = reel.frames[..tick].last_where(it => it.watched is not none)?.watched
+    if watched is none or watched == had { return none }
+  }
+
+  if watched is some(gazelle) {
+    return if is_herd { :watch(gazelle) } else { :regained_sight }
+  }
+
+  if reel.search_at(tick) is some(side) { return :search(side) }
+  if is_herd { :lost_herd } else { :lost_sight }
 }
 
 fn is_skid(frame: HerdFrame) -> Bool { frame.cheetah.push.is_skidding }
@@ -93,6 +134,8 @@ pub fn Happening.label(self) -> Text {
     :dodge(_, move, side) => "{move.name}s {side.name}"
     :skid(surface) => "skids on {surface.name}"
     :lost_sight => "loses sight"
+    :search(side) => "searches {side.name}"
+    :flurry(_) => "keeps searching"
     :regained_sight => "sees her again"
     :end(:tagged) => "tags her"
     :end(:lost) => "gives up"
@@ -108,6 +151,11 @@ pub fn Happening.label(self) -> Text {
 pub fn Happening.sentence(self) -> Text {
   match self {
     :dodge(gazelle, _, _) => "{gazelle.label} {@label()}"
+    :search(side) => "The cheetah loses sight, and turns {side.name} to search"
+    :flurry(flurry) => {
+      way = if flurry.side is some(side) { "to the {side.name}" } else { "to both sides" }
+      "The cheetah makes {flurry.searches} short searches {way}, until {time_text(flurry.until)}"
+    }
     :dither(dither) =>
       "The cheetah dithers between {names_text(dither.among)}, changing {dither.changes} times, "
         + "and ends on {dither.last.label}"

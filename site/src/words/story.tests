@@ -1,14 +1,29 @@
+import ../rules/cheetah { Cheetah }
 import ../rules/focus { Focus }
-import ../rules/helpers { herder, wired }
+import ../rules/helpers { herder, wire, wired }
 import ../rules/hunt { Hunt }
+import ../rules/reel { Quarry, quarries }
+import ../rules/vector { Vector }
 import ../rules/wiring { Wire, Wiring }
 
-// Everyone stands still, while the cheetah watches each of these for so many ticks.
+// Everyone stands still, while the cheetah watches each of these, so many degrees to its right and
+// for so many ticks.
+fn staged_story(quarry: Quarry, wiring: Wiring, spells: [(Gazelle?, F64, Int)]) -> List<Text> {
+  start = Reel(Hunt(wiring), quarry)
+  var cheetah = Cheetah(wiring), frames = List<HerdFrame>()
+  for (watched, degrees, ticks) in spells {
+    for _ in 0..ticks {
+      cheetah.watch_afresh(watched.map(_ => Vector.toward(degrees.to_radians()) * 8.0))
+      frames.push(HerdFrame { ..start.at(0), watched })
+    }
+  }
+
+  story_of(Reel { ..start, cheetah, frames }, frames.size)
+    .map(it => "{it.tick} {it.happening.sentence()}")
+}
+
 fn story_of_watching(spells: [(Gazelle?, Int)]) -> List<Text> {
-  start = Reel(Hunt(Wiring()), :herd)
-  frames =
-    spells.flat_map(((watched, ticks)) => List.filled(ticks, HerdFrame { ..start.at(0), watched }))
-  story_of(Reel { ..start, frames }, frames.size).map(it => "{it.tick} {it.happening.sentence()}")
+  staged_story(:herd, Wiring(), spells.map(((watched, ticks)) => (watched, 0.0, ticks)))
 }
 
 test "rapid dithering is one line, and slower changes have one each" {
@@ -64,4 +79,92 @@ test "a story accounts for every tag and change so far, and for none to come" (
   }
 
   expect changes == 0
+}
+
+fn story_of_searching(quarry: Quarry, spells: [(Gazelle?, F64, Int)]) -> List<Text> {
+  staged_story(quarry, Wiring().with_search(true), spells).map(it => it.replace("The cheetah ", ""))
+}
+
+fn blind(ticks: Int) -> (Gazelle?, F64, Int) { (none, 0.0, ticks) }
+
+test "a flurry of short searches is one line, and a long or a lone one has its own" {
+  story = story_of_searching(:heat(:hook), [
+    (:hook, -70.0, 10), blind(26), (:hook, -70.0, 4), blind(25), (:hook, -70.0, 50), blind(1),
+    (:hook, -70.0, 1), blind(3), (:hook, 70.0, 51), blind(2), (:hook, 70.0, 2), blind(30),
+  ])
+  expect story == [
+    "10 loses sight, and turns left to search",
+    "36 sees her again",
+    "40 makes 3 short searches to the left, until 2.40 s",
+    "171 loses sight, and turns right to search",
+    "173 sees her again",
+    "175 loses sight, and turns right to search",
+  ]
+}
+
+test "in the herd a flurry hides no change of gazelle, and a search isn't dithering" {
+  story = story_of_searching(:herd, [
+    (:dash, 70.0, 50), blind(2), (:dash, 70.0, 3), blind(2), (:hook, -70.0, 3), blind(2),
+    (:hook, -70.0, 3), (:dash, 0.0, 3), (:hook, 0.0, 50),
+  ])
+  expect story == [
+    "0 watches Dash",
+    "50 makes 3 short searches to both sides, until 1.24 s",
+    "57 watches Hook",
+    "65 dithers between Dash and Hook, changing 2 times, and ends on Hook",
+  ]
+}
+
+test "a story accounts for every search so far and its side, and for none to come" (
+  focus: Focus,
+  wires: List<Wire>,
+  until: u16,
+) {
+  set_time_limit(120s)
+  wiring = wired(herder().wires[..2] + wires).with_focus(focus).with_search(true)
+  hunt = Hunt.played_out(wiring)
+  for reel in quarries.map(it => Reel(hunt, it)) {
+    frames = reel.until(1500 - until % 1500)
+    var untold = List<(Int, Side)>()
+    for tick in 1..frames.size {
+      is_swept = frames[tick].members.all(it => it.tagged_at is not none)
+      if frames[tick].watched is none and frames[tick - 1].watched is not none and not is_swept {
+        untold.push(
+          (tick, if wiring.orders(reel.seen_by(tick)).steering < 0 { :left } else { :right })
+        )
+      }
+    }
+
+    for beat in story_of(reel, frames.size - 1) {
+      match beat.happening {
+        :search(side) => expect untold.remove(0) == (beat.tick, side)
+        :flurry(flurry) => {
+          told = untold.filter(it => it.0 < flurry.until)
+          expect told.size == flurry.searches and told[0].0 == beat.tick
+          expect flurry.side is none or told.all(it => it.1 == flurry.side)
+          untold.remove_range(0, told.size)
+        }
+        else => {}
+      }
+    }
+
+    expect untold.is_empty()
+  }
+}
+
+test "the skids of a flurry's searches get no lines of their own" {
+  shy = wired([
+    wire(:bearing, :steering, -170, delay: 9),
+    wire(:drift, :steering, 10, delay: 13),
+    wire(:size, :speed, 30, delay: 6),
+  ])
+  reel = Reel(Hunt.played_out(shy.with_search(true)), :heat(:hook))
+  expect story_of(reel, 300).map(it => "{it.tick} {it.happening.label()}")
+    == ["58 skids on grass", "71 keeps searching", "128 skids on grass"]
+
+  // The skid that's told is the wires' doing, and a later one is a search's.
+  expect reel.search_at(127) is none
+  expect List.filled_by(150, at => at + 150).any(tick => {
+    is_skid(reel.at(tick)) and not reel.frames[tick - 15..tick].any(is_skid)
+  })
 }
