@@ -3,7 +3,7 @@ import ./chase { Chase, Ending, is_touch }
 import ./cheetah { Cheetah }
 import ./frame { Side }
 import ./gazelles { Gazelle, Patch, dust_of, herd_dust }
-import ./herd { HerdFrame }
+import ./herd { Herd, HerdFrame }
 import ./hunt { Hunt }
 import ./member { Member }
 import ./sight { Signals }
@@ -17,8 +17,11 @@ pub const quarries = Gazelle.all.map(it => Quarry.heat(it)) + [Quarry.herd]
 pub data Reel { quarry: Quarry, cheetah: Cheetah, frames: List<HerdFrame>, ending: Ending? }
 
 pub fn Reel.new(hunt: Hunt, quarry: Quarry) -> Reel {
-  if quarry is :heat(gazelle) { return Reel.of_heat(hunt.chase_of(gazelle)) }
-  Reel { quarry, cheetah: hunt.herd.cheetah, frames: hunt.herd.frames, ending: hunt.herd.ending() }
+  if quarry is :heat(gazelle) { Reel.of_heat(hunt.chase_of(gazelle)) } else { Reel.of_herd(hunt.herd) }
+}
+
+pub fn Reel.of_herd(herd: Herd) -> Reel {
+  Reel { quarry: :herd, cheetah: herd.cheetah, frames: herd.frames, ending: herd.ending() }
 }
 
 pub fn Reel.of_heat(chase: Chase) -> Reel {

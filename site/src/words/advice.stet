@@ -1,8 +1,10 @@
 // What went wrong in a heat, and what to try next.
 import ../rules/chase { Chase }
+import ../rules/reel { Reel }
 import ../rules/sight { Signal }
 import ../rules/ticks { time_text }
 import ../rules/wiring { Motor, Route, Wiring }
+import ./searches { searches_of, with_searches }
 
 // A signal is plain at a quarter of its range.
 const plain_level = 250
@@ -11,12 +13,18 @@ const plain_level = 250
 pub fn finding_of(chase: Chase) -> Text {
   name = chase.gazelle.label
   if chase.ending() == :tagged { return "It tagged {name} in {time_text(chase.last_tick())}." }
+  reel = Reel.of_heat(chase)
+  with_searches(cause_of(chase, reel), reel)
+}
+
+fn cause_of(chase: Chase, reel: Reel) -> Text {
+  name = chase.gazelle.label
   dodge = chase.frames.find_where(it => it.plan.move != :flee)
     else return "It never got near enough to make {name} dodge."
 
   // A gazelle that only bolts seems to slide too, if the cheetah weaves.
   has_turned = chase.frames[dodge].plan.move != :bolt
-  if has_turned and only_aims(chase.cheetah.wiring) and head_start(chase, dodge) is some(ticks) {
+  if has_turned and only_aims(chase.cheetah.wiring) and head_start(reel, dodge) is some(ticks) {
     return "{name} was sliding sideways {time_text(ticks)} before her bearing showed it. "
       + "Aiming at where she is means turning too late."
   }
@@ -32,7 +40,16 @@ pub fn finding_of(chase: Chase) -> Text {
     return "After {name}'s first dodge it had grip to spare, but {ending}."
   }
 
-  "After {name}'s first dodge it skidded for {time_text(skidding)} in all, and {ending}."
+  // A search turns as hard as it can, and the wires aren't to blame for that.
+  var searching = 0
+  for tick in dodge..chase.frames.size {
+    if chase.frames[tick].cheetah.push.is_skidding and reel.search_at(tick - 1) is not none {
+      searching += 1
+    }
+  }
+
+  share = if searching > 0 { ", {time_text(searching)} of it while searching" } else { "" }
+  "After {name}'s first dodge it skidded for {time_text(skidding)} in all{share}, and {ending}."
 }
 
 // Whether it steers toward where she is, and not toward where she's going.
@@ -40,9 +57,11 @@ fn only_aims(wiring: Wiring) -> Bool {
   feeds(wiring, :bearing, :steering) and not feeds(wiring, :drift, :steering)
 }
 
-// By how many ticks the drift became plain before the bearing did, counting from a dodge.
-fn head_start(chase: Chase, dodge: Size) -> Int? {
-  seen = chase.cheetah.seen[dodge..]
+// By how many ticks the drift became plain before the bearing did, counting from a dodge. The
+// count stops at a search, after which her bearing is the search's doing.
+fn head_start(reel: Reel, dodge: Size) -> Int? {
+  search = searches_of(reel, reel.last_tick()).first_where(it => it.until > dodge)
+  seen = reel.cheetah.seen[dodge..max(dodge, search?.from else reel.frames.size)]
   drift = try seen.find_where(it => it.drift.abs() >= plain_level)
   bearing = try seen.find_where(it => it.bearing.abs() >= plain_level)
   if bearing > drift { bearing - drift } else { none }

@@ -1,5 +1,5 @@
 import ../rules/gazelles { Gazelle }
-import ../rules/helpers { wire, wired }
+import ../rules/helpers { tail_flicker, wire, wired }
 import ../rules/hunt { Hunt }
 import ../rules/wiring { Wire }
 
@@ -44,6 +44,17 @@ test "a finding names what happened" {
   expect finding_of(sliding).ends_with("she left its field of view.")
 }
 
+test "a finding says what came of a search, and which skids were its doing" {
+  late = finding_of(Chase.played_out(:ziggy, Wiring.straight_aim().with_search(true)))
+  expect late
+    == finding_of(Chase.played_out(:ziggy, Wiring.straight_aim()))
+      + " It searched once, and saw her again."
+
+  expect finding_of(Chase.played_out(:dusty, tail_flicker().with_search(true)))
+    == "After Dusty's first dodge it skidded for 4.70 s in all, 0.42 s of it while searching, and "
+      + "its spring ran down. It searched twice, and saw her each time."
+}
+
 test "aiming isn't blamed when nothing aims, or when she never swerves" {
   (gazelle, wires) = each(
     (Gazelle.hook, [wire(:off_center, :tail, -200, delay: 16)][..]),
@@ -62,7 +73,8 @@ test "all that a finding says is borne out by the wires and the tracks" (
   has_aim: Bool,
   wires: List<Wire>,
 ) {
-  wiring = wired(if has_aim { follow(:aim) + wires } else { wires })
+  searches = each(false, true)
+  wiring = wired(if has_aim { follow(:aim) + wires } else { wires }).with_search(searches)
   chase = Chase.played_out(gazelle, wiring)
   (frames, finding) = (chase.frames, finding_of(chase))
   (first, last) = (frames[0], frames[frames.size - 1])
@@ -80,4 +92,32 @@ test "all that a finding says is borne out by the wires and the tracks" (
   if finding.contains("skidded") { expect finding.contains("skidded for {time_text(skids)}") }
   if finding.contains("left its field of view") { expect last.sighting is none }
   if finding.contains("spring ran down") { expect frames.size == 501 }
+
+  var losses = 0, blind_skids = 0
+  for tick in 1..frames.size {
+    (before, now) = (frames[tick - 1], frames[tick])
+    if before.sighting is not none and now.sighting is none { losses += 1 }
+    if before.sighting is none
+        and now.cheetah.push.is_skidding
+        and tick >= frames.size - dodged.size {
+      blind_skids += 1
+    }
+  }
+
+  expect finding.contains("search") == (searches and losses > 0 and last.gap() > 1.0)
+  if not finding.contains("search") { return }
+  times = if losses == 1 { "once" } else if losses == 2 { "twice" } else { "{losses} times" }
+  expect finding.contains("It searched {times},")
+  expect finding.contains("and saw her") == (last.sighting is not none)
+  expect finding.contains("found nobody")
+    == frames[frames.size - 150..].all(it => it.sighting is none)
+  if finding.contains("skidded") and blind_skids > 0 {
+    expect finding.contains("{time_text(blind_skids)} of it while searching")
+  }
+
+  // It saw her all the way from her dodge until her bearing was plain.
+  if finding.contains("Aiming at") {
+    in_view = dodged[..dodged.find_where(it => it.sighting is none) else dodged.size]
+    expect in_view.any(it => (it.sighting?.bearing else 0.0).abs() > 18.7.to_radians())
+  }
 }

@@ -1,10 +1,12 @@
 // What a chase of the herd shows, and what to try next.
 import ../rules/gazelles { Gazelle }
 import ../rules/herd { Herd }
+import ../rules/reel { Reel }
 import ../rules/sight { view_range }
 import ../rules/ticks { time_text }
 import ./advice { Hint, hint_for, strength_of }
 import ./labels { names_text }
+import ./searches { with_searches }
 import ./spells { dithers_of }
 
 // Says only what the recording shows.
@@ -21,8 +23,9 @@ pub fn herd_finding_of(herd: Herd) -> Text {
   }
 
   changes = dithers_of(herd.frames, herd.cheetah.wiring.searches).sum(it => it.changes)
-  if changes == 0 { return "{tally} {escape_of(herd)}" }
-  "{tally} It dithered, and {changes} quick changes of gazelle each blanked Drift. {escape_of(herd)}"
+  escape = with_searches(escape_of(herd), Reel.of_herd(herd))
+  if changes == 0 { return "{tally} {escape}" }
+  "{tally} It dithered, and {changes} quick changes of gazelle each blanked Drift. {escape}"
 }
 
 // How the untagged ones got away.
@@ -39,7 +42,9 @@ fn escape_of(herd: Herd) -> Text {
   near = left.filter(it => blind.members[Int(it)].facing(blind.cheetah).gap() <= view_range)
   time = time_text(last_seen + 1)
   if near.is_empty() {
-    return "By {time} everyone it hadn't tagged was too far off to see."
+    // It may yet have run into a gazelle that it never saw.
+    who = if blind.score() == last.score() { "it hadn't tagged" } else { "who got away" }
+    return "By {time} everyone {who} was too far off to see."
   }
 
   "At {time} it had nobody left in view, with {names_text(near)} beside or behind it."

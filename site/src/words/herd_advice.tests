@@ -1,5 +1,5 @@
 import ../rules/focus { Focus }
-import ../rules/helpers { herder, wire, wired }
+import ../rules/helpers { champion, herder, wire, wired }
 import ../rules/vector { Vector }
 import ../rules/wiring { Wire, Wiring }
 
@@ -44,14 +44,23 @@ test "a finding names who got away, and how" {
     .ends_with("Its spring ran down with Dash, Ziggy, Hook, Whirl, Dusty and Fibber still running.")
 }
 
+test "a gazelle that's tagged unseen during the last search wasn't too far off to see" {
+  wires = champion().wires[..2] + [wire(:size, :tail, -60, delay: 3)]
+  herd = Herd.played_out(wired(wires).with_focus(:locked_on).with_search(true))
+  expect herd.score().ticks > herd.last_tick() - 149
+  expect herd_finding_of(herd).contains("everyone who got away was too far off to see.")
+  expect herd_finding_of(herd).ends_with("and the last time found nobody.")
+}
+
 test "all that a finding on the herd says is borne out by the tracks" (
   has_aim: Bool,
   wires: List<Wire>,
   focus: Focus,
 ) {
   set_time_limit(120s)
-  herd =
-    Herd.played_out(wired(if has_aim { herder().wires + wires } else { wires }).with_focus(focus))
+  searches = each(false, true)
+  wiring = wired(if has_aim { herder().wires + wires } else { wires })
+  herd = Herd.played_out(wiring.with_focus(focus).with_search(searches))
   (finding, last) = (herd_finding_of(herd), herd.frames[herd.last_tick()])
   untagged = last.members.filter(it => it.tagged_at is none)
   expect finding.starts_with("The whole herd") == untagged.is_empty()
@@ -61,9 +70,16 @@ test "all that a finding on the herd says is borne out by the tracks" (
   }
 
   if focus == :locked_on { expect herd_hint_for(herd) != :lock }
+  has_searched = searches and not untagged.is_empty() and herd.frames.any(it => it.watched is none)
+  expect finding.contains("It searched") == has_searched
+  expect finding.contains("saw someone") == (has_searched and last.watched is not none)
+  expect finding.contains("found nobody") == (searches and herd.ending() == :lost)
+
   if herd.ending() != :lost { return }
-  blind = herd.frames[herd.last_tick() - 59]
-  expect finding.contains("{time_text(herd.last_tick() - 59)} ")
+  lost_at = herd.last_tick() - (if searches { 149 } else { 59 })
+  blind = herd.frames[lost_at]
+  expect finding.contains("{time_text(lost_at)} ")
+  if finding.contains("everyone it hadn't tagged") { expect blind.score() == last.score() }
   for member in untagged {
     line = blind.members[Int(member.gazelle)].body.position - blind.cheetah.position
     is_aside = line.dot(Vector.toward(blind.cheetah.heading)) < 0.26 * line.length()

@@ -49,3 +49,28 @@ fn are_close(search: Search, next: Search) -> Bool {
 }
 
 fn Search.is_short(self) -> Bool { @until - @from <= short_ticks }
+
+// The toymaker's account of a miss, with what came of any searches.
+pub fn with_searches(account: Str, miss: Reel) -> Text {
+  searches = searches_of(miss, miss.last_tick())
+  last = searches.last() else return account
+  is_only = searches.size == 1
+  times = match searches.size {
+    1 => "once"
+    2 => "twice"
+    else => "{searches.size} times"
+  }
+
+  outcome = if last.until <= miss.last_tick() {
+    whom = if miss.quarry == :herd { "someone" } else { "her" }
+    if is_only { "saw {whom} again" } else { "saw {whom} each time" }
+  } else if miss.ending == :wound_down {
+    "was still looking at the end"
+  } else if is_only {
+    "found nobody"
+  } else {
+    "the last time found nobody"
+  }
+
+  "{account} It searched {times}, and {outcome}."
+}
