@@ -22,6 +22,7 @@ test "the manual lists the keys, and closes" {
   tab.click("How it works")
   expect tab.has_text(css("dialog"), "Step forward")
   expect tab.has_text(css("dialog"), "Locked on keeps one until she's tagged")
+  expect tab.has_text(css("dialog"), "100% to the side that it last saw her on")
   tab.click("Close")
   expect tab.count(css("dialog")) == 0
 }

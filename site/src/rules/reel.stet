@@ -17,7 +17,11 @@ pub const quarries = Gazelle.all.map(it => Quarry.heat(it)) + [Quarry.herd]
 pub data Reel { quarry: Quarry, cheetah: Cheetah, frames: List<HerdFrame>, ending: Ending? }
 
 pub fn Reel.new(hunt: Hunt, quarry: Quarry) -> Reel {
-  if quarry is :heat(gazelle) { Reel.of_heat(hunt.chase_of(gazelle)) } else { Reel.of_herd(hunt.herd) }
+  if quarry is :heat(gazelle) {
+    Reel.of_heat(hunt.chase_of(gazelle))
+  } else {
+    Reel.of_herd(hunt.herd)
+  }
 }
 
 pub fn Reel.of_herd(herd: Herd) -> Reel {
@@ -66,7 +70,11 @@ pub fn Reel.search_at(self, tick: Int) -> Side? {
 
 pub fn Reel.orders_at(self, tick: Int) -> Orders {
   seen = @seen_by(tick)
-  if @search_at(tick) is none { @cheetah.wiring.deliveries(seen) } else { @cheetah.wiring.orders(seen) }
+  if @search_at(tick) is none {
+    @cheetah.wiring.deliveries(seen)
+  } else {
+    @cheetah.wiring.orders(seen)
+  }
 }
 
 // Where a gazelle is among each frame's members.

@@ -1,7 +1,6 @@
 import ./chase { Chase }
 import ./cheetah { Cheetah }
 import ./focus { Focus }
-import ./gazelles { Gazelle }
 import ./helpers { angle_from, champion, herder, tail_flicker, wire, wired }
 import ./herd { Herd }
 import ./hunt { Hunt, Score }

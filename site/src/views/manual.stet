@@ -22,6 +22,7 @@ pub view Manual(on.close) {
       "Turning, speeding up and braking all draw on the same grip, which is the circle on the dial. "
       "Ask for more and the cheetah skids. Dust has less than half the grip of grass."
     </p>
+    <Search/>
     <TheHerd/>
     <h3>"Keys"</h3>
     <shortcuts.Sheet commands={keys.commands}/>
@@ -57,13 +58,29 @@ view Motors() {
   </div>
 }
 
+view Search() {
+  <h3>"Search"</h3>
+  <p>
+    "Turn this switch on, and it comes round for another try whenever it has nobody to watch. Steering "
+    "is told 100% to the side that it last saw her on, or to the right if she was dead ahead, and Speed "
+    "is told −50%, in place of their wires. The tail still answers to its own. In the herd it goes by "
+    "the gazelle that it watched last."
+  </p>
+  <p>
+    "The wires have the motors again as soon as there's someone to watch. It gives up after 3 s of "
+    "searching, where it would have after 1.2 s. On the chart, a search's orders are the cream lines. "
+    "The switch isn't one of the six wires."
+  </p>
+}
+
 view TheHerd() {
   <h3>"The herd"</h3>
   <p>
     "Every release also runs it after all six at once, on the seventh tab. Each dodges in her own way, "
     "watched or not, and then heads back to the others. Any that it comes within a meter of is tagged "
     "and winds down, and it runs on until it has all six, 30 s are up, or it has had nobody untagged "
-    "in view for 1.2 s. The herd has its own score: more tags win, and then the earlier last tag."
+    "in view for 1.2 s, or 3 s with Search on. The herd has its own score: more tags win, and then "
+    "the earlier last tag."
   </p>
   <p>"It watches one untagged gazelle in view at a time, and all five signals are hers."</p>
   <ul>

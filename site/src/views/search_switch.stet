@@ -17,7 +17,11 @@ pub view SearchSwitch() {
       "Search"
     </label>
     <small id="search-reading" class.searching={@side is not none}>
-      if @side is some(side) { "Searching to the {side.name}" } else { "Come round when she's out of view" }
+      if @side is some(side) {
+        "Searching to the {side.name}"
+      } else {
+        "Come round and look for her"
+      }
     </small>
   </div>
 }
