@@ -93,6 +93,10 @@ pub proof fn cannot_follow_the_unseen(chase: Chase, tick: Int) {
   }
 
   claim obeys(orders, chase.gazelle, chase.frames[tick - 1], chase.frames[tick])
+
+  searches_when_she_is_unseen(chase, tick - 1)
+  prove chase.cheetah.wiring.deliveries(chase.cheetah.seen[..tick]) == Orders {}
+  prove chase.cheetah.wiring.orders(chase.cheetah.seen[..tick]) == orders
 }
 
 // A heat is the same, tick for tick, whatever the focus is.
@@ -105,6 +109,28 @@ pub proof fn heats_ignore_the_focus(one: Chase, other: Chase, tick: Int) {
   claim one.cheetah.seen[..=tick] == other.cheetah.seen[..=tick]
 
   if tick > 0 { heats_ignore_the_focus(one, other, tick - 1) }
+}
+
+// With Search on, it searches at just the ticks when she's out of view.
+pub proof fn searches_when_she_is_unseen(chase: Chase, tick: Int) {
+  require 0 <= tick < chase.frames.size
+
+  spec is_seen = is_in_view(chase.frames[tick].cheetah, chase.frames[tick].gazelle.position)
+  claim chase.cheetah.seen[tick].is_watching == is_seen
+  claim (chase.cheetah.wiring.search(chase.cheetah.seen[..=tick]) is not none)
+    == (chase.cheetah.wiring.searches and not is_seen)
+}
+
+// A heat is the same with Search on or off, up to and including its first tick without her in view.
+pub proof fn search_waits_until_she_is_lost(one: Chase, other: Chase, tick: Int) {
+  require one.gazelle == other.gazelle and one.cheetah.wiring.wires == other.cheetah.wiring.wires
+  require 0 <= tick < min(one.frames.size, other.frames.size)
+  require every earlier in 0..tick { one.frames[earlier].sighting is not none }
+
+  claim identical(one.frames[..=tick], other.frames[..=tick])
+  claim one.cheetah.seen[..=tick] == other.cheetah.seen[..=tick]
+
+  if tick > 0 { search_waits_until_she_is_lost(one, other, tick - 1) }
 }
 
 // Both animals at their marks.

@@ -13,7 +13,7 @@ spec fn is_as_recorded(cheetah: Cheetah, frame: HerdFrame) -> Bool {
 
 spec fn starts(wiring: Wiring, first: HerdFrame, signals: Signals) -> Bool {
   identical(first.cheetah, Runner(Vector {}, 0.0))
-    and first.tail == 0.0
+    and identical(first.tail, 0.0)
     and (every member in first.members { identical(member, Member(member.gazelle)) })
     and picks(wiring, none, first)
     and signals == Signals.between(none, first.sighting)
@@ -83,6 +83,47 @@ pub proof fn signals_are_of_one_gazelle(herd: Herd, tick: Int) {
       if tick > 1 { herd.frames[tick - 2].watched } else { none },
       before,
     )
+  }
+}
+
+// With Search on, it searches at just the ticks when it has nobody to watch.
+pub proof fn searches_with_nobody_to_watch(herd: Herd, tick: Int) {
+  require 0 <= tick < herd.frames.size
+
+  spec has_someone = herd.frames[tick].watched is not none
+  claim herd.cheetah.seen[tick].is_watching == has_someone
+  claim (herd.cheetah.wiring.search(herd.cheetah.seen[..=tick]) is not none)
+    == (herd.cheetah.wiring.searches and not has_someone)
+
+  signals_are_of_one_gazelle(herd, tick)
+}
+
+// The chase is the same with Search on or off, up to and including its first tick with nobody to
+// watch.
+pub proof fn search_waits_until_all_are_lost(one: Herd, other: Herd, tick: Int) {
+  require one.cheetah.wiring.wires == other.cheetah.wiring.wires
+  require one.cheetah.wiring.focus == other.cheetah.wiring.focus
+  require 0 <= tick < min(one.frames.size, other.frames.size)
+  require every earlier in 0..tick { one.frames[earlier].watched is not none }
+
+  claim identical(one.frames[..=tick], other.frames[..=tick])
+  claim one.cheetah.seen[..=tick] == other.cheetah.seen[..=tick]
+
+  if tick > 0 {
+    search_waits_until_all_are_lost(one, other, tick - 1)
+    searches_with_nobody_to_watch(one, tick - 1)
+    spec (before, now, twin) = (one.frames[tick - 1], one.frames[tick], other.frames[tick])
+    prove identical(before, other.frames[tick - 1])
+    spec orders = one.cheetah.wiring.orders(one.cheetah.seen[..tick])
+    prove orders == other.cheetah.wiring.orders(other.cheetah.seen[..tick])
+    prove runs(orders, tick, before, now) and runs(orders, tick, before, twin)
+    prove identical(now.cheetah, twin.cheetah) and identical(now.tail, twin.tail)
+    prove every at in 0..6 { identical(now.members[at], twin.members[at]) }
+    prove identical(now.members, twin.members)
+    prove watches(one.cheetah.wiring, before, now, one.cheetah.seen[tick])
+    prove watches(other.cheetah.wiring, before, twin, other.cheetah.seen[tick])
+    prove now.watched == twin.watched
+    prove identical(now, twin)
   }
 }
 
