@@ -94,9 +94,7 @@ pub proof fn cannot_follow_the_unseen(chase: Chase, tick: Int) {
 
   claim obeys(orders, chase.gazelle, chase.frames[tick - 1], chase.frames[tick])
 
-  searches_when_she_is_unseen(chase, tick - 1)
   prove chase.cheetah.wiring.deliveries(chase.cheetah.seen[..tick]) == Orders {}
-  prove chase.cheetah.wiring.orders(chase.cheetah.seen[..tick]) == orders
 }
 
 // A heat is the same, tick for tick, whatever the focus is.

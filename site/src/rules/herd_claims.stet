@@ -78,6 +78,8 @@ pub proof fn signals_are_of_one_gazelle(herd: Herd, tick: Int) {
   prove picks(herd.cheetah.wiring, if tick > 0 { herd.frames[tick - 1].watched } else { none }, now)
   if tick > 0 {
     spec before = herd.frames[tick - 1]
+
+    // The last look was at whoever it had picked a tick before.
     prove picks(
       herd.cheetah.wiring,
       if tick > 1 { herd.frames[tick - 2].watched } else { none },
@@ -112,18 +114,16 @@ pub proof fn search_waits_until_all_are_lost(one: Herd, other: Herd, tick: Int) 
   if tick > 0 {
     search_waits_until_all_are_lost(one, other, tick - 1)
     searches_with_nobody_to_watch(one, tick - 1)
+
+    // It had someone to watch, so both get their wires' orders, and all the rest follows from
+    // those.
     spec (before, now, twin) = (one.frames[tick - 1], one.frames[tick], other.frames[tick])
-    prove identical(before, other.frames[tick - 1])
     spec orders = one.cheetah.wiring.orders(one.cheetah.seen[..tick])
-    prove orders == other.cheetah.wiring.orders(other.cheetah.seen[..tick])
     prove runs(orders, tick, before, now) and runs(orders, tick, before, twin)
     prove identical(now.cheetah, twin.cheetah) and identical(now.tail, twin.tail)
-    prove every at in 0..6 { identical(now.members[at], twin.members[at]) }
     prove identical(now.members, twin.members)
     prove watches(one.cheetah.wiring, before, now, one.cheetah.seen[tick])
     prove watches(other.cheetah.wiring, before, twin, other.cheetah.seen[tick])
-    prove now.watched == twin.watched
-    prove identical(now, twin)
   }
 }
 
