@@ -15,6 +15,7 @@ It's a web page, written in Stet. Stet's pages are experimental, and this one ha
 2. **Read the replay.** The lit wedge is the field of view, and the white lines are sight lines. Beads on the wires swell with what they carry. Drag across the chart to go to any moment.
 3. **Rewire it.** Drag from a signal to a motor, or click one and then the other. Set the wire's strength and delay, and release it again. The toymaker has a hint if you want one.
 4. **Chase the herd,** on the seventh tab. Choose on the board how it picks the gazelle to watch. The sight lines and the band on the chart have her color.
+5. **Turn on Search,** and it comes round for another try when she slips out of view. The board's motors and the chart's cream lines show what a search tells them.
 
 Four wires are enough to win all six heats, and five to tag the whole herd. Add this to the page's address for a cheetah that does it in 7.62 s:
 
@@ -27,7 +28,7 @@ The browser keeps your wiring and a logbook of runs, and Share copies a link to 
 The proofs are about calls that return. That nothing panics is only tested. Distances and angles come from helpers that the claims share with the code, and those are only tested too.
 
 **The cheetah acts only on signals from inside its field of view,** which is 75° to each side and 30 m deep. A signal that's already in a wire still arrives, up to 0.4 s later.
-- Proved, at each tick of any heat: if the gazelle is out of view then every signal is zero, and if she's in view the eyes register her. Each wire delivers its signal at its strength and after its delay. The cheetah's next move follows from those orders, its own body and the surface under it, and from nothing else. So once she's been out of view for over 0.4 s, it moves as if it had no wires.
+- Proved, at each tick of any heat: if the gazelle is out of view then every signal is zero, and if she's in view the eyes register her. Each wire delivers its signal at its strength and after its delay. The motors' orders follow from the wiring and the signals so far. The cheetah's next move follows from those orders, its own body and the surface under it, and from nothing else. So once she's been out of view for over 0.4 s, it moves as if it had no wires: it's told nothing with Search off, and only to search with it on.
 - Tested: that the formula for "in view" is that wedge, the signals' values, and how the body and the tail answer an order.
 
 **Turning and acceleration share one limit of grip,** which is 14 m/s² on grass and 6 on dust. The gazelles have the same limit, and the tail adds nothing to it.
@@ -59,7 +60,7 @@ A dodge's first turn is to the side that the cheetah isn't on.
 **The Delay slider runs from 0.04 to 0.40 s,** though from 0.28 s a lone Bearing → Steering wire weaves, and now and then blunders into a gazelle that swerves.
 
 **Every release also runs the herd,** with the same wires. All six gazelles start from fixed marks on one plain. Each dodges by her own rule, watched or not, and between dodges heads back to run with the others. They don't collide. Any untagged gazelle within a meter is tagged, once, and winds down to a stop. The chase ends when all six are tagged, at 30 s, or after 1.2 s with no untagged gazelle in view, which is 3 s with Search on.
-- Proved: a run's herd is chased with that run's wiring, from the marks, and ends at the first tick at which one of those three is so. The cheetah's next move follows from its wires' orders, its own body and the surface under it.
+- Proved: a run's herd is chased with that run's wiring, from the marks, and ends at the first tick at which one of those three is so. The cheetah's next move follows from its motors' orders, its own body and the surface under it.
 - Tested: that a stray rejoins the others, that a tagged gazelle stops, and what the marks allow. Under Nearest, Straight ahead and Locked on, the first cheetah tags 2, 0 and 2, and the four wires of the ticket's case 5 tag 3 each time.
 
 **In the herd, all five signals come from one untagged gazelle in view, or all are zero.** The board chooses which: the Nearest, the one most Straight ahead, or Locked on, which keeps the one it has until she's tagged or out of view, and then takes the nearest. Ties go by the tabs' order. Drift and Looming are zero on the first tick with a different gazelle, so no signal is measured from one to another. What's already in a wire still arrives.
@@ -67,16 +68,24 @@ A dodge's first turn is to the side that the cheetah isn't on.
 - Tested: the same, with the signals' values, against a plain account that goes only by the tracks.
 
 **That choice is part of the wiring, and makes no difference to the six heats.** Changing it is like changing a wire. Old saves and links mean Nearest. The code calls it the focus.
-- Proved: two heats against one gazelle with the same wires are the same at every tick, whatever their choices. The choice reads back from a save, a link or an entry, one that has only wires means Nearest, and adding, tuning or cutting a wire keeps it.
+- Proved: two heats against one gazelle with the same wires and the same Search are the same at every tick, whatever their choices. The choice reads back from a save, a link or an entry, one that has only wires means Nearest, and adding, tuning or cutting a wire keeps it.
 - Tested: that three wirings' heats take as long as they did before there was a herd, and the control itself.
 
 **With Search on, it comes round to look for her.** From the first tick with nobody to watch, Steering is told 100% to her side and Speed −50%, in place of what their wires deliver. The tail still answers to its wires. The search stops on the first tick with someone to watch. It gives up after 3 s with nobody to watch, and not after 1.2 s, and the limits of 10 s and 30 s stay.
+- Proved, at each tick of a heat or of the herd: it searches just when Search is on and it has nobody to watch. Steering and Speed then get those orders, and otherwise their wires'. The tail always gets its wires'. Unless a tag ends the chase, it gives up just when that time is up.
+- Tested: the same, against a plain account that goes by the tracks, and the times in the ticket's cases.
 
 **Her side is the side that it last saw her on,** since it acts only on what it has seen. That's left if the last Bearing was to the left, and otherwise right. In the herd she's the gazelle that it watched last, even if it has just tagged her, and wherever the others are.
+- Proved: the side is that of the Bearing at the last tick with someone to watch.
+- Tested: that a Bearing has the side that she's really on, and that where she goes unseen makes no difference.
 
 **Search changes nothing until it has nobody to watch,** and with Search off every chase runs as it did before there was one.
+- Proved: two heats against one gazelle with the same wires, or two chases of the herd with the same wires and way of watching, are the same up to and including the first tick with nobody to watch. With Search off, the motors get just what the wires deliver.
+- Tested: that with it off, sixty wirings' chases add up to the same times and final distances as before.
 
-**The switch is part of the wiring, and isn't one of the six wires.** Changing it is like changing a wire. It starts off, and old saves and links have it off.
+**The switch is part of the wiring, and isn't one of the six wires.** Changing it is like changing a wire. It starts off, and old saves and links have it off. A link that has it on says `search~` before its wires.
+- Proved: it reads back from a save, a link or an entry, one that has only wires has it off, and adding, tuning or cutting a wire keeps it.
+- Tested: that one with only a way of watching and wires has it off too, the switch itself, and how the logbook and "Set aside" show it.
 
 **The herd has its own score,** which is never added to the heats'. More tags win, and then the earlier last tag.
 - Tested: that the page shows the two apart, and sorts by either.
@@ -108,6 +117,9 @@ Everything else is only tested: the pictures, the words, the causes that the toy
 - The herd travels one way at 7.5 m/s. Between dodges, a gazelle that's over 7 m from the middle of the untagged others heads for it, and can hurry 2 m/s above her own pace. So in the herd even Dash's track bends.
 - At each tick the tags come before the choice, so the cheetah never watches a gazelle at the tick of her tag.
 - The herd's story tells only the watched gazelle's dodges. Changes of gazelle are dithering if each comes within 0.5 s of the last, with no tag between, and they come back to one that it had left.
+- Nothing is shown or told of a search at the tag that ends a chase. With Search on, no dithering runs across a search.
+- Searches are a flurry if each lasts at most 0.5 s, with at most 1 s between them. Its one line in the story stands for their skids too, and for each time that it finds the gazelle it had just lost. Taking up a different one still gets a line.
+- The toymaker's account of a miss says how many searches there were and how the last ended. In a heat, it also says how much of any skidding that it counts was a search's.
 - A run that tagged nobody isn't a best. The bests are settled with the new run counted, so one that it beats can be dropped for it.
 - The logbook's Heats and Herd columns sort by the whole score: tags, and then time.
 - Each tab has its own board, and the page opens with the wiring that was saved last in any of them.
@@ -124,7 +136,7 @@ Everything else is only tested: the pictures, the words, the causes that the toy
 | views/ | The markup and its styles |
 | replay.stet, bench.stet, history.stet | The page's state: the hunt on show and its clock, the wires being edited, and the logbook |
 
-The page uses Stet's look, icons, tabs, dialog, toasts, shortcuts and data_table. The few wirings that are set aside are a plain list, with nothing to sort, and the three ways to watch are the look's segmented buttons. It leaves out three parts that might have fitted:
+The page uses Stet's look, icons, tabs, dialog, toasts, shortcuts and data_table. The few wirings that are set aside are a plain list, with nothing to sort, the three ways to watch are the look's segmented buttons, and Search is its switch. It leaves out three parts that might have fitted:
 - zoomable, because the camera follows the chase by itself, and repaints at each scale.
 - panes, because the workbench needs just one width.
 - tooltips, because each terminal says what it's for on its face, where a finger can read it too.
