@@ -25,10 +25,12 @@ The browser keeps your wiring and a logbook of runs, and Share copies a link to 
 
 ## The rules, and how they're checked
 
-The proofs are about calls that return. That nothing panics is only tested. Distances and angles come from helpers that the claims share with the code, and those are only tested too.
+A chase moves in ticks, fifty to a second. A heat is a chase of one gazelle, and a run is six heats and a chase of the herd.
+
+Three things are only tested, for every rule below: that nothing panics or hangs, how distances and angles are worked out, and that the page shows and saves what the proved code gives it. REVIEWS.md lists the known bugs.
 
 **The cheetah acts only on signals from inside its field of view,** which is 75° to each side and 30 m deep. A signal that's already in a wire still arrives, up to 0.4 s later.
-- Proved, at each tick of any heat: if the gazelle is out of view then every signal is zero, and if she's in view the eyes register her. Each wire delivers its signal at its strength and after its delay. The motors' orders follow from the wiring and the signals so far. The cheetah's next move follows from those orders, its own body and the surface under it, and from nothing else. So once she's been out of view for over 0.4 s, it moves as if it had no wires: it's told nothing with Search off, and only to search with it on.
+- Proved, at each tick of any heat: if the gazelle is out of view then every signal is zero, and if she's in view the eyes register her. Each wire delivers its signal at its strength and after its delay. What the motors are told depends only on the wiring and the signals so far. The cheetah's next move depends only on that, its own body and the surface under it. So once she's been out of view for over 0.4 s, its wires make no difference.
 - Tested: that the formula for "in view" is that wedge, the signals' values, and how the body and the tail answer an order.
 
 **Turning and acceleration share one limit of grip,** which is 14 m/s² on grass and 6 on dust. The gazelles have the same limit, and the tail adds nothing to it.
@@ -37,7 +39,7 @@ The proofs are about calls that return. That nothing panics is only tested. Dist
 
 **Each gazelle chooses her dodge from the chase so far.**
 - Proved: her plan at each tick is a function of who she is and of the frames before it. It uses no chance, and nothing about the wires. She plans her dodges just as the table says. In a heat, each of her strides is taken by that tick's plan. In the herd she plans in the same way until she's tagged, watched or not, and each stride of a dodge is taken by its plan.
-- Tested: the paces that she plans, through three wirings' times, that keeping to a plan brings her to its aim and pace, that her track turns to the side that she chose, that Dash's is straight and Whirl's circle is tight, how the closing speed is measured, and that nobody dodges a cheetah that turns away.
+- Tested: how fast she runs, and how soon the cheetah is due. Also that her track follows her plan: it turns to the side that she chose, Dash's is straight in a heat, and Whirl's circle is tight. Nobody dodges a cheetah that turns away.
 
 | | Dodges when the cheetah is | By |
 |-|-|-|
@@ -52,28 +54,28 @@ A dodge's first turn is to the side that the cheetah isn't on.
 
 **Each gazelle contributes at most one tag to each score.**
 - Proved: a run has one heat for each gazelle, and each is run to its end with that run's wires. A heat ends at its first touch, which is being within a meter at a tick. The score is the number of gazelles that were touched, and its time is the sum of theirs.
-- Proved, in the herd: a gazelle is tagged at her first tick within a meter after the start, and no later touch changes that. A tick's score counts the tagged gazelles, and its time is that of the last tag.
-- Tested: that replaying a tag doesn't score it again.
+- Proved, in the herd: a gazelle is tagged at her first tick within a meter after the start, and no later touch changes that. The score at any tick counts the gazelles tagged so far, and its time is that of the last tag.
+- Tested: that the herd's score on the page and in the logbook is taken from the right tick, and that replaying a tag doesn't score it again.
 
-**A tag is being within a meter at a tick,** and there are fifty ticks a second. The cheetah needn't see her. A graze between two ticks isn't a tag.
+**A tag is being within a meter at a tick.** The cheetah needn't see her. A graze between two ticks isn't a tag.
 
-**The Delay slider runs from 0.04 to 0.40 s,** though from 0.28 s a lone Bearing → Steering wire weaves, and now and then blunders into a gazelle that swerves.
+**The Delay slider runs from 0.04 to 0.40 s,** though from 0.28 s a lone Bearing → Steering wire weaves, and now and then blunders into a gazelle that swerves. With Search on, short delays can tag one too.
 
 **Every release also runs the herd,** with the same wires. All six gazelles start from fixed marks on one plain. Each dodges by her own rule, watched or not, and between dodges heads back to run with the others. They don't collide. Any untagged gazelle within a meter is tagged, once, and winds down to a stop. The chase ends when all six are tagged, at 30 s, or after 1.2 s with no untagged gazelle in view, which is 3 s with Search on.
-- Proved: a run's herd is chased with that run's wiring, from the marks, and ends at the first tick at which one of those three is so. The cheetah's next move follows from its motors' orders, its own body and the surface under it.
-- Tested: that a stray rejoins the others, that a tagged gazelle stops, and what the marks allow. Under Nearest, Straight ahead and Locked on, the first cheetah tags 2, 0 and 2, and the four wires of the ticket's case 5 tag 3 each time.
+- Proved: a run's herd is chased with that run's wiring, from the marks, and ends as soon as one of those three things happens. The cheetah's next move follows from its motors' orders, its own body and the surface under it.
+- Tested: that a stray rejoins the others, that a tagged gazelle stops, and a few wirings' scores. With Search off, the first cheetah tags 2 under Nearest, none under Straight ahead, and 2 under Locked on.
 
 **In the herd, all five signals come from one untagged gazelle in view, or all are zero.** The board chooses which: the Nearest, the one most Straight ahead, or Locked on, which keeps the one it has until she's tagged or out of view, and then takes the nearest. Ties go by the tabs' order. Drift and Looming are zero on the first tick with a different gazelle, so no signal is measured from one to another. What's already in a wire still arrives.
 - Proved, at each tick: it watches an untagged gazelle in view whenever there is one, and she's the one that this rule names. The signals come from that tick's look at her, and from the look before only if that was at her too. With nobody to watch they're zero.
-- Tested: the same, with the signals' values, against a plain account that goes only by the tracks.
+- Tested: the same, and the signals' values, worked out again from the animals' tracks.
 
-**That choice is part of the wiring, and makes no difference to the six heats.** Changing it is like changing a wire. Old saves and links mean Nearest. The code calls it the focus.
-- Proved: two heats against one gazelle with the same wires and the same Search are the same at every tick, whatever their choices. The choice reads back from a save, a link or an entry, one that has only wires means Nearest, and adding, tuning or cutting a wire keeps it.
+**The way of watching is part of the wiring, and makes no difference to the six heats.** Changing it is like changing a wire. Old saves and links mean Nearest. The code calls it the focus.
+- Proved: two heats against one gazelle with the same wires and the same Search are the same at every tick, whatever their ways of watching. Saves, links and logbook entries keep the way of watching, and one that lists only wires means Nearest. Adding, tuning or cutting a wire doesn't change it.
 - Tested: that three wirings' heats take as long as they did before there was a herd, and the control itself.
 
 **With Search on, it comes round to look for her.** From the first tick with nobody to watch, Steering is told 100% to her side and Speed −50%, in place of what their wires deliver. The tail still answers to its wires. The search stops on the first tick with someone to watch. It gives up after 3 s with nobody to watch, and not after 1.2 s, and the limits of 10 s and 30 s stay.
-- Proved, at each tick of a heat or of the herd: it searches just when Search is on and it has nobody to watch. Steering and Speed then get those orders, and otherwise their wires'. The tail always gets its wires'. Unless a tag ends the chase, it gives up just when that time is up.
-- Tested: the same, against a plain account that goes by the tracks, and the times in the ticket's cases.
+- Proved, at each tick of a heat or of the herd: it searches just when Search is on and it has nobody to watch. Steering and Speed then get those orders, and otherwise their wires'. The tail always gets its wires'. It gives up after exactly 3 s with nobody to watch, or 1.2 s with Search off, unless the chase has ended first.
+- Tested: the same, worked out again from the animals' tracks, and the times of a few known chases.
 
 **Her side is the side that it last saw her on,** since it acts only on what it has seen. That's left if the last Bearing was to the left, and otherwise right. In the herd she's the gazelle that it watched last, even if it has just tagged her, and wherever the others are.
 - Proved: the side is that of the Bearing at the last tick with someone to watch.
@@ -83,30 +85,31 @@ A dodge's first turn is to the side that the cheetah isn't on.
 - Proved: two heats against one gazelle with the same wires, or two chases of the herd with the same wires and way of watching, are the same up to and including the first tick with nobody to watch. With Search off, the motors get just what the wires deliver.
 - Tested: that with it off, sixty wirings' chases add up to the same times and final distances as before.
 
-**The switch is part of the wiring, and isn't one of the six wires.** Changing it is like changing a wire. It starts off, and old saves and links have it off. A link that has it on says `search~` before its wires.
-- Proved: it reads back from a save, a link or an entry, one that has only wires has it off, and adding, tuning or cutting a wire keeps it.
-- Tested: that one with only a way of watching and wires has it off too, the switch itself, and how the logbook and "Set aside" show it.
+**The Search switch is part of the wiring, and isn't one of the six wires.** Changing it is like changing a wire. It starts off, and old saves and links have it off. A link that has it on says `search~` before its wires.
+- Proved: saves, links and logbook entries keep it, and one that lists only wires has it off. Adding, tuning or cutting a wire doesn't change it.
+- Tested: that it's off in an old link that names a way of watching, the switch itself, and how the logbook and "Set aside" show it.
 
 **The herd has its own score,** which is never added to the heats'. More tags win, and then the earlier last tag.
 - Tested: that the page shows the two apart, and sorts by either.
 
 **The score and the logbook's entry belong to the wires on the board.**
 - Proved: releasing the cheetah keeps its wires. Logging a run enters that run's own wires and both its scores, and a run that isn't over is never entered. Every score that's read from a saved logbook is the one that its wires get. Wires whose strengths are in steps of 10%, as the slider's are, read back the same from a save, a link or an entry, and their order makes no difference to the motors.
-- Tested, after every event of every page test: that the board has the run's wires, that nothing is scored before a release, and that the scores at the end are the whole run's. Two random sessions also compare the score and the logbook on the screen with a plain account of them.
+- Tested, after every event of every page test: that the board has the run's wires, that nothing is scored before a release, and that the scores at the end are the whole run's. Two random sessions also compare the score and the logbook on the screen with what they should be.
 
 **The logbook holds twelve runs, and never drops the best for the heats or the best for the herd.** A full book drops its oldest run that is neither.
 - Proved: it has at most twelve entries, and none twice. Logging a run loses no other while there's room. A full book loses one of its three oldest, and neither best unless the new run beats it. A best is the earliest run that no other beats, if it tagged anyone.
-- Proved: if a saved logbook can be read at all, reading it loses no entry whose wires are written as the page writes them.
+- Proved: if a saved logbook can be read at all, reading it drops only entries whose wires are rejected as damaged. That the page's own entries are never rejected is only tested.
 - Checked whenever a saved logbook is read: that it has at most twelve entries, in order and none twice.
 - Tested: that the run that goes is the oldest of those that can, that a book from before the herd opens whole, and what becomes of a damaged save.
 
-**A wiring that hasn't been run isn't lost to a link, a Refit or another tab.** It's listed under "Set aside", until it's on the board again.
-- Proved: the shelf takes in the wiring that it's given, and loses none, apart from those that it's told are accounted for.
-- Tested, in two tabs at random: that every save goes by the shelf, and that only a wiring that's logged, on the board or changed by hand counts as accounted for.
+**A wiring that hasn't been run isn't lost to a link, a Refit or another tab.** It's listed under "Set aside" until it's on the board again, even for a moment as a slider passes through it.
+- Proved: the list takes in each wiring that the page hands it, and drops only those that the page says are no longer needed.
+- Tested, in two tabs at random: that the page hands it every wiring that it saves over, and lets go only of one that's logged, on the board or changed by hand.
+- Known to fail: if two tabs have the same wiring and it's changed in one, a link or a Refit in the other loses it.
 
 It's also proved that a cheetah has at most six wires, with at most one from any signal to any motor.
 
-Everything else is only tested: the pictures, the words, the causes that the toymaker gives for a miss, the controls, saving, and Share, with the dialog that it shows when the clipboard is refused. So is the lesson, that a lone wire from Bearing to Steering misses every gazelle that swerves. The test tries every positive strength, with every delay up to 0.2 s.
+Everything else is only tested: the pictures, the words, the causes that the toymaker gives for a miss, the controls, saving, and Share, with the dialog that it shows when the clipboard is refused. So is the lesson, that a lone wire from Bearing to Steering misses every gazelle that swerves. That's for the heats with Search off, and the test tries every positive strength, with every delay up to 0.2 s.
 
 ## What the brief and the ticket left open
 
