@@ -29,3 +29,31 @@ I ran 6,000 random wirings, two thirds of them with Search on, and checked the v
 - **Should a double click on a set-aside Refit count once, as it does on Cut?** The second click lands on whichever wiring has moved into that row. So it fits the next one, or puts the old one back if there was only one. Nothing is lost.
 
 README.md's other gaps did no harm that I could see. In 18,000 heats, 942 of 7,888 tags were of a gazelle out of view, and 11 misses were grazes between ticks, by under 3 mm.
+
+## 2027-01-08, at 2d631f5
+
+I looked where the review above didn't, and its three bugs are still open. In Chromium I tried the built page with emulated touch, two fingers, six screen sizes from 320 pixels wide, blocked storage, a damaged "Set aside", tabs that open at the same time, and 400 random steps each by mouse and by touch. Nothing panicked. I checked the toymaker's accounts of the heats, and the stories' searches and skids, against the signals of 4,872 wirings, with Search off and on. For 60 of them, Chromium gave the same heats' results and herd's story as a native build. I had no real phone, and no other browser.
+
+### Bugs, worst first
+
+**1. A wiring is lost if it's saved while another tab is opening a link.**
+- Input: have twelve runs in the logbook. Open `?wires=size.speed.10.5` and `?wires=size.speed.20.5` in background tabs, 0.3 s apart, as by two middle clicks. Wait a few seconds, and reload the first.
+- Right: the +10% cheetah is on a board or under "Set aside". README.md says that a wiring that hasn't been run isn't lost to a link or another tab.
+- Seen: in 3 tries of 5, both boards have +20%, nothing is set aside, and the first link is gone from its address. At 0.6 s apart or more, nothing was lost. With an empty logbook it happened only to links opened all at once.
+- A player's own work goes the same way. With that logbook, open a link in a background tab, and 0.2 to 0.4 s later add Drift → Tail in the first tab. Wait, and refit any run there. In 4 tries of 4 the two-wire cheetah wasn't set aside, and only the Undo still had it. Unlike bug 1 above, no other tab ever had that wiring.
+
+**2. The toymaker gives the wrong time for the first cheetah's miss of Dusty.**
+- Input: in a fresh browser, release the cheetah, choose Dusty, and skip to the end.
+- Right: about 0.40 s. She swerves right at 2.96 s. On the board, Drift is to the left until 3.26 s and passes 25% right at 3.42 s, and Bearing passes 25% right at 3.82 s. The other four misses are given 0.34 to 0.40 s.
+- Seen: "Dusty was sliding sideways 0.86 s before her bearing showed it." That counts from 2.96 s, when Drift reads 36% left, as it did before she dodged, and Bearing already shows it, at 14% left. In 600 of the 9,134 accounts of this kind, the slide and the bearing that were timed are to opposite sides.
+
+**3. The toymaker says that she left its view after a dodge, when she had left before it.**
+- Input: run `?wires=bearing.steering.10.18`, choose Dusty, and skip to the end.
+- Right: an account that agrees with the story. It loses sight at 5.20 s and never sees her again, and she first dodges at 6.18 s, so the dodge isn't why it missed.
+- Seen: "After Dusty's first dodge it had grip to spare, but she left its field of view." It's rare: 25 of the 4,872 wirings had such a heat.
+
+### For the owner to decide
+
+- **Should scrolling on a phone be able to rewire the cheetah?** Run the first cheetah, and swipe straight up from a quarter of the way along the Strength slider, to reach the toymaker's note. The page scrolls, but Strength also goes from +100% to −110% and is saved, and everyone is recalled, with no Undo. Delay changes in the same way. It may be just how Chromium's sliders behave.
+- **Should the story tell when a skid runs onto dust?** With `?wires=bearing.steering.160.12`, Dusty's story says "skids on grass" twice and never names dust. The first skid is 0.02 s on grass, and then 1.56 s on the dust that she lures it onto.
+- **Should a set-aside wiring leave the list as soon as it's run?** Add Drift → Tail, open a link in a second tab, and run the first tab's cheetah. It's then in the logbook, and still under "Run one, and it's logged instead", even after a reload.
