@@ -1,5 +1,5 @@
 // Several tabs at once, none of which may lose another's wiring.
-import test_tabs { BrowserTab }
+import test_tabs { BrowserTab, css, open_tab }
 import ./player { add_wire, open_page, run_to_the_end, text_of, wires_of }
 
 with test_tabs
@@ -60,4 +60,80 @@ test "with one tab, changes by hand set nothing aside, even on a later visit" {
   later = open_page()
   later.type("Delay", "10")
   expect set_aside(later) == "" and wires_of(later).size == 2
+}
+
+// Each of a browser's tabs works on its own copy of what's stored, and a busy one hears late of the
+// others' writes. So these two tabs are in separate browsers, and hear only at `catch_up`.
+data Lagging { tabs: List<BrowserTab>, copies: List<Map<Text, Text>>, stored: Map<Text, Text> }
+
+fn open_apart(at: Int) -> BrowserTab {
+  tab = open_tab("/", browser: "copy {at}")
+  tab.set_frame_rate(5)
+  tab
+}
+
+// The first cheetah has been run, and is on both boards.
+fn Lagging.new() -> Lagging {
+  var pair = Lagging { tabs: [open_apart(0), open_apart(1)], copies: [Map(), Map()], stored: Map() }
+  run_to_the_end(pair.tabs[0])
+  pair.catch_up()
+  pair
+}
+
+fn differences(one: Map<Text, Text>, other: Map<Text, Text>) -> List<Text> {
+  (one.keys() + other.keys().filter(it => not one.has(it))).filter(
+    it => one.get(it) != other.get(it)
+  )
+}
+
+// Takes in what a tab has written. The last write to a key wins.
+fn Lagging.collect(edit self, at: Int) {
+  tab = copy @tabs[at]
+  now = Map.of(tab.stored_keys(:local), key => (copy key, tab.stored(:local, key) else ""))
+  for key in differences(@copies[at], now) {
+    if now.get(key) is some(text) { @stored[key] = text } else { _ = @stored.swap_remove(key) }
+  }
+
+  @copies[at] = now
+}
+
+// A tab may write again at what it hears, but the two have to settle.
+fn Lagging.catch_up(edit self) {
+  for at in 0..2 { @collect(at) }
+  for turn in 0..8 {
+    at = turn % 2
+    unheard = differences(@copies[at], @stored)
+    if unheard.is_empty() { continue }
+    for key in unheard.sorted() {
+      @tabs[at].store(:local, key, @stored.get(key).map(it => it[..]))
+    }
+
+    @copies[at] = @stored
+    @collect(at)
+  }
+
+  expect @copies.all(it => differences(it, @stored).is_empty())
+}
+
+test "of two links that open at once, one is on the boards and the other is set aside" {
+  var pair = Lagging()
+  pair.tabs[0].visit("/?wires=size.speed.10.5")
+  pair.tabs[1].visit("/?wires=size.speed.20.5")
+  pair.catch_up()
+  for tab in pair.tabs {
+    tab.reload()
+    expect tab.value("Strength") == "20" and set_aside(tab) == "Size → Speed +10%, 0.10 s"
+    expect tab.count(css("#logbook tbody tr")) == 1
+  }
+}
+
+test "a wire that's added while another tab is opening a link is set aside by the next Refit" {
+  var pair = Lagging()
+  add_wire(pair.tabs[0], "Drift", "Tail")
+  pair.tabs[1].visit("/?wires=size.speed.20.5")
+  if each(true, false) { pair.catch_up() }
+  pair.tabs[0].click("Refit run 1")
+  pair.catch_up()
+  pair.tabs[0].reload()
+  expect set_aside(pair.tabs[0]).contains(two_wires)
 }
