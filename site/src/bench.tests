@@ -1,6 +1,6 @@
 import random
 import test_tabs { BrowserTab, css }
-import ./player { add_wire, open_page, open_with_saved, run_to_the_end, text_of, wires_of }
+import ./player { add_wire, open_page, open_with_saved, run_to_the_end, text_of, try_click, wires_of }
 
 with test_tabs
 
@@ -122,12 +122,6 @@ fn try_move(tab: BrowserTab, move: Move, strength: Int, edit made: List<Text>) -
     :reload => tab.reload()
   }
 
-  true
-}
-
-fn try_click(tab: BrowserTab, label: Str) -> Bool {
-  if not tab.is_visible(label) or tab.is_disabled(label) { return false }
-  tab.click(label)
   true
 }
 

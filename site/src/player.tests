@@ -31,6 +31,12 @@ pub fn add_wire(tab: BrowserTab, signal: Str, motor: Str) {
   tab.click(motor)
 }
 
+pub fn try_click(tab: BrowserTab, label: Str) -> Bool {
+  if not tab.is_visible(label) or tab.is_disabled(label) { return false }
+  tab.click(label)
+  true
+}
+
 pub fn wires_of(tab: BrowserTab) -> List<Text> { tab.texts(css(".wires button")) }
 
 pub const champion_link =

@@ -1,6 +1,7 @@
 // Several tabs at once, none of which may lose another's wiring.
+import random
 import test_tabs { BrowserTab, css, open_tab }
-import ./player { add_wire, open_page, run_to_the_end, text_of, wires_of }
+import ./player { add_wire, open_page, run_to_the_end, text_of, try_click, wires_of }
 
 with test_tabs
 
@@ -136,4 +137,82 @@ test "a wire that's added while another tab is opening a link is set aside by th
   pair.catch_up()
   pair.tabs[0].reload()
   expect set_aside(pair.tabs[0]).contains(two_wires)
+}
+
+type Move = tune | follow_link | refit_run | refit_spare | undo | reload | reopen
+
+// What the player hasn't given up. Each cheetah has the one wire, so its strength says which it is.
+// `replaced` left a board by a link, a Refit or a reload, and `closed` was on a tab that has gone.
+data Work { boards: List<Text>, replaced: List<Text> = [], closed: List<Text> = [] }
+
+fn Work.follow(edit self, at: Int, move: Move, now: Str) {
+  before = copy @boards[at]
+  if now == before { return }
+  match move {
+    :tune => @closed.retain(it => it != before)
+    :reopen => @closed.push(before)
+    else => @replaced.push(before)
+  }
+
+  @replaced.retain(it => it != now)
+  @closed.retain(it => it != now)
+  @boards[at] = now
+}
+
+// The first cheetah is left out, since it has been run.
+fn Work.unrun(self) -> List<Text> { (@boards + @replaced + @closed).filter(it => it != "100") }
+
+// Returns false if the page doesn't offer that move just now.
+fn Lagging.try_move(edit self, at: Int, move: Move, strength: Int) -> Bool {
+  tab = copy @tabs[at]
+  match move {
+    :tune => tab.type("Strength", "{strength}")
+    :follow_link => tab.visit("/?wires=bearing.steering.{strength}.5")
+    :refit_run => return try_click(tab, "Refit run 1")
+    :refit_spare => return try_click(tab, "Refit spare 1")
+    :undo => return try_click(tab, "Undo")
+    :reload => tab.reload()
+    :reopen => {
+      tab.close()
+      @tabs[at] = open_apart(at)
+    }
+  }
+
+  true
+}
+
+test "in two tabs at random, however late they hear of each other, no unrun wiring is lost" {
+  set_time_limit(300s)
+  (seed, lag) = each((1, 1), (2, 3), (3, 6))
+  var dice = random.new(seed), pair = Lagging(), taken = Set<Move>()
+  var work = Work { boards: ["100", "100"] }
+  for turn in 0..200 {
+    if turn >= 40 and taken.size == Move.all.size { break }
+    at = dice.below(2)
+    move = if dice.below(4) == 0 { Move.tune } else { Move.all[dice.below(Move.all.size)] }
+
+    // A tab that's closed has to have heard the other first, which is the limit in README.md.
+    if move == :reopen { pair.catch_up() }
+    if not pair.try_move(at, move, 10 + dice.below(6) * 10) { continue }
+    taken.add(move)
+    pair.collect(at)
+    work.follow(at, move, pair.tabs[at].value("Strength"))
+    if dice.below(lag) > 0 { continue }
+
+    // The page either opens with each wiring, or lists it in both tabs.
+    pair.catch_up()
+    for tab in pair.tabs {
+      listed = tab.texts(css("#shelf .parts"))
+      for strength in work.unrun() {
+        expect pair.stored.get("wiring") == "\"bearing.steering.{strength}.5\""
+          or listed.count(it => it == "Bearing → Steering +{strength}%, 0.10 s") == 1
+      }
+
+      if lag == 1 {
+        expect listed.all(it => work.unrun().any(kept => it.contains("+{kept}%")))
+      }
+    }
+  }
+
+  expect taken.size == Move.all.size
 }
