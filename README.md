@@ -102,10 +102,10 @@ A dodge's first turn is to the side that the cheetah isn't on.
 - Checked whenever a saved logbook is read: that it has at most twelve entries, in order and none twice.
 - Tested: that the run that goes is the oldest of those that can, that a book from before the herd opens whole, and what becomes of a damaged save.
 
-**A wiring that hasn't been run isn't lost to a link, a Refit or another tab.** It's listed under "Set aside" until it's on the board again, even for a moment as a slider passes through it.
-- Proved: the list takes in each wiring that the page hands it, and drops only those that the page says are no longer needed.
-- Tested, in two tabs at random: that the page hands it every wiring that it saves over, and lets go only of one that's logged, on the board or changed by hand.
-- Known to fail: if two tabs have the same wiring and it's changed in one, a link or a Refit in the other loses it.
+**A wiring that hasn't been run isn't lost to a link, a Refit or another tab.** It's stored under its own key from the moment that it's on a board, and is listed under "Set aside" once another has been saved in its place. Changing it by hand lets it go, unless another tab still has it or has set it aside. It leaves the list when it's on a board again, even for a moment as a slider passes through it.
+- Proved, however out of date a tab's view of the list is: a save keeps the new wiring, the one that it saves over, and the one that was on that tab's board, unless they're logged or that one was changed by hand. It drops only one that's logged, has just been fitted again, or has just been changed by hand, and that last doesn't undo a setting aside.
+- Tested, in two tabs at random that hear of each other at once or late: that the page gives each save the right wirings and stores what it's told to, and that a tab puts its own wiring back when another lets it go. Also that a list from an older version of the page opens whole.
+- The limits: if two tabs have the same wiring, and it's changed by hand in one, the other has to hear of that before it's closed. That takes a moment, or longer in a tab that the browser has frozen. While storage is full or blocked, the page says so, and new work isn't kept. A browser that's killed can lose its last minute of saves.
 
 It's also proved that a cheetah has at most six wires, with at most one from any signal to any motor.
 
@@ -137,7 +137,7 @@ Everything else is only tested: the pictures, the words, the causes that the toy
 | words/ | Labels, the story of a chase, and the toymaker's advice |
 | paint/ | What's drawn on the canvases |
 | views/ | The markup and its styles |
-| replay.stet, bench.stet, history.stet | The page's state: the hunt on show and its clock, the wires being edited, and the logbook |
+| replay.stet, bench.stet, history.stet, stored_shelf.stet | The page's state: the hunt on show and its clock, the wires being edited, the logbook, and the wirings that haven't been run |
 
 The page uses Stet's look, icons, tabs, dialog, toasts, shortcuts and data_table. The few wirings that are set aside are a plain list, with nothing to sort, the three ways to watch are the look's segmented buttons, and Search is its switch. It leaves out three parts that might have fitted:
 - zoomable, because the camera follows the chase by itself, and repaints at each scale.

@@ -6,15 +6,29 @@ import ./history
 import ./replay
 import ./rules/blueprint
 import ./rules/focus { Focus }
-import ./rules/shelf { Shelf }
+import ./rules/shelf { Restock, Save, Spare }
 import ./rules/wiring { Route, Wire, Wiring, max_wires }
+import ./stored_shelf { stored_shelf }
 
 var chosen: Route? = none
 
+// The wiring that was saved last in any tab, which the page opens with.
 live saved = storage.slot("wiring", blueprint.write(Wiring.straight_aim()))
-live shelf = storage.slot("shelf", Shelf())
+live latest = if @saved.found is some(text) { blueprint.parse(text) } else { none }
 
-pub live spares = @shelf.value.blueprints.filter_map(it => blueprint.parse(it))
+// This tab's own wiring, which it remembers across a link or a reload. It's none while nothing has
+// been saved, since nobody has worked on the first cheetah.
+var held = if @latest is none { none } else { Storage.get(:session, "board") }
+
+live shelf = stored_shelf(on.outside_change: hold_on())
+
+// The latest wiring is on the shelf too, but nothing has taken its place.
+pub live spares = {
+  current = if @shelf.has_failed { @held } else { @latest.map(blueprint.write) }
+  Set.of(@shelf.spares.map(it => it.blueprint))
+    .filter(it => it != current)
+    .filter_map(it => blueprint.parse(it))
+}
 
 pub live wiring = replay.shown.wiring
 
@@ -59,25 +73,40 @@ pub fn set_search(is_on: Bool) {
 // An Undo that's still on offer would throw this change away too, so it's withdrawn.
 fn fit_by_hand(changed: Wiring) {
   swap_in.stop()
-  fit(changed, edited: blueprint.write(@wiring))
+  fit(changed, is_by_hand: true)
 }
 
-// `edited` is the blueprint that the player changed by hand to get these wires, if they did.
-fn fit(changed: Wiring, edited: Text? = none) {
+fn fit(changed: Wiring, is_by_hand: Bool = false) {
   if changed == @wiring { return }
   replay.line_up(changed)
-  save(blueprint.write(changed), edited)
+  shelve(is_by_hand: is_by_hand)
+  if not @shelf.has_failed { @saved.set(blueprint.write(changed)) }
 }
 
-// What's saved over may be another tab's work, and not what was on this board. It's set aside
-// unless it's what the player was editing, or the logbook has it.
-fn save(fitted: Text, edited: Text?) {
+// Keeps the wiring that's now on this board, and any that it takes the place of.
+fn shelve(is_by_hand: Bool = false) {
   @saved.read_again()
-  replaced = @saved.found
-  var accounted_for = history.book.entries.map(it => it.blueprint) + [fitted]
-  if edited is some(earlier) { accounted_for.push(earlier) }
-  @shelf.change(it => it.restock(replaced, accounted_for))
-  if not @shelf.has_failed { @saved.set(fitted) }
+  fitted = blueprint.write(@wiring)
+  save = Save {
+    fitted,
+    held: @held,
+    is_by_hand,
+    latest: @latest.map(blueprint.write),
+    logged: history.book.entries.map(it => it.blueprint),
+  }
+
+  @shelf.apply(save.restock(@shelf.spares))
+  _ = Storage.set(:session, "board", fitted)
+  @held = fitted
+}
+
+// Another tab that has this wiring takes it off the shelf when the player changes it there.
+fn hold_on() {
+  spare = Spare { reason: :fitted, blueprint: @held else return }
+  is_logged = history.book.entries.any(it => it.blueprint == spare.blueprint)
+  if not is_logged and not @shelf.spares.has(spare) {
+    @shelf.apply(Restock { adds: [spare], drops: [] })
+  }
 }
 
 // Replaces all the wires, and offers the old ones back.
@@ -90,9 +119,14 @@ pub action swap_in(other: Wiring, notice: Text) {
 }
 
 task open_up {
-  replay.line_up(blueprint.parse(@saved.value) else Wiring.straight_aim())
-  link = router.query("wires") else return
+  replay.line_up(@latest else Wiring.straight_aim())
+  if router.query("wires") is some(link) { follow(link) }
 
+  // With a link or without, the tab may have had other wires before this page was loaded.
+  if @latest is not none { shelve() }
+}
+
+fn follow(link: Str) {
   // With the link left in the address, a reload would undo the player's changes to it.
   router.replace("/")
   match blueprint.parse(link) {

@@ -1,6 +1,8 @@
 import random
-import test_tabs { BrowserTab, css }
-import ./player { add_wire, open_page, open_with_saved, run_to_the_end, text_of, try_click, wires_of }
+import test_tabs { BrowserTab, css, open_blank_tab }
+import ./player {
+  add_wire, open_page, open_with_saved, run_to_the_end, text_of, try_click, wires_of,
+}
 
 with test_tabs
 
@@ -191,4 +193,46 @@ test "a damaged shelf shows the wirings that can still be read" {
   tab.type("Strength", "50")
   expect text_of(tab, "#shelf .parts") == shown
   expect tab.stored(:local, "wiring") == `"bearing.steering.50.5"`
+}
+
+test "a shelf that was saved as one list opens whole and in order, and takes newer wirings" {
+  tab = open_with_saved("shelf", `{"blueprints":["size.speed.20.5","size.speed.10.5"]}`)
+  add_wire(tab, "Drift", "Tail")
+  tab.click("Refit spare 1")
+  tab.type("Strength", "30")
+  tab.visit("/?wires=drift.tail.10.5")
+  expect text_of(tab, "#shelf .parts small")
+    == "Size → Speed +10%, 0.10 s | {own_wires} | Size → Speed +30%, 0.10 s"
+}
+
+test "a wiring that an older page saved is set aside by a link" {
+  tab = open_blank_tab()
+  tab.store(:local, "wiring", `"drift.tail.100.5"`)
+  tab.visit("/?wires=size.speed.100.5")
+  expect text_of(tab, "#shelf .parts") == "Drift → Tail +100%, 0.10 s"
+}
+
+test "a damaged key on the shelf hides no other, and a damaged place loses no wiring" {
+  tab = open_with_saved("shelf/replaced/size.speed.10.5", "9223372036854775807")
+  for key in ["shelf/", "shelf/fitted", "shelf/lost/size.speed.20.5", "shelf/fitted/size.sp"] {
+    tab.store(:local, key, "1")
+  }
+
+  tab.type("Strength", "50")
+  expect text_of(tab, "#shelf .parts") == "Size → Speed +10%, 0.10 s"
+}
+
+test "a full browser says so until there's room, and still lists the wires that it had saved" {
+  tab = open_page()
+  run_to_the_end(tab)
+  add_wire(tab, "Drift", "Tail")
+  tab.set_storage_full(true)
+  tab.click("Refit run 1")
+  tab.type("Strength", "50")
+  expect tab.count(css(".toast"), showing: "couldn't be saved") == 1
+  expect text_of(tab, "#shelf .parts small") == own_wires
+
+  tab.set_storage_full(false)
+  tab.type("Strength", "60")
+  expect tab.count(css(".toast"), showing: "couldn't be saved") == 0
 }
