@@ -107,6 +107,9 @@ A dodge's first turn is to the side that the cheetah isn't on.
 - Tested, in two tabs at random that hear of each other at once or late: that the page gives each save the right wirings and stores what it's told to, and that a tab puts its own wiring back when another lets it go. Also that a list from an older version of the page opens whole.
 - The limits: if two tabs have the same wiring, and it's changed by hand in one, the other has to hear of that before it's closed. That takes a moment, or longer in a tab that the browser has frozen. While storage is full or blocked, the page says so, and new work isn't kept. A browser that's killed can lose its last minute of saves.
 
+**A touch that scrolls the page changes nothing,** even if it starts on Strength, Delay or the chart. A slider answers a finger when it lifts, or once it has gone 20 pixels sideways.
+- Tested, with Chromium's emulated touch: swipes up and down from each slider, and that a tap, a sideways drag, the mouse and the keys still work.
+
 It's also proved that a cheetah has at most six wires, with at most one from any signal to any motor.
 
 Everything else is only tested: the pictures, the words, the causes that the toymaker gives for a miss, the controls, saving, and Share, with the dialog that it shows when the clipboard is refused. So is the lesson, that a lone wire from Bearing to Steering misses every gazelle that swerves. That's for the heats with Search off, and the test tries every positive strength, with every delay up to 0.2 s.

@@ -13,19 +13,28 @@ fn open_phone() -> BrowserTab {
   tab
 }
 
-// Puts a finger on a slider, at this share of its length, and moves it so many pixels from there.
-fn touch(tab: BrowserTab, slider: Str, share: F64, path: [(F64, F64)]) {
-  box = tab.bounding_box(slider)
-  (x, y) = (box.width * share, box.height / 2.0)
-  tab.finger_down(slider, x, y)
-  for (right, down) in path { tab.finger_move(slider, x + right, y + down) }
+// From here, the page has room to scroll either way.
+fn bring_to_middle(tab: BrowserTab, control: Str) {
+  tab.focus(control)
+  tab.scroll_by(control, 0.0, tab.bounding_box(control).y - 400.0)
+}
+
+// Puts a finger on a control, at this share of its length, and moves it so many pixels from there.
+fn touch(tab: BrowserTab, control: Str, share: F64, path: [(F64, F64)]) {
+  start = tab.bounding_box(control)
+  (x, y) = (start.width * share, start.height / 2.0)
+  tab.finger_down(control, x, y)
+  for (right, down) in path {
+    scrolled = start.y - tab.bounding_box(control).y
+    tab.finger_move(control, x + right, y + down + scrolled)
+  }
 }
 
 test "a swipe from a slider only scrolls the page, and a tap tunes the wire" {
   tab = open_phone()
   run_to_the_end(tab)
   for (slider, share) in [("Strength", 0.25), ("Delay", 0.75)] {
-    tab.focus(slider)
+    bring_to_middle(tab, slider)
     top = tab.bounding_box(slider).y
     touch(tab, slider, share, [(0.0, -200.0)])
     tab.finger_up()
@@ -68,18 +77,19 @@ test "a touch that scrolls the page changes nothing, wherever it starts and howe
   (screen, saves) = (tab.screen(), saves_of(tab))
   var dice = random.new(1)
   for control in sliders + ["Search", "Locked on", "Cut Bearing → Steering", "Refit spare 1"] {
+    inward = if tab.bounding_box(control).x < 195.0 { 1.0 } else { -1.0 }
+
     // Straight, after a wobble to one side, at a slant, and turning sideways once it's under way.
     for path in [
-      [(0.0, 0.0), (0.0, -120.0)],
-      [(12.0, 0.0), (12.0, -120.0)],
-      [(0.0, 0.0), (-60.0, -64.0)],
-      [(0.0, -60.0), (70.0, -60.0)],
+      [(0.0, -120.0)][..],
+      [(12.0, 0.0), (12.0, -120.0)][..],
+      [(60.0, -64.0)][..],
+      [(0.0, -60.0), (70.0, -60.0)][..],
     ] {
-      // Swiping up and down in turn keeps the control on the screen.
       for way in [1.0, -1.0] {
-        tab.focus(control)
+        bring_to_middle(tab, control)
         top = tab.bounding_box(css("main")).y
-        touch(tab, control, 0.2 + dice.float() * 0.5, path.map(it => (it.0, it.1 * way)))
+        touch(tab, control, 0.2 + dice.float() * 0.5, path.map(it => (it.0 * inward, it.1 * way)))
         expect tab.bounding_box(css("main")).y != top
         tab.finger_up()
         expect tab.screen() == screen
@@ -93,7 +103,7 @@ test "a touch that scrolls the page changes nothing, wherever it starts and howe
 test "after a scroll, every slider still answers a key, a sideways drag, a tap and the mouse" {
   slider = each("Strength", "Delay", "Replay time")
   tab = open_mid_game()
-  tab.focus(slider)
+  bring_to_middle(tab, slider)
   touch(tab, slider, 0.5, [(0.0, -60.0)])
   tab.finger_up()
 

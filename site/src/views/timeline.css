@@ -26,7 +26,7 @@ p {
 }
 
 /* The slider lies unseen over the chart. Its thumb is thin, so that the two line up. */
-input {
+.slider {
   position: absolute;
   inset: 0;
   width: 100%;
@@ -36,6 +36,6 @@ input {
   opacity: 0;
 }
 
-input:enabled { cursor: ew-resize }
-input::-webkit-slider-thumb { appearance: none; width: 1px; height: 7.5rem; border: 0 }
-input::-moz-range-thumb { width: 1px; height: 7.5rem; border: 0 }
+.slider:enabled { cursor: ew-resize }
+.slider::-webkit-slider-thumb { appearance: none; width: 1px; height: 7.5rem; border: 0 }
+.slider::-moz-range-thumb { width: 1px; height: 7.5rem; border: 0 }

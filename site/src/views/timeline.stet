@@ -4,6 +4,7 @@ import ../replay
 import ../rules/ticks { time_text }
 import ../rules/wiring { Motor }
 import ./canvas { Canvas }
+import ./slider { Slider }
 
 pub view Timeline() {
   live subject = if replay.quarry == :herd { "Who was watched, what" } else { "What" }
@@ -30,15 +31,15 @@ pub view Timeline() {
       } else {
         <p>"Release the cheetah, and its wires are charted here. Drag across them to replay."</p>
       }
-      <input
-        type="range"
+      <Slider
+        class="slider"
         aria-label="Replay time"
         aria-valuetext={time_text(replay.tick)}
         min="0"
         max={replay.reel.last_tick()}
         disabled={not replay.is_released}
-        value={replay.tick}
-        on.input={replay.seek(value)}
+        position={replay.tick}
+        on.slide={replay.seek(value)}
       />
     </div>
   </div>

@@ -18,5 +18,5 @@
 
 label { display: grid; grid-template-columns: 4rem minmax(0, 1fr) 3.2rem; align-items: center }
 label > * { grid-column: auto }
-input { width: 100% }
+.slider { width: 100% }
 .number { text-align: end }

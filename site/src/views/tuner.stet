@@ -5,6 +5,7 @@ import ../paint/colors { color_of }
 import ../rules/ticks { time_text }
 import ../rules/wiring { Wire, max_delay, max_strength, max_wires, min_delay, strength_step }
 import ../words/labels { effect_of, signed_percent }
+import ./slider { Slider }
 
 pub view Tuner() {
   <div class="wires" role="group" aria-label="Wires" tabindex="-1">
@@ -46,28 +47,28 @@ view Sliders(wire: Wire) {
   </div>
   <label>
     "Strength"
-    <input
-      type="range"
+    <Slider
+      class="slider"
       aria-label="Strength"
       aria-valuetext={signed_percent(wire.strength)}
       min={-max_strength}
       max={max_strength}
       step={strength_step}
-      value={wire.strength}
-      on.input={bench.solder(Wire { ..wire, strength: value })}
+      position={wire.strength}
+      on.slide={bench.solder(Wire { ..wire, strength: value })}
     />
     <span class="number">{signed_percent(wire.strength)}</span>
   </label>
   <label>
     "Delay"
-    <input
-      type="range"
+    <Slider
+      class="slider"
       aria-label="Delay"
       aria-valuetext={time_text(wire.delay)}
       min={min_delay}
       max={max_delay}
-      value={wire.delay}
-      on.input={bench.solder(Wire { ..wire, delay: value })}
+      position={wire.delay}
+      on.slide={bench.solder(Wire { ..wire, delay: value })}
     />
     <span class="number">{time_text(wire.delay)}</span>
   </label>
