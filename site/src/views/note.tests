@@ -42,3 +42,12 @@ test "the README's link tags the whole herd, which needs no hint" {
   expect text_of(tab, "#story li:last-child") == "7.62 s The cheetah has all six"
   expect tab.count(css(".triumph")) == 1 and tab.count(css(".note details, .note button")) == 0
 }
+
+test "the toymaker gives the first cheetah's lead over Dusty as 0.40 s" {
+  tab = open_page()
+  tab.click("Release the cheetah")
+  watch_heat(tab, "Dusty")
+  tab.click("Skip to the end")
+  expect text_of(tab, "#note")
+    .starts_with("Dusty was sliding sideways 0.40 s before her bearing showed it.")
+}

@@ -121,3 +121,17 @@ test "all that a finding says is borne out by the wires and the tracks" (
     expect in_view.any(it => (it.sighting?.bearing else 0.0).abs() > 18.7.to_radians())
   }
 }
+
+test "a lead runs from her drift to her bearing on the same side" {
+  (gazelle, strength, delay, lead) = each(
+    (Gazelle.ziggy, 100, 5, "0.34 s"),
+    (Gazelle.hook, 100, 5, "0.38 s"),
+    (Gazelle.whirl, 100, 5, "0.40 s"),
+    (Gazelle.dusty, 100, 5, "0.40 s"),
+    (Gazelle.fibber, 100, 5, "0.36 s"),
+    (Gazelle.dusty, 70, 10, "0.44 s"),
+    (Gazelle.fibber, 40, 17, "0.40 s"),
+  )
+  chase = Chase.played_out(gazelle, wired([wire(:bearing, :steering, strength, delay: delay)]))
+  expect finding_of(chase).starts_with("{gazelle.label} was sliding sideways {lead} before")
+}
