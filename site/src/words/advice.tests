@@ -1,7 +1,7 @@
 import ../rules/gazelles { Gazelle }
 import ../rules/helpers { tail_flicker, wire, wired }
 import ../rules/hunt { Hunt }
-import ../rules/wiring { Wire }
+import ../rules/wiring { Delay, Wire }
 
 fn follow(hint: Hint) -> List<Wire> {
   match hint {
@@ -134,4 +134,39 @@ test "a lead runs from her drift to her bearing on the same side" {
   )
   chase = Chase.played_out(gazelle, wired([wire(:bearing, :steering, strength, delay: delay)]))
   expect finding_of(chase).starts_with("{gazelle.label} was sliding sideways {lead} before")
+}
+
+// Steps through the replay from her first dodge, as a player would with an eye on the board.
+fn lead_on_the_board(reel: Reel) -> Int? {
+  dodge = try reel.frames.find_where(it => it.members[0].plan.move != :flee)
+  if reel.at(dodge).members[0].plan.move == :bolt { return none }
+  var slid_left: Int? = none, slid_right: Int? = none
+  for tick in dodge..reel.frames.size {
+    if reel.search_at(tick) is not none { return none }
+    now = reel.cheetah.seen[tick]
+    if now.bearing <= -250 { return tick - (try slid_left) }
+    if now.bearing >= 250 { return tick - (try slid_right) }
+    if now.drift <= -250 and slid_left is none { slid_left = tick }
+    if now.drift >= 250 and slid_right is none { slid_right = tick }
+  }
+
+  none
+}
+
+test "a cheetah that only aims is given the lead that the board shows, or none if it shows none" (
+  strength: u8,
+  delay: Delay,
+  others: List<Wire>,
+  searches: Bool,
+) {
+  aim = wire(:bearing, :steering, 10 + Int(strength) % 20 * 10, delay: delay)
+  wiring = wired([aim][..] + others.filter(it => it.route.motor != :steering)).with_search(searches)
+  for gazelle in Gazelle.all {
+    chase = Chase.played_out(gazelle, wiring)
+    if chase.ending() != :tagged and lead_on_the_board(Reel.of_heat(chase)) is some(ticks) {
+      expect finding_of(chase).contains("sliding sideways {time_text(ticks)} before")
+    } else {
+      expect not finding_of(chase).contains("sliding")
+    }
+  }
 }
