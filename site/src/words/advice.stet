@@ -57,14 +57,15 @@ fn only_aims(wiring: Wiring) -> Bool {
   feeds(wiring, :bearing, :steering) and not feeds(wiring, :drift, :steering)
 }
 
-// By how many ticks the drift became plain before the bearing did, counting from a dodge. The
-// count stops at a search, after which her bearing is the search's doing.
+// By how many ticks the drift became plain before the bearing did, and to the same side, counting
+// from a dodge. The count stops at a search, after which her bearing is the search's doing.
 fn head_start(reel: Reel, dodge: Size) -> Int? {
   search = searches_of(reel, reel.last_tick()).first_where(it => it.until > dodge)
   seen = reel.cheetah.seen[dodge..max(dodge, search?.from else reel.frames.size)]
-  drift = try seen.find_where(it => it.drift.abs() >= plain_level)
   bearing = try seen.find_where(it => it.bearing.abs() >= plain_level)
-  if bearing > drift { bearing - drift } else { none }
+  side = if seen[bearing].bearing < 0 { -1 } else { 1 }
+  drift = try seen[..bearing].find_where(it => it.drift * side >= plain_level)
+  bearing - drift
 }
 
 pub table Hint | text: Str {
