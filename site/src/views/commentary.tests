@@ -1,4 +1,4 @@
-import test_tabs { css }
+import test_tabs { BrowserTab, css }
 import ../player { open_herd, open_page, run_to_the_end, text_of, watch_heat }
 
 with test_tabs
@@ -71,4 +71,27 @@ test "the story says when a search begins and which way it turns, and Dash's hea
   watch_heat(tab, "Hook")
   expect tab.is_visible("2.50 s The cheetah loses sight, and turns left to search")
   expect tab.is_visible("3.56 s The cheetah sees her again")
+}
+
+fn flurries_in(tab: BrowserTab) -> List<Text> {
+  tab.texts(css("#story button")).filter_map(it => it.cut_text(" makes ").1.map(rest => "{rest}"))
+}
+
+fn flurries_end(tab: BrowserTab) -> List<Text> {
+  flurries_in(tab).map(it => "{it.cut_text("until ").1 else ""}")
+}
+
+test "a flurry that's still going on lasts until the moment on show" {
+  tab = open_page("/?wires=search~size.speed.200.12")
+  watch_heat(tab, "Whirl")
+  tab.click("Release the cheetah")
+  tab.type("Replay time", "490")
+  expect text_of(tab, "#time") == "9.80 s" and flurries_end(tab) == ["4.42 s", "6.14 s", "9.80 s"]
+  tab.click("Skip to the end")
+  expect flurries_end(tab) == ["4.42 s", "6.14 s", "10.00 s"]
+
+  tab.visit("/?wires=search~bearing.steering.10.2")
+  watch_heat(tab, "The herd")
+  run_to_the_end(tab)
+  expect flurries_in(tab).last() == "14 short searches to the left, until 30.00 s"
 }
