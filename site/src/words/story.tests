@@ -168,3 +168,32 @@ test "the skids of a flurry's searches get no lines of their own" {
     is_skid(reel.at(tick)) and not reel.frames[tick - 15..tick].any(is_skid)
   })
 }
+
+// In hundredths of a second.
+fn times_in(words: Str) -> List<Int> {
+  words.split(' ').list().filter(it => it.has('.')).filter_map(it => it.replace(".", "").to_int())
+}
+
+test "no time in a story is later than its moment, and a flurry ends with its searches" (
+  focus: Focus,
+  wires: List<Wire>,
+  pause: u16,
+) {
+  set_time_limit(120s)
+  hunt = Hunt.played_out(wired(wires).with_focus(focus).with_search(true))
+  for reel in quarries.map(it => Reel(hunt, it)) {
+    for moment in [pause % reel.frames.size, reel.last_tick()] {
+      for beat in story_of(reel, moment) {
+        times = times_in(beat.happening.sentence())
+        expect beat.tick <= moment and times.all(it => it <= moment * 2)
+        :flurry(_) = beat.happening else continue
+        end = times[0] / 2
+        if reel.search_at(end) is none {
+          expect reel.search_at(end - 1) is not none
+        } else {
+          expect end == moment
+        }
+      }
+    }
+  }
+}
