@@ -113,6 +113,9 @@ A dodge's first turn is to the side that the cheetah isn't on.
 **The toymaker times a slide against a bearing to the same side.** The lead ends at the first tick, from her first dodge on, at which Bearing reaches 25% to either side. It counts from the first tick, from that dodge on, at which Drift reaches 25% to that same side. If Drift didn't get there first, or a search came before the lead's end, the toymaker gives another account.
 - Tested: the first cheetah's five leads, and those of drawn cheetahs that only aim, worked out again tick by tick.
 
+**No time in a story is later than the moment on show.** A flurry whose last search is still going on lasts until that moment. For a story, that's the furthest that the replay has been: winding back takes none of it away, so that each line can still be clicked.
+- Tested: every time in the stories of drawn wirings, at the end of each chase and at a pause.
+
 It's also proved that a cheetah has at most six wires, with at most one from any signal to any motor.
 
 Everything else is only tested: the pictures, the words, the causes that the toymaker gives for a miss, the controls, saving, and Share, with the dialog that it shows when the clipboard is refused. So is the lesson, that a lone wire from Bearing to Steering misses every gazelle that swerves. That's for the heats with Search off, and the test tries every positive strength, with every delay up to 0.2 s.

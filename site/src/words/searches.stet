@@ -25,17 +25,19 @@ pub fn searches_of(reel: Reel, until: Int) -> List<Search> {
   searches
 }
 
-// Two or more short searches, close together. `side` is none if they went both ways.
+// Two or more short searches, close together. `side` is none if they went both ways. `until` is
+// the first tick without them, or `now` if the last is still going on.
 pub data Flurry { side: Side?, from: Size, until: Size, searches: Int }
 
-pub fn flurries_of(searches: [Search]) -> List<Flurry> {
+pub fn flurries_of(searches: [Search], now: Size) -> List<Flurry> {
   var flurries = List<Flurry>(), first = 0
   for at, search in searches {
     if at + 1 < searches.size and are_close(search, searches[at + 1]) { continue }
     run = searches[first..=at]
     if run.size > 1 {
       side: Side? = if run.all(it => it.side == search.side) { search.side } else { none }
-      flurries.push(Flurry { side, from: run[0].from, until: search.until, searches: run.size })
+      until = min(search.until, now)
+      flurries.push(Flurry { side, from: run[0].from, until, searches: run.size })
     }
 
     first = at + 1

@@ -34,7 +34,7 @@ pub data Beat { tick: Int, happening: Happening }
 pub fn story_of(reel: Reel, until: Int) -> List<Beat> {
   so_far = reel.until(until)
   dithers = dithers_of(so_far, reel.cheetah.wiring.searches)
-  flurries = flurries_of(searches_of(reel, until))
+  flurries = flurries_of(searches_of(reel, until), so_far.size - 1)
   var beats = List<Beat>()
   if reel.quarry == :herd and so_far.size > 1 and so_far[0].watched is some(first) {
     beats.push(Beat { tick: 0, happening: :watch(first) })

@@ -139,7 +139,7 @@ test "a story accounts for every search so far and its side, and for none to com
       match beat.happening {
         :search(side) => expect untold.remove(0) == (beat.tick, side)
         :flurry(flurry) => {
-          told = untold.filter(it => it.0 < flurry.until)
+          told = untold.filter(it => it.0 <= flurry.until)
           expect told.size == flurry.searches and told[0].0 == beat.tick
           expect flurry.side is none or told.all(it => it.1 == flurry.side)
           untold.remove_range(0, told.size)
