@@ -27,7 +27,7 @@ The browser keeps your wiring and a logbook of runs, and Share copies a link to 
 
 A chase moves in ticks, fifty to a second. A heat is a chase of one gazelle, and a run is six heats and a chase of the herd.
 
-Three things are only tested, for every rule below: that nothing panics or hangs, how distances and angles are worked out, and that the page shows and saves what the proved code gives it. REVIEWS.md lists the known bugs.
+Three things are only tested, for every rule below: that nothing panics or hangs, how distances and angles are worked out, and that the page shows and saves what the proved code gives it. The known bugs are listed after the rules.
 
 **The cheetah acts only on signals from inside its field of view,** which is 75° to each side and 30 m deep. A signal that's already in a wire still arrives, up to 0.4 s later.
 - Proved, at each tick of any heat: if the gazelle is out of view then every signal is zero, and if she's in view the eyes register her. Each wire delivers its signal at its strength and after its delay. What the motors are told depends only on the wiring and the signals so far. The cheetah's next move depends only on that, its own body and the surface under it. So once she's been out of view for over 0.4 s, its wires make no difference.
@@ -120,7 +120,15 @@ It's also proved that a cheetah has at most six wires, with at most one from any
 
 Everything else is only tested: the pictures, the words, the causes that the toymaker gives for a miss, the controls, saving, and Share, with the dialog that it shows when the clipboard is refused. So is the lesson, that a lone wire from Bearing to Steering misses every gazelle that swerves. That's for the heats with Search off, and the test tries every positive strength, with every delay up to 0.2 s.
 
-## What the brief and the ticket left open
+## Known bugs
+
+- The herd's story and the toymaker can report dithering, or too many changes of gazelle, when the cheetah only lost sight of one and saw her again.
+- The toymaker can say that a gazelle left the view after her first dodge, when she had left it before.
+- If two tabs log a run at nearly the same moment, one entry can be lost, since the logbook is saved whole. Its wiring then counts as not run.
+
+REVIEWS.md has inputs for the first two. Its other bugs have been fixed, and its questions settled.
+
+## What the brief and the tickets left open
 
 - A heat ends at a tag, after 10 s, or when the gazelle has been out of view for 1.2 s, or 3 s with Search on.
 - Drift is measured against the horizon, so the cheetah's own turning doesn't count.
@@ -130,11 +138,14 @@ Everything else is only tested: the pictures, the words, the causes that the toy
 - At each tick the tags come before the choice, so the cheetah never watches a gazelle at the tick of her tag.
 - The herd's story tells only the watched gazelle's dodges. Changes of gazelle are dithering if each comes within 0.5 s of the last, with no tag between, and they come back to one that it had left.
 - Nothing is shown or told of a search at the tag that ends a chase. With Search on, no dithering runs across a search.
+- A search after a tag turns to the side of the gazelle that it watched last. Search may win tags that aiming alone can't.
+- A skid is named for the ground where it starts.
 - Searches are a flurry if each lasts at most 0.5 s, with at most 1 s between them. Its one line in the story stands for their skids too, and for each time that it finds the gazelle it had just lost. Taking up a different one still gets a line.
 - The toymaker's account of a miss says how many searches there were and how the last ended. In a heat, it also says how much of any skidding that it counts was a search's.
 - A run that tagged nobody isn't a best. The bests are settled with the new run counted, so one that it beats can be dropped for it.
 - The logbook's Heats and Herd columns sort by the whole score: tags, and then time.
-- Each tab has its own board, and the page opens with the wiring that was saved last in any of them.
+- Each tab has its own board, and the page opens with the wiring that was saved last in any of them. That's also the one that a link's Undo puts back.
+- A double click on a set-aside Refit may count twice. A set-aside wiring may go when the board passes through it, and may stay listed for a while after it's run.
 - A damaged saved wiring gives way to the first cheetah's. A logbook that can't be read says so, and the next run sets it aside and starts a new one. In one that can be read, an entry whose wires the board couldn't have made is left out.
 - A saved score isn't believed. Each logged wiring is run again as the page opens, which took 0.4 to 0.6 s in Chromium for a full book whose every chase runs to its time limit. A test pins three wirings' heats, so that a change to the physics is noticed before it changes old scores.
 
