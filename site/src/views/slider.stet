@@ -7,8 +7,11 @@ const drag_threshold = 20.0
 data Landing { pointer: Int, x: F64, y: F64 }
 
 pub view Slider(position: Int, on.slide: Int, ...input) {
+  // A finger that may yet scroll, and where the browser has moved the slider for it.
   var landing: Landing? = none
   var held: Int? = none
+
+  // On an exact diagonal, Chromium scrolls the page and goes on moving the slider too.
   var is_scrolling = false
 
   fn land(event: PointerEvent) {
