@@ -236,3 +236,9 @@ test "a full browser says so until there's room, and still lists the wires that 
   tab.type("Strength", "60")
   expect tab.count(css(".toast"), showing: "couldn't be saved") == 0
 }
+
+test "a shared link leaves out Nearest, and has its wires in order" {
+  tab = open_page("/?wires=nearest~search~drift.tail.-80.2~bearing.steering.100.5")
+  tab.click("Share")
+  expect (tab.copied() else "").ends_with("?wires=search~bearing.steering.100.5~drift.tail.-80.2")
+}

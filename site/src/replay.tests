@@ -111,3 +111,26 @@ test "in Whole chase, the herd's sight lines are in the watched gazelle's color,
     expect edge.any(it => tab.color_at(css("#field"), it.x, it.y).g < 70)
   }
 }
+
+test "the legend has a previous track only once another cheetah has been run" {
+  tab = open_page()
+  run_to_the_end(tab)
+  expect not tab.is_visible("Previous track")
+  tab.type("Strength", "50")
+  tab.click("Release the cheetah")
+  expect tab.is_visible("Previous track")
+}
+
+test "at a quarter speed, four seconds play one second of the chase" {
+  tab = open_page()
+  tab.set_frame_rate(50)
+  tab.type("Strength", "50")
+  tab.click("Release the cheetah")
+  tab.type("Replay time", "20")
+  tab.click("¼×")
+  tab.click("Play")
+  wait(4s)
+
+  // The clock starts at the first frame after Play, so it can be one frame short of 1.40 s.
+  expect text_of(tab, "#time") is "1.38 s" | "1.40 s"
+}

@@ -1,6 +1,6 @@
 // Several tabs at once, none of which may lose another's wiring.
 import random
-import test_tabs { BrowserTab, css, open_tab }
+import test_tabs { BrowserTab, css, open_blank_tab, open_tab }
 import ./player { add_wire, open_page, run_to_the_end, text_of, try_click, wires_of }
 
 with test_tabs
@@ -215,4 +215,31 @@ test "in two tabs at random, however late they hear of each other, no unrun wiri
   }
 
   expect taken.size == Move.all.size
+}
+
+test "a saved shelf lists all but the wiring on the board, oldest first, even once that's tuned" {
+  tab = open_blank_tab()
+  tab.store(:local, "wiring", `"size.speed.30.5"`)
+  tab.store(:local, "shelf/fitted/size.speed.20.5", "1")
+  tab.store(:local, "shelf/replaced/size.speed.10.5", "2")
+  tab.store(:local, "shelf/fitted/size.speed.30.5", "3")
+  tab.visit("/")
+  expect wires_of(tab) == ["Size → Speed"] and tab.value("Strength") == "30"
+
+  listed = "Size → Speed +20%, 0.10 s | Size → Speed +10%, 0.10 s"
+  expect set_aside(tab) == listed
+  tab.type("Strength", "40")
+  expect set_aside(tab) == listed
+}
+
+test "a link's Undo puts back the wiring that was saved last in any tab" {
+  first = open_page()
+  first.type("Strength", "50")
+  open_page().type("Strength", "70")
+  first.visit("/?wires=size.speed.10.5")
+  expect set_aside(first) == "Bearing → Steering +70%, 0.10 s | Bearing → Steering +50%, 0.10 s"
+
+  first.click("Undo")
+  expect wires_of(first) == ["Bearing → Steering"] and first.value("Strength") == "70"
+  expect set_aside(first) == "Bearing → Steering +50%, 0.10 s | Size → Speed +10%, 0.10 s"
 }

@@ -118,3 +118,12 @@ test "in a window of any width, each terminal's name and reading stay inside it"
     }
   }
 }
+
+test "the tuner says what a wire does, and one at no strength is still counted" {
+  tab = open_page("/?wires=nearest~search~drift.tail.-80.2~bearing.steering.100.5")
+  tab.click("Drift → Tail")
+  expect text_of(tab, "#effect") == "When she slides right, swing the tail left, and vice versa."
+  tab.type("Strength", "0")
+  expect text_of(tab, "#effect") == "At no strength, this wire does nothing."
+  expect text_of(tab, "#wire-count") == "2 of 6 wires"
+}

@@ -95,3 +95,47 @@ test "a flurry that's still going on lasts until the moment on show" {
   run_to_the_end(tab)
   expect flurries_in(tab).last() == "14 short searches to the left, until 30.00 s"
 }
+
+test "a dither has one line in the story, and the toymaker counts it and suggests Locked on" {
+  tab = open_page("/?wires=bearing.steering.110.5")
+  watch_heat(tab, "The herd")
+  run_to_the_end(tab)
+  expect text_of(tab, "#herd-result") == "1 tag in 9.60 s"
+  expect tab.texts(css("#story button")).has(
+    "3.88 s The cheetah dithers between Dash, Ziggy and Fibber, changing 3 times, and ends on Dash"
+  )
+  expect text_of(tab, "#note")
+    == "It tagged one of the herd, at 9.60 s. It dithered, and 3 quick changes of gazelle each "
+      + "blanked Drift. At 9.80 s it had nobody left in view, with Dash, Ziggy, Hook, Whirl and "
+      + "Fibber beside or behind it."
+  tab.click("Give me a hint")
+  expect tab.has_text(css("details"), "Choose Locked on")
+}
+
+test "the herd's story has the watched gazelle's dodges, the skid and the loss, in order" {
+  tab = open_page()
+  tab.click("Straight ahead")
+  watch_heat(tab, "The herd")
+  run_to_the_end(tab)
+  expect tab.texts(css("#story button")) == [
+    "0.00 s The cheetah watches Ziggy",
+    "3.52 s Ziggy swerves right",
+    "3.86 s The cheetah watches Hook",
+    "5.66 s Hook swerves left",
+    "6.80 s The cheetah skids on dust",
+    "6.86 s The cheetah loses the herd",
+    "8.04 s The cheetah gives up",
+  ]
+  expect text_of(tab, "#note")
+    .starts_with("It tagged none of the herd. At 6.86 s it had nobody left in view")
+}
+
+test "winding back takes nothing from the story, or from the toymaker's account" {
+  tab = open_page("/?wires=search~size.speed.200.12")
+  watch_heat(tab, "Whirl")
+  run_to_the_end(tab)
+  tab.type("Replay time", "100")
+  expect text_of(tab, "#time") == "2.00 s" and tab.count(css("#story button")) == 17
+  expect flurries_end(tab) == ["4.42 s", "6.14 s", "10.00 s"]
+  expect text_of(tab, "#note").ends_with("It searched 10 times, and was still looking at the end.")
+}
