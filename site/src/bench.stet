@@ -6,7 +6,7 @@ import ./history
 import ./replay
 import ./rules/blueprint
 import ./rules/focus { Focus }
-import ./rules/shelf { Restock, Save, Spare }
+import ./rules/shelf { Save, hold_on, spares_on }
 import ./rules/wiring { Route, Wire, Wiring, max_wires }
 import ./stored_shelf { stored_shelf }
 
@@ -20,14 +20,11 @@ live latest = if @saved.found is some(text) { blueprint.parse(text) } else { non
 // been saved, since nobody has worked on the first cheetah.
 var held = if @latest is none { none } else { Storage.get(:session, "board") }
 
-live shelf = stored_shelf(on.outside_change: hold_on())
+live shelf = stored_shelf(on.outside_change: hear_other_tab())
 
-// The latest wiring is on the shelf too, but nothing has taken its place.
 pub live spares = {
   current = if @shelf.has_failed { @held } else { @latest.map(blueprint.write) }
-  Set.of(@shelf.spares.map(it => it.blueprint))
-    .filter(it => it != current)
-    .filter_map(it => blueprint.parse(it))
+  spares_on(@shelf.kept, current)
 }
 
 pub live wiring = replay.shown.wiring
@@ -88,25 +85,21 @@ fn shelve(is_by_hand: Bool = false) {
   @saved.read_again()
   fitted = blueprint.write(@wiring)
   save = Save {
-    fitted,
-    held: @held,
+    on_board: fitted,
+    was_on_board: @held,
     is_by_hand,
-    latest: @latest.map(blueprint.write),
+    saved_over: @latest.map(blueprint.write),
     logged: history.book.entries.map(it => it.blueprint),
   }
 
-  @shelf.apply(save.restock(@shelf.spares))
+  @shelf.apply(save.restock(@shelf.kept))
   _ = Storage.set(:session, "board", fitted)
   @held = fitted
 }
 
-// Another tab that has this wiring takes it off the shelf when the player changes it there.
-fn hold_on() {
-  spare = Spare { reason: :fitted, blueprint: @held else return }
-  is_logged = history.book.entries.any(it => it.blueprint == spare.blueprint)
-  if not is_logged and not @shelf.spares.has(spare) {
-    @shelf.apply(Restock { adds: [spare], drops: [] })
-  }
+fn hear_other_tab() {
+  logged = history.book.entries.map(it => it.blueprint)
+  if hold_on(@held else return, logged, @shelf.kept) is some(restock) { @shelf.apply(restock) }
 }
 
 // Replaces all the wires, and offers the old ones back.

@@ -1,29 +1,24 @@
 // The shelf that the browser keeps. Its storage has no lock, and a busy tab hears late of the
-// others' writes. So each spare has a key of its own, where no other's save can land on it.
-import json { Json }
+// others' writes. So each wiring has a key of its own, where no other's save can land on it.
 import storage
 import widgets/toasts
-import ./rules/shelf { Reason, Restock, Spare }
+import ./old_shelf { old_shelf }
+import ./rules/shelf { Kept, Reason, Restock }
 
 const prefix = "shelf/"
 
-// An older version of the page kept them all in one list, to which nothing is added now.
-data Shelf { blueprints: List<Text> = [] }
-Shelf is Json
-
-// A spare's key holds its place in the order that they were added.
-data Stored { spare: Spare, place: u32 }
+// A wiring's key holds its place in the order that they were added.
+data Stored { kept: Kept, place: u32 }
 
 pub helper stored_shelf(on.outside_change) {
   var stored = read_keys()
   pub var has_failed = false
 
-  live older = storage.slot("shelf", Shelf {})
+  live older = old_shelf()
   live other_tabs = storage.watch(prefix, on.outside_change: hear())
 
   // The oldest is first.
-  pub live spares = @older.value.blueprints.map(blueprint => Spare { reason: :replaced, blueprint })
-    + @stored.map(it => it.spare)
+  pub live kept = @older.kept + @stored.map(it => it.kept)
 
   fn hear() {
     @stored = read_keys()
@@ -34,17 +29,15 @@ pub helper stored_shelf(on.outside_change) {
   pub fn apply(restock: Restock) {
     @has_failed = not restock.adds.all(add)
     if not @has_failed {
-      for spare in restock.drops { drop(spare) }
+      for gone in restock.drops { drop(gone) }
     }
 
     @stored = read_keys()
   }
 
-  fn drop(spare: Spare) {
-    _ = Storage.set(:local, key_of(spare), none)
-    if spare.reason == :replaced and @older.value.blueprints.has(spare.blueprint) {
-      @older.change(it => it.blueprints.retain(other => other != spare.blueprint))
-    }
+  fn drop(gone: Kept) {
+    _ = Storage.set(:local, key_of(gone), none)
+    @older.drop(gone)
   }
 
   task warn {
@@ -55,20 +48,20 @@ pub helper stored_shelf(on.outside_change) {
   }
 }
 
-fn key_of(spare: Spare) -> Text { "{prefix}{spare.reason.name}/{spare.blueprint}" }
+fn key_of(kept: Kept) -> Text { "{prefix}{kept.reason.name}/{kept.blueprint}" }
 
-fn add(spare: Spare) -> Bool {
+fn add(kept: Kept) -> Bool {
   last: Int = read_keys().last()?.place else 0
-  Storage.set(:local, key_of(spare), "{last + 1}")
+  Storage.set(:local, key_of(kept), "{last + 1}")
 }
 
 fn read_keys() -> List<Stored> {
   Storage.keys(:local).filter_map(read_key).sorted_by(it => it.place)
 }
 
-// A spare whose place is damaged goes first.
+// A wiring whose place is damaged goes first.
 fn read_key(key: Str) -> Stored? {
   (reason, blueprint) = (try key.strip_prefix(prefix)).cut('/')
-  spare = Spare { reason: try Reason.from_name(reason), blueprint: try blueprint }
-  Stored { spare, place: u32.of(Storage.get(:local, key)?.to_int() else 0) else 0 }
+  kept = Kept { reason: try Reason.from_name(reason), blueprint: try blueprint }
+  Stored { kept, place: u32.of(Storage.get(:local, key)?.to_int() else 0) else 0 }
 }
