@@ -1,8 +1,12 @@
 import widgets/tabs
 import widgets/toasts
+import ./bench
 import ./keys
+import ./links
 import ./replay
 import ./rules/gazelles { Gazelle }
+import ./rules/wiring { Wiring }
+import ./saves
 import ./views/board { Board }
 import ./views/commentary { Commentary }
 import ./views/focus_switch { FocusSwitch }
@@ -18,6 +22,14 @@ import ./views/transport { Transport }
 import ./views/tuner { Tuner }
 
 with Copier = BrowserCopier {}
+
+task open_up {
+  replay.line_up(saves.last_saved else Wiring.straight_aim())
+  links.follow()
+
+  // With a link or without, the tab may have had other wires before this page was loaded.
+  if saves.last_saved is not none { saves.shelve(bench.wiring) }
+}
 
 view Page() {
   <main class="dark" on.keydown={keys.press(event)}>

@@ -1,31 +1,11 @@
 // The workbench, where wires are added, tuned and cut.
-import router
-import storage
 import widgets/toasts
-import ./history
 import ./replay
-import ./rules/blueprint
 import ./rules/focus { Focus }
-import ./rules/shelf { Save, hold_on, spares_on }
 import ./rules/wiring { Route, Wire, Wiring, max_wires }
-import ./stored_shelf { stored_shelf }
+import ./saves
 
 var chosen: Route? = none
-
-// The wiring that was saved last in any tab, which the page opens with.
-live saved = storage.slot("wiring", blueprint.write(Wiring.straight_aim()))
-live latest = if @saved.found is some(text) { blueprint.parse(text) } else { none }
-
-// This tab's own wiring, which it remembers across a link or a reload. It's none while nothing has
-// been saved, since nobody has worked on the first cheetah.
-var held = if @latest is none { none } else { Storage.get(:session, "board") }
-
-live shelf = stored_shelf(on.outside_change: hear_other_tab())
-
-pub live spares = {
-  current = if @shelf.has_failed { @held } else { @latest.map(blueprint.write) }
-  spares_on(@shelf.kept, current)
-}
 
 pub live wiring = replay.shown.wiring
 
@@ -76,30 +56,7 @@ fn fit_by_hand(changed: Wiring) {
 fn fit(changed: Wiring, is_by_hand: Bool = false) {
   if changed == @wiring { return }
   replay.line_up(changed)
-  shelve(is_by_hand: is_by_hand)
-  if not @shelf.has_failed { @saved.set(blueprint.write(changed)) }
-}
-
-// Keeps the wiring that's now on this board, and any that it takes the place of.
-fn shelve(is_by_hand: Bool = false) {
-  @saved.read_again()
-  fitted = blueprint.write(@wiring)
-  save = Save {
-    on_board: fitted,
-    was_on_board: @held,
-    is_by_hand,
-    saved_over: @latest.map(blueprint.write),
-    logged: history.book.entries.map(it => it.blueprint),
-  }
-
-  @shelf.apply(save.restock(@shelf.kept))
-  _ = Storage.set(:session, "board", fitted)
-  @held = fitted
-}
-
-fn hear_other_tab() {
-  logged = history.book.entries.map(it => it.blueprint)
-  if hold_on(@held else return, logged, @shelf.kept) is some(restock) { @shelf.apply(restock) }
+  saves.save(changed, is_by_hand)
 }
 
 // Replaces all the wires, and offers the old ones back.
@@ -109,21 +66,4 @@ pub action swap_in(other: Wiring, notice: Text) {
   before = copy @wiring
   fit(other)
   if await toasts.show_with_button(notice, "Undo") { fit(before) }
-}
-
-task open_up {
-  replay.line_up(@latest else Wiring.straight_aim())
-  if router.query("wires") is some(link) { follow(link) }
-
-  // With a link or without, the tab may have had other wires before this page was loaded.
-  if @latest is not none { shelve() }
-}
-
-fn follow(link: Str) {
-  // With the link left in the address, a reload would undo the player's changes to it.
-  router.replace("/")
-  match blueprint.parse(link) {
-    some(shared) => swap_in(shared, "This cheetah was wired by whoever sent you the link.")
-    none => toasts.show("The wiring in that link couldn't be read.", kind: :warning)
-  }
 }

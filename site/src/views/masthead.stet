@@ -3,7 +3,7 @@ import icons { Icon }
 import widgets/dialog
 import widgets/toasts
 import ../bench
-import ../rules/blueprint
+import ../links { link_to }
 import ./manual { Manual }
 
 // The clipboard is behind a port, since a test has no other way to make it refuse.
@@ -38,8 +38,7 @@ view Share() {
   var uncopied: Text? = none
 
   fn share() {
-    page = window.location.origin + window.location.pathname
-    link = "{page}?wires={blueprint.write(bench.wiring)}"
+    link = link_to(bench.wiring)
     if (await Copier.put(link)) is :copied {
       toasts.show("Copied a link to this cheetah.", kind: :success)
     } else {
