@@ -23,7 +23,7 @@ pub fn paint_scene(sheet: Sheet, reel: Reel, previous: Reel, clock: F64, shows_a
   camera = if shows_all { Camera.over_all(reel, size) } else { Camera.directed(reel, clock, size) }
 
   poses = poses_at(reel, clock)
-  so_far = reel.until(tick_of(clock))
+  so_far = reel.frames_by(tick_of(clock))
   in_meters(sheet, camera, () => {
     paint_ground(sheet, camera, reel.dust())
     paint_field_of_view(sheet, camera, poses.cheetah)
@@ -68,7 +68,7 @@ pub fn paint_map(sheet: Sheet, reel: Reel, tick: Int) {
   now = reel.at(tick)
   in_meters(sheet, camera, () => {
     paint_ground(sheet, camera, reel.dust())
-    paint_tracks(sheet, camera, reel.until(tick))
+    paint_tracks(sheet, camera, reel.frames_by(tick))
     for member in now.members {
       paint_pin(sheet, camera, member.body.position, coat_of(member.gazelle))
     }

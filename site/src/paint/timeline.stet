@@ -18,7 +18,7 @@ pub fn paint_timeline(sheet: Sheet, reel: Reel, revealed: Int) {
   step = sheet.width / F64(max(reel.last_tick(), 1))
   bands = if reel.quarry == :herd { 1.0 } else { 0.0 }
   height = sheet.height / (bands + 4.0)
-  frames = reel.until(revealed)
+  frames = reel.frames_by(revealed)
   for tick, frame in frames {
     // On whole pixels, the bars meet without a seam.
     left = ((F64(tick) - 0.5) * step).floor()

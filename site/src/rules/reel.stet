@@ -54,7 +54,8 @@ pub fn Reel.last_tick(self) -> Int { @frames.size - 1 }
 // The frame of a tick. Once the chase is over, everything stays where it was.
 pub fn Reel.at(self, tick: Int) -> read HerdFrame { @frames[tick.clamp(0, @last_tick())] }
 
-pub fn Reel.until(self, tick: Int) -> [HerdFrame] { @frames[..=tick.clamp(0, @last_tick())] }
+// Whatever is "by" a tick takes that tick in, while an `until` leaves its tick out.
+pub fn Reel.frames_by(self, tick: Int) -> [HerdFrame] { @frames[..=tick.clamp(0, @last_tick())] }
 
 pub fn Reel.seen_by(self, tick: Int) -> [Signals] { @cheetah.seen[..=tick.clamp(0, @last_tick())] }
 

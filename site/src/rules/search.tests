@@ -148,6 +148,6 @@ test "Search changes no frame up to the first with nobody to watch" (
   for quarry in quarries {
     (one, other) = (Reel(off, quarry), Reel(on, quarry))
     blind = one.frames.find_where(it => it.watched is none) else 1500
-    expect one.until(blind) == other.until(blind)
+    expect one.frames_by(blind) == other.frames_by(blind)
   }
 }

@@ -4,7 +4,7 @@ import ../rules/reel { Reel }
 import ../rules/sight { Signal }
 import ../rules/ticks { time_text }
 import ../rules/wiring { Motor, Route, Wiring }
-import ./searches { searches_of, with_searches }
+import ./searches { searches_of }
 
 // A signal is plain at a quarter of its range.
 const plain_level = 250
@@ -50,6 +50,31 @@ fn cause_of(chase: Chase, reel: Reel) -> Text {
 
   share = if searching > 0 { ", {time_text(searching)} of it while searching" } else { "" }
   "After {name}'s first dodge it skidded for {time_text(skidding)} in all{share}, and {ending}."
+}
+
+// The toymaker's account of a miss, with what came of any searches.
+pub fn with_searches(account: Str, miss: Reel) -> Text {
+  searches = searches_of(miss, miss.last_tick())
+  last = searches.last() else return account
+  is_only = searches.size == 1
+  times = match searches.size {
+    1 => "once"
+    2 => "twice"
+    else => "{searches.size} times"
+  }
+
+  outcome = if last.until <= miss.last_tick() {
+    whom = if miss.quarry == :herd { "someone" } else { "her" }
+    if is_only { "saw {whom} again" } else { "saw {whom} each time" }
+  } else if miss.ending == :wound_down {
+    "was still looking at the end"
+  } else if is_only {
+    "found nobody"
+  } else {
+    "the last time found nobody"
+  }
+
+  "{account} It searched {times}, and {outcome}."
 }
 
 // Whether it steers toward where she is, and not toward where she's going.

@@ -4,9 +4,8 @@ import ../rules/herd { Herd }
 import ../rules/reel { Reel }
 import ../rules/sight { view_range }
 import ../rules/ticks { time_text }
-import ./advice { Hint, hint_for, strength_of }
+import ./advice { Hint, hint_for, strength_of, with_searches }
 import ./labels { names_text }
-import ./searches { with_searches }
 import ./spells { dithers_of }
 
 // Says only what the recording shows.

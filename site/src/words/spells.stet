@@ -1,6 +1,7 @@
 // Who was watched when, in a chase of the herd.
 import ../rules/gazelles { Gazelle }
 import ../rules/herd { HerdFrame }
+import ./groups { groups_of }
 
 // Changes of gazelle that come within this many ticks of each other are rapid.
 const rapid_ticks = 25
@@ -22,40 +23,44 @@ pub fn spells_of(frames: [HerdFrame]) -> List<Spell> {
   spells
 }
 
-// Rapid changes that come back to a gazelle it has just left. `among` is in the tabs' order.
-pub data Dither { from: Size, to: Size, changes: Int, among: List<Gazelle>, last: Gazelle }
+// The cheetah takes up a gazelle, at the start of the `taken` spell.
+data Change { left: Spell, taken: Spell }
+
+// Rapid changes that come back to a gazelle it has just left. `until` is the first tick after the
+// last change, and `among` is in the tabs' order.
+pub data Dither { from: Size, until: Size, changes: Int, among: List<Gazelle>, last: Gazelle }
 
 // A tag is a good reason to change, so no dither runs across one. So is a search, if Search is on.
 pub fn dithers_of(frames: [HerdFrame], searches: Bool) -> List<Dither> {
   spells = spells_of(frames)
-  var dithers = List<Dither>(), first = 0
-  for at, spell in spells {
-    if at + 1 < spells.size and (not searches or spells[at + 1].from == spell.until) { continue }
-    dithers.append(dithers_among(frames, spells[first..=at]))
-    first = at + 1
-  }
-
-  dithers
-}
-
-fn dithers_among(frames: [HerdFrame], spells: [Spell]) -> List<Dither> {
-  var dithers = List<Dither>(), first = 1
+  var changes = List<Change>()
   for at in 1..spells.size {
-    if at + 1 < spells.size and is_rapid(frames, spells[at], spells[at + 1]) { continue }
-    (left, run) = (spells[first - 1].gazelle, spells[first..=at])
-    among = Gazelle.all.filter(gazelle => run.any(it => it.gazelle == gazelle))
-    if among.size > 1 and (run.size > among.size or among.has(left)) {
-      (from, to) = (run[0].from, spells[at].from)
-      dithers.push(Dither { from, to, changes: run.size, among, last: spells[at].gazelle })
-    }
-
-    first = at + 1
+    (left, taken) = (spells[at - 1], spells[at])
+    has_searched = searches and left.until < taken.from
+    if not has_searched { changes.push(Change { left, taken }) }
   }
 
-  dithers
+  groups_of(changes, (change, next) => is_rapid(frames, change, next)).filter_map(dither_of)
 }
 
-fn is_rapid(frames: [HerdFrame], spell: Spell, next: Spell) -> Bool {
-  next.from - spell.from <= rapid_ticks
-    and frames[next.from].score().tags == frames[spell.from].score().tags
+// Whether the next change follows straight on from this one, soon and with no tag between.
+fn is_rapid(frames: [HerdFrame], change: Change, next: Change) -> Bool {
+  (from, until) = (change.taken.from, next.taken.from)
+  next.left == change.taken
+    and until - from <= rapid_ticks
+    and frames[until].score().tags == frames[from].score().tags
+}
+
+fn dither_of(changes: [Change]) -> Dither? {
+  (first, last) = (changes[0], changes[changes.size - 1])
+  among = Gazelle.all.filter(gazelle => changes.any(it => it.taken.gazelle == gazelle))
+  comes_back = changes.size > among.size or among.has(first.left.gazelle)
+  if among.size < 2 or not comes_back { return none }
+  Dither {
+    from: first.taken.from,
+    until: last.taken.from + 1,
+    changes: changes.size,
+    among,
+    last: last.taken.gazelle,
+  }
 }

@@ -30,11 +30,11 @@ pub type Happening =
 
 pub data Beat { tick: Int, happening: Happening }
 
-// The beats up to a tick, in order.
-pub fn story_of(reel: Reel, until: Int) -> List<Beat> {
-  so_far = reel.until(until)
+// The beats that have happened by `now`, in order.
+pub fn story_of(reel: Reel, now: Int) -> List<Beat> {
+  so_far = reel.frames_by(now)
   dithers = dithers_of(so_far, reel.cheetah.wiring.searches)
-  flurries = flurries_of(searches_of(reel, until), so_far.size - 1)
+  flurries = flurries_of(searches_of(reel, now), so_far.size - 1)
   var beats = List<Beat>()
   if reel.quarry == :herd and so_far.size > 1 and so_far[0].watched is some(first) {
     beats.push(Beat { tick: 0, happening: :watch(first) })
@@ -64,7 +64,7 @@ fn happenings_at(reel: Reel, tick: Int, dithers: [Dither], flurries: [Flurry]) -
 
   // Nearly every search skids, so a line for each skid would tell a flurry all over again.
   is_flurried =
-    reel.search_at(tick - 1) is not none and flurries.any(it => it.from < tick <= it.until)
+    reel.search_at(tick - 1) is not none and flurries.any(it => it.from < tick <= it.end)
   if is_skid(now)
       and not is_flurried
       and not reel.frames[max(0, tick - skid_gap)..tick].any(is_skid) {
@@ -96,7 +96,7 @@ fn herd_happenings_at(
   }
 
   if reel.ending_by(tick) == :tagged { return found + [:sweep] }
-  if dithers.first_where(it => it.from <= tick <= it.to) is some(dither) {
+  if dithers.first_where(it => it.from <= tick < it.until) is some(dither) {
     if dither.from == tick { found.push(:dither(dither)) }
   } else if now.watched != reel.at(tick - 1).watched {
     if change_at(reel, tick, flurries) is some(change) { found.push(change) }
@@ -111,7 +111,7 @@ fn herd_happenings_at(
 fn change_at(reel: Reel, tick: Int, flurries: [Flurry]) -> Happening? {
   is_herd = reel.quarry == :herd
   watched = reel.at(tick).watched
-  if flurries.first_where(it => it.from <= tick <= it.until) is some(flurry) {
+  if flurries.first_where(it => it.from <= tick <= it.end) is some(flurry) {
     if flurry.from == tick { return :flurry(flurry) }
     had = reel.frames[..tick].last_where(it => it.watched is not none)?.watched
     if watched is none or watched == had { return none }
@@ -154,7 +154,7 @@ pub fn Happening.sentence(self) -> Text {
     :search(side) => "The cheetah loses sight, and turns {side.name} to search"
     :flurry(flurry) => {
       way = if flurry.side is some(side) { "to the {side.name}" } else { "to both sides" }
-      "The cheetah makes {flurry.searches} short searches {way}, until {time_text(flurry.until)}"
+      "The cheetah makes {flurry.searches} short searches {way}, until {time_text(flurry.end)}"
     }
     :dither(dither) =>
       "The cheetah dithers between {names_text(dither.among)}, changing {dither.changes} times, "

@@ -51,11 +51,11 @@ test "it's only dithering if it comes back to a gazelle, from another" {
 test "a story accounts for every tag and change so far, and for none to come" (
   focus: Focus,
   wires: List<Wire>,
-  until: u16,
+  pause: u16,
 ) {
   set_time_limit(120s)
   reel = Reel(Hunt.played_out(wired(herder().wires + wires).with_focus(focus)), :herd)
-  frames = reel.until(1500 - until % 1500)
+  frames = reel.frames_by(1500 - pause % 1500)
   var tags = List<(Gazelle, Int)>(), changes = 0
   for beat in story_of(reel, frames.size - 1) {
     match beat.happening {
@@ -118,13 +118,13 @@ test "in the herd a flurry hides no change of gazelle, and a search isn't dither
 test "a story accounts for every search so far and its side, and for none to come" (
   focus: Focus,
   wires: List<Wire>,
-  until: u16,
+  pause: u16,
 ) {
   set_time_limit(120s)
   wiring = wired(herder().wires[..2] + wires).with_focus(focus).with_search(true)
   hunt = Hunt.played_out(wiring)
   for reel in quarries.map(it => Reel(hunt, it)) {
-    frames = reel.until(1500 - until % 1500)
+    frames = reel.frames_by(1500 - pause % 1500)
     var untold = List<(Int, Side)>()
     for tick in 1..frames.size {
       is_swept = frames[tick].members.all(it => it.tagged_at is not none)
@@ -139,7 +139,7 @@ test "a story accounts for every search so far and its side, and for none to com
       match beat.happening {
         :search(side) => expect untold.remove(0) == (beat.tick, side)
         :flurry(flurry) => {
-          told = untold.filter(it => it.0 <= flurry.until)
+          told = untold.filter(it => it.0 <= flurry.end)
           expect told.size == flurry.searches and told[0].0 == beat.tick
           expect flurry.side is none or told.all(it => it.1 == flurry.side)
           untold.remove_range(0, told.size)
