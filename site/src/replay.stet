@@ -1,8 +1,9 @@
 // The hunt that's on show, and the clock that plays it.
 import ./paint/camera { pull_back_ticks }
 import ./paint/pose { tick_of }
-import ./rules/hunt { Hunt, Score }
+import ./rules/hunt { Hunt }
 import ./rules/reel { Quarry, Reel }
+import ./rules/score { Score }
 import ./rules/ticks { tick_seconds }
 import ./rules/wiring { Wiring }
 

@@ -1,9 +1,11 @@
 // One heat: the cheetah after one gazelle, recorded tick by tick.
 import ./cheetah { Cheetah, obey }
 import ./dodges { choose_plan }
-import ./frame { Frame, Plan }
+import ./ending { Ending, reach }
+import ./frame { Frame }
 import ./gazelles { Gazelle, dust_of, start_of, surface_at }
 import ./grip { Surface }
+import ./plan { Plan }
 import ./runner { Runner, is_one_stride }
 import ./search { her_side }
 import ./sight { Signals, is_in_view, look }
@@ -11,13 +13,8 @@ import ./ticks { ticks_per_second }
 import ./vector { Vector }
 import ./wiring { Orders, Wiring }
 
-// The cheetah tags a gazelle by coming within this many meters.
-pub const reach = 1.0
-
 // Its spring runs down after this many ticks.
 pub const max_ticks = 10 * ticks_per_second
-
-pub type Ending = tagged | lost | wound_down
 
 pub type Chase {
   pub readonly gazelle: Gazelle,

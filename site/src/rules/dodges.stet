@@ -1,7 +1,9 @@
 // How each gazelle chooses her dodge. She goes by the frames of the chase so far. She has no dice,
 // and can't see the cheetah's wires.
-import ./frame { Frame, Move, Plan, Side }
+import ./frame { Frame }
 import ./gazelles { Gazelle }
+import ./plan { Move, Plan }
+import ./side { Side }
 import ./ticks { seconds }
 import ./vector { turn_between }
 

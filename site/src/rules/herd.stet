@@ -1,10 +1,10 @@
 // The cheetah after all six gazelles at once, recorded tick by tick.
-import ./chase { Ending }
 import ./cheetah { Cheetah, obey }
+import ./ending { Ending }
 import ./gazelles { Gazelle, herd_dust, surface_at }
-import ./hunt { Score }
 import ./member { Member }
 import ./runner { Runner, is_one_stride }
+import ./score { Score }
 import ./sight { Sighting, Signals, is_in_view, look }
 import ./ticks { ticks_per_second }
 import ./vector { Vector }

@@ -1,9 +1,9 @@
 // One release of the cheetah: a heat against each gazelle and a chase of the herd, all on one
 // clock.
-import json { Json }
 import ./chase { Chase, is_touch, max_ticks }
 import ./gazelles { Gazelle }
 import ./herd { Herd }
+import ./score { Score }
 import ./wiring { Wiring }
 
 pub type Hunt {
@@ -54,17 +54,6 @@ pub fn Hunt.last_tick(self) -> Int {
 
 pub fn Hunt.is_over(self) -> Bool {
   @chases.all(chase => chase.ending() is not none) and @herd.ending() is not none
-}
-
-// `ticks` settles a tie. For the heats it adds up how long the tags took, and for the herd it's the
-// tick of the last tag.
-pub data Score { tags: Int = 0, ticks: Int = 0 }
-pub Score is Json
-
-pub fn Score.beats(self, other: Score) -> Bool {
-  claim result == ((@tags, other.ticks) > (other.tags, @ticks))
-
-  @tags > other.tags or (@tags == other.tags and @ticks < other.ticks)
 }
 
 // The heats' score as it stands at a tick. The herd has its own.

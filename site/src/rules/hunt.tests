@@ -21,12 +21,6 @@ test "a tag counts from the tick of the touch, and only once however long the cl
   expect hunt.score_at(touch + each(0, 1, 500)) == Score { tags: 1, ticks: touch }
 }
 
-test "more tags win, and then less time" {
-  expect Score { tags: 3, ticks: 900 }.beats(Score { tags: 2, ticks: 100 })
-  expect Score { tags: 2, ticks: 99 }.beats(Score { tags: 2, ticks: 100 })
-  expect not Score { tags: 2, ticks: 100 }.beats(Score { tags: 2, ticks: 100 })
-}
-
 // A change to any chase changes the scores in players' logbooks, so it has to be a deliberate one.
 test "a wiring's heats take as long as they always have, whatever its focus" (focus: Focus) {
   (wiring, ticks) = each(

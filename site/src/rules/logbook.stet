@@ -1,7 +1,8 @@
 // The wirings that a player has tried, and how each did.
 import json { Json }
 import ./blueprint { parse, write }
-import ./hunt { Hunt, Score }
+import ./hunt { Hunt }
+import ./score { Score }
 
 const max_entries = 12
 

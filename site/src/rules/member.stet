@@ -1,8 +1,9 @@
 // One gazelle of the herd, at one tick: how she runs, and when she's tagged.
-import ./chase { reach }
 import ./dodges { plan_after }
-import ./frame { Frame, Plan }
+import ./ending { reach }
+import ./frame { Frame }
 import ./gazelles { Gazelle, herd_dust, herd_mark_of, surface_at }
+import ./plan { Plan }
 import ./runner { Runner, is_one_stride }
 import ./vector { Vector }
 

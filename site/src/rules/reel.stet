@@ -1,11 +1,12 @@
 // A chase as the replay shows it. A heat is a herd of one, so the same code can show either.
-import ./chase { Chase, Ending, is_touch }
+import ./chase { Chase, is_touch }
 import ./cheetah { Cheetah }
-import ./frame { Side }
+import ./ending { Ending }
 import ./gazelles { Gazelle, Patch, dust_of, herd_dust }
 import ./herd { Herd, HerdFrame }
 import ./hunt { Hunt }
 import ./member { Member }
+import ./side { Side }
 import ./sight { Signals }
 import ./wiring { Orders }
 

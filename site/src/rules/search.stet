@@ -1,6 +1,6 @@
 // Coming round to look for a gazelle that's out of view. A search goes by the signals so far, so it
 // knows where she was last seen, and not where she is.
-import ./frame { Side }
+import ./side { Side }
 import ./sight { Level, Signals, full_level }
 
 // What Speed is told during a search.

@@ -3,8 +3,9 @@ import ./cheetah { Cheetah }
 import ./focus { Focus }
 import ./helpers { angle_from, champion, herder, tail_flicker, wire, wired }
 import ./herd { Herd }
-import ./hunt { Hunt, Score }
+import ./hunt { Hunt }
 import ./reel { Reel, quarries }
+import ./score { Score }
 import ./vector { Vector }
 import ./wiring { Orders, Wire, Wiring }
 

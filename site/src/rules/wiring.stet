@@ -1,10 +1,10 @@
 // The wires that a player runs from the cheetah's eyes to its motors. With two switches, they're
 // all the brain it has.
 import ./focus { Focus }
-import ./frame { Side }
 import ./search { her_side, search_speed, search_steering }
+import ./side { Side }
 import ./sight { Level, Signal, Signals, full_level }
-import ./ticks { ticks_per_second }
+import ./ticks { ticks_in }
 
 pub table Motor | label: Str {
   steering      | "Steering"
@@ -23,6 +23,9 @@ pub type Strength = Int where -max_strength <= it <= max_strength
 pub const min_delay = 2
 pub const max_delay = 20
 pub type Delay = Int where min_delay <= it <= max_delay
+
+const plain_patience = ticks_in(1.2s)
+const searching_patience = ticks_in(3s)
 
 pub data Route { signal: Signal, motor: Motor }
 pub data Wire { key route: Route, strength: Strength = 100, delay: Delay = 5 }
@@ -62,7 +65,7 @@ pub fn Wiring.with_search(self, searches: Bool) -> Wiring { Wiring { ..self, sea
 
 // It gives up after this many ticks with nobody to watch.
 pub fn Wiring.patience(self) -> Size {
-  if @searches { 3 * ticks_per_second } else { 60 }
+  if @searches { searching_patience } else { plain_patience }
 }
 
 pub fn Wiring.on(self, route: Route) -> Wire? { @wires.first_where(wire => wire.route == route) }

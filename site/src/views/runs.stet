@@ -4,8 +4,8 @@ import extra/data_table
 import ../bench
 import ../history
 import ../rules/blueprint
-import ../rules/hunt { Score }
 import ../rules/logbook { Contest, Entry }
+import ../rules/score { Score }
 import ../rules/ticks { time_text }
 import ./parts { Parts }
 

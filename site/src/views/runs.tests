@@ -1,7 +1,7 @@
 import json
 import test_tabs { css }
 import ../player { add_wire, open_page, open_with_saved, run_to_the_end, text_of, wires_of }
-import ../rules/hunt { Score }
+import ../rules/score { Score }
 
 with test_tabs
 

@@ -1,8 +1,8 @@
 // What the page calls things.
 import ../rules/chase { Chase }
 import ../rules/gazelles { Gazelle }
-import ../rules/hunt { Score }
 import ../rules/reel { Quarry }
+import ../rules/score { Score }
 import ../rules/sight { Signal }
 import ../rules/ticks { time_text }
 import ../rules/wiring { Motor, Wire }

@@ -1,6 +1,6 @@
 // When a cheetah searched, in any chase.
-import ../rules/frame { Side }
 import ../rules/reel { Reel }
+import ../rules/side { Side }
 import ./groups { groups_of }
 
 // A gazelle at the edge of the view comes and goes many times a second. The searches that make up

@@ -1,10 +1,11 @@
 // The turning points of a chase.
-import ../rules/chase { Ending }
-import ../rules/frame { Move, Side }
+import ../rules/ending { Ending }
 import ../rules/gazelles { Gazelle }
 import ../rules/grip { Surface }
 import ../rules/herd { HerdFrame }
+import ../rules/plan { Move }
 import ../rules/reel { Reel }
+import ../rules/side { Side }
 import ../rules/ticks { time_text }
 import ./labels { names_text }
 import ./searches { Flurry, flurries_of, searches_of }

@@ -1,3 +1,5 @@
+import ./vector { Vector }
+
 type Degrees = Int where -179 <= it <= 179
 type Pace = Int where 4 <= it <= 13
 
