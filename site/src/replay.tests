@@ -1,10 +1,10 @@
 import test_tabs { BrowserTab, TestColor, css, wait }
 import ./paint/camera { Camera }
 import ./player { open_herd, open_page, run_to_the_end, text_of, watch_heat }
-import ./rules/chase { Chase }
+import ./rules/gazelles { Gazelle }
+import ./rules/heat { Heat }
 import ./rules/helpers { herder }
 import ./rules/vector { Vector }
-import ./rules/gazelles { Gazelle }
 
 with test_tabs
 
@@ -42,32 +42,32 @@ test "a paused replay stays put, and Play at the end starts it over" {
 }
 
 // The color of a place on the plain, in the picture of the whole chase.
-fn color_of(tab: BrowserTab, chase: Chase, place: Vector) -> TestColor {
+fn color_of(tab: BrowserTab, heat: Heat, place: Vector) -> TestColor {
   box = tab.bounding_box(css("#field"))
   pixel =
-    Camera.over_all(Reel.of_heat(chase), Vector { x: box.width, y: box.height }).pixel_of(place)
+    Camera.over_all(Reel.of_heat(heat), Vector { x: box.width, y: box.height }).pixel_of(place)
   tab.color_at(css("#field"), pixel.x, pixel.y)
 }
 
 test "the picture has the sight line, the dust, and shade outside the field of view" {
-  chase = Chase.played_out(:dash, Wiring.straight_aim())
+  heat = Heat.played_out(:dash, Wiring.straight_aim())
   tab = open_page()
   run_to_the_end(tab)
   tab.click("Whole chase")
   tab.type("Replay time", "0")
-  expect color_of(tab, chase, Vector { x: 5.0, y: 1.0 }).b > 230
-  expect color_of(tab, chase, Vector { x: 15.0, y: -3.0 }).r > 190
-  expect color_of(tab, chase, Vector.toward(70.0.to_radians()) * 6.0).g > 130
-  expect color_of(tab, chase, Vector.toward(80.0.to_radians()) * 6.0).g < 130
+  expect color_of(tab, heat, Vector { x: 5.0, y: 1.0 }).b > 230
+  expect color_of(tab, heat, Vector { x: 15.0, y: -3.0 }).r > 190
+  expect color_of(tab, heat, Vector.toward(70.0.to_radians()) * 6.0).g > 130
+  expect color_of(tab, heat, Vector.toward(80.0.to_radians()) * 6.0).g < 130
 
   // By now that dust is behind the cheetah.
   tab.type("Replay time", "200")
-  expect color_of(tab, chase, Vector { x: 15.0, y: -3.0 }).r < 170
+  expect color_of(tab, heat, Vector { x: 15.0, y: -3.0 }).r < 170
 }
 
 test "the previous cheetah's track stays on the ground after a change of wires" {
-  before = Chase.played_out(:hook, Wiring.straight_aim())
-  after = Chase.played_out(:hook, Wiring())
+  before = Heat.played_out(:hook, Wiring.straight_aim())
+  after = Heat.played_out(:hook, Wiring())
   tab = open_page()
   watch_heat(tab, "Hook")
   run_to_the_end(tab)
@@ -78,13 +78,13 @@ test "the previous cheetah's track stays on the ground after a change of wires" 
 }
 
 test "each animal's track is drawn where it ran, in its own color" {
-  chase = Chase.played_out(:hook, Wiring.straight_aim())
+  heat = Heat.played_out(:hook, Wiring.straight_aim())
   tab = open_page()
   watch_heat(tab, "Hook")
   run_to_the_end(tab)
   tab.click("Whole chase")
-  gold = color_of(tab, chase, chase.at(160).cheetah.position)
-  pink = color_of(tab, chase, chase.at(160).gazelle.position)
+  gold = color_of(tab, heat, heat.at(160).cheetah.position)
+  pink = color_of(tab, heat, heat.at(160).gazelle.position)
   expect (gold.r, gold.g, gold.b) == (0xf7, 0xb9, 0x2e)
   expect (pink.r, pink.g, pink.b) == (0xf7, 0x92, 0xc4)
 }

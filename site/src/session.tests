@@ -2,9 +2,9 @@
 import random
 import test_tabs { BrowserTab, css }
 import ./player { add_wire, open_page, text_of, watch_heat, wires_of }
-import ./rules/chase { Chase }
 import ./rules/focus { Focus }
 import ./rules/gazelles { Gazelle }
+import ./rules/heat { Heat }
 import ./rules/helpers { wire, wired }
 import ./rules/herd { Herd }
 import ./rules/wiring { Wire }
@@ -108,7 +108,7 @@ fn Account.try_step(edit self, tab: BrowserTab, step: Step, choice: Int) -> Bool
 // This goes by the distances in each chase, and not by Hunt's score.
 fn tags_of(build: Build) -> Int {
   wiring = wired(build.wires).with_search(build.searches)
-  Gazelle.all.count(it => Chase.played_out(it, wiring).frames.any(frame => frame.gap() <= 1.0))
+  Gazelle.all.count(it => Heat.played_out(it, wiring).frames.any(frame => frame.gap() <= 1.0))
 }
 
 fn herd_tags_of(build: Build) -> Int {

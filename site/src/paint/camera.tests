@@ -1,6 +1,6 @@
-import ../rules/chase { Chase }
 import ../rules/focus { Focus }
 import ../rules/gazelles { Gazelle }
+import ../rules/heat { Heat }
 import ../rules/helpers { herder, wired }
 import ../rules/hunt { Hunt }
 import ../rules/wiring { Wire }
@@ -11,12 +11,12 @@ fn shows(camera: Camera, place: Vector) -> Bool {
 }
 
 test "the camera never loses either animal" (gazelle: Gazelle, wires: List<Wire>) {
-  chase = Chase.played_out(gazelle, wired(wires))
-  reel = Reel.of_heat(chase)
-  for tick in 0..=chase.last_tick() + pull_back_ticks by 10 {
+  heat = Heat.played_out(gazelle, wired(wires))
+  reel = Reel.of_heat(heat)
+  for tick in 0..=heat.last_tick() + pull_back_ticks by 10 {
     camera = Camera.directed(reel, F64(tick), Vector { x: 360.0, y: 300.0 })
-    expect shows(camera, chase.at(tick).cheetah.position)
-    expect shows(camera, chase.at(tick).gazelle.position)
+    expect shows(camera, heat.at(tick).cheetah.position)
+    expect shows(camera, heat.at(tick).gazelle.position)
   }
 }
 

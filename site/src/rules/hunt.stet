@@ -1,31 +1,31 @@
 // One release of the cheetah: a heat against each gazelle and a chase of the herd, all on one
 // clock.
-import ./chase { Chase, is_touch, max_ticks }
 import ./gazelles { Gazelle }
+import ./heat { Heat, is_touch, max_heat_ticks }
 import ./herd { Herd }
 import ./score { Score }
 import ./wiring { Wiring }
 
 pub type Hunt {
   pub readonly wiring: Wiring,
-  pub readonly chases: List<Chase>,
+  pub readonly heats: List<Heat>,
   pub readonly herd: Herd,
 }
-  // There's one chase for each gazelle.
-  claim @chases.size == Gazelle.all.size
-  claim every at in 0..@chases.size { Int(@chases[at].gazelle) == at }
+  // There's one heat for each gazelle.
+  claim @heats.size == Gazelle.all.size
+  claim every at in 0..@heats.size { Int(@heats[at].gazelle) == at }
   // Every heat is run with the hunt's own wires, and so is the herd.
-  claim every chase in @chases { chase.cheetah.wiring == @wiring }
+  claim every heat in @heats { heat.cheetah.wiring == @wiring }
   claim @herd.cheetah.wiring == @wiring
   // None of them is left half run, or left out.
-  claim (@chases.all(chase => chase.ending() is not none) and @herd.ending() is not none)
-    or (@herd.frames.size == 1 and every chase in @chases { chase.frames.size == 1 })
+  claim (@heats.all(heat => heat.ending() is not none) and @herd.ending() is not none)
+    or (@herd.frames.size == 1 and every heat in @heats { heat.frames.size == 1 })
 
 // Everyone at their marks.
 pub fn Hunt.new(wiring: Wiring) -> Hunt {
   claim result.wiring == wiring and result.last_tick() == 0
 
-  Hunt { wiring, chases: Gazelle.all.map(gazelle => Chase(gazelle, wiring)), herd: Herd(wiring) }
+  Hunt { wiring, heats: Gazelle.all.map(gazelle => Heat(gazelle, wiring)), herd: Herd(wiring) }
 }
 
 pub fn Hunt.played_out(wiring: Wiring) -> Hunt {
@@ -33,42 +33,42 @@ pub fn Hunt.played_out(wiring: Wiring) -> Hunt {
 
   Hunt {
     wiring,
-    chases: Gazelle.all.map(gazelle => Chase.played_out(gazelle, wiring)),
+    heats: Gazelle.all.map(gazelle => Heat.played_out(gazelle, wiring)),
     herd: Herd.played_out(wiring),
   }
 }
 
-pub fn Hunt.chase_of(self, gazelle: Gazelle) -> read Chase {
+pub fn Hunt.heat_of(self, gazelle: Gazelle) -> read Heat {
   claim result.gazelle == gazelle
 
-  @chases[Int(gazelle)]
+  @heats[Int(gazelle)]
 }
 
 pub fn Hunt.last_tick(self) -> Int {
-  claim every chase in @chases { chase.frames.size - 1 <= result }
+  claim every heat in @heats { heat.frames.size - 1 <= result }
   claim @herd.last_tick() <= result
-  claim @herd.last_tick() == result or any chase in @chases { chase.frames.size - 1 == result }
+  claim @herd.last_tick() == result or any heat in @heats { heat.frames.size - 1 == result }
 
-  max(@chases.map(chase => chase.last_tick()).max() else 0, @herd.last_tick())
+  max(@heats.map(heat => heat.last_tick()).max() else 0, @herd.last_tick())
 }
 
 pub fn Hunt.is_over(self) -> Bool {
-  @chases.all(chase => chase.ending() is not none) and @herd.ending() is not none
+  @heats.all(heat => heat.ending() is not none) and @herd.ending() is not none
 }
 
 // The heats' score as it stands at a tick. The herd has its own.
 pub fn Hunt.score_at(self, tick: Int) -> Score {
   // The score counts gazelles, so each gives one tag or none.
-  claim result.tags == @chases.count(chase => ends_in_a_touch(chase, tick))
-  claim 0 <= result.tags <= 6 and 0 <= result.ticks <= result.tags * max_ticks
+  claim result.tags == @heats.count(heat => ends_in_a_touch(heat, tick))
+  claim 0 <= result.tags <= 6 and 0 <= result.ticks <= result.tags * max_heat_ticks
   claim result.ticks
-    == @chases.sum(chase => if ends_in_a_touch(chase, tick) { chase.frames.size - 1 } else { 0 })
+    == @heats.sum(heat => if ends_in_a_touch(heat, tick) { heat.frames.size - 1 } else { 0 })
 
   var score = Score {}
-  for chase in @chases {
-    if chase.ending_by(tick) != :tagged { continue }
+  for heat in @heats {
+    if heat.ending_by(tick) != :tagged { continue }
     score.tags += 1
-    score.ticks += chase.last_tick()
+    score.ticks += heat.last_tick()
   }
 
   score
@@ -76,9 +76,8 @@ pub fn Hunt.score_at(self, tick: Int) -> Score {
 
 pub fn Hunt.score(self) -> Score {
   // Every gazelle that was ever touched counts once, and no other counts.
-  claim result.tags == @chases.count(has_a_touch)
-  claim result.ticks
-    == @chases.sum(chase => if has_a_touch(chase) { chase.frames.size - 1 } else { 0 })
+  claim result.tags == @heats.count(has_a_touch)
+  claim result.ticks == @heats.sum(heat => if has_a_touch(heat) { heat.frames.size - 1 } else { 0 })
 
   @score_at(@last_tick())
 }
@@ -91,10 +90,10 @@ pub proof fn score_settles(hunt: Hunt, tick: Int) {
   claim hunt.herd.score_at(tick) == hunt.herd.score()
 }
 
-spec fn has_a_touch(chase: Chase) -> Bool {
-  any frame in chase.frames { is_touch(frame) }
+spec fn has_a_touch(heat: Heat) -> Bool {
+  any frame in heat.frames { is_touch(frame) }
 }
 
-spec fn ends_in_a_touch(chase: Chase, by_tick: Int) -> Bool {
-  chase.frames.size - 1 <= by_tick and is_touch(chase.frames[chase.frames.size - 1])
+spec fn ends_in_a_touch(heat: Heat, by_tick: Int) -> Bool {
+  heat.frames.size - 1 <= by_tick and is_touch(heat.frames[heat.frames.size - 1])
 }

@@ -16,7 +16,7 @@ test "each idea earns another tag" {
 
 test "a tag counts from the tick of the touch, and only once however long the clock runs" {
   hunt = Hunt.played_out(Wiring.straight_aim())
-  touch = hunt.chase_of(:dash).last_tick()
+  touch = hunt.heat_of(:dash).last_tick()
   expect hunt.score_at(touch - 1) == Score {}
   expect hunt.score_at(touch + each(0, 1, 500)) == Score { tags: 1, ticks: touch }
 }
@@ -28,13 +28,13 @@ test "a wiring's heats take as long as they always have, whatever its focus" (fo
     (Wiring.straight_aim(), [214, 192, 184, 194, 278, 369]),
     (champion(), [175, 121, 114, 124, 169, 189]),
   )
-  expect Hunt.played_out(wiring.with_focus(focus)).chases.map(it => it.last_tick()) == ticks
+  expect Hunt.played_out(wiring.with_focus(focus)).heats.map(it => it.last_tick()) == ticks
 }
 
 test "the focus changes no frame of any heat" (wires: List<Wire>, gazelle: Gazelle) {
   wiring = wired([wire(:bearing, :steering, 100)] + wires).with_search(each(false, true))
   focused = wiring.with_focus(each(Focus.straight_ahead, :locked_on))
-  expect Chase.played_out(gazelle, focused).frames == Chase.played_out(gazelle, wiring).frames
+  expect Heat.played_out(gazelle, focused).frames == Heat.played_out(gazelle, wiring).frames
 }
 
 // Any wires at all, or ones that are added to a cheetah that gets near.
@@ -52,9 +52,9 @@ fn drawn_wiring(seed: Int) -> Wiring {
 // How many ticks the seven chases last, and how many millimeters apart they all end.
 fn outline_of(hunt: Hunt) -> (Int, Int) {
   last = hunt.herd.frames[hunt.herd.last_tick()]
-  gaps = hunt.chases.map(it => it.at(it.last_tick()).gap())
+  gaps = hunt.heats.map(it => it.at(it.last_tick()).gap())
     + last.members.map(it => it.facing(last.cheetah).gap())
-  ticks = hunt.chases.sum(it => it.last_tick()) + hunt.herd.last_tick()
+  ticks = hunt.heats.sum(it => it.last_tick()) + hunt.herd.last_tick()
   (ticks, (gaps.sum() * 1000.0).round().to_int() else panic("the gaps should be finite"))
 }
 

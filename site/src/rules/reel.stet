@@ -1,8 +1,8 @@
 // A chase as the replay shows it. A heat is a herd of one, so the same code can show either.
-import ./chase { Chase, is_touch }
 import ./cheetah { Cheetah }
 import ./ending { Ending }
 import ./gazelles { Gazelle, Patch, dust_of, herd_dust }
+import ./heat { Heat, is_touch }
 import ./herd { Herd, HerdFrame }
 import ./hunt { Hunt }
 import ./member { Member }
@@ -19,7 +19,7 @@ pub data Reel { quarry: Quarry, cheetah: Cheetah, frames: List<HerdFrame>, endin
 
 pub fn Reel.new(hunt: Hunt, quarry: Quarry) -> Reel {
   if quarry is :heat(gazelle) {
-    Reel.of_heat(hunt.chase_of(gazelle))
+    Reel.of_heat(hunt.heat_of(gazelle))
   } else {
     Reel.of_herd(hunt.herd)
   }
@@ -29,10 +29,10 @@ pub fn Reel.of_herd(herd: Herd) -> Reel {
   Reel { quarry: :herd, cheetah: herd.cheetah, frames: herd.frames, ending: herd.ending() }
 }
 
-pub fn Reel.of_heat(chase: Chase) -> Reel {
-  gazelle = chase.gazelle
-  frames = List.filled_by(chase.frames.size, tick => {
-    frame = chase.frames[tick]
+pub fn Reel.of_heat(heat: Heat) -> Reel {
+  gazelle = heat.gazelle
+  frames = List.filled_by(heat.frames.size, tick => {
+    frame = heat.frames[tick]
     tagged_at: Int? = if is_touch(frame) { tick } else { none }
     HerdFrame {
       cheetah: frame.cheetah,
@@ -43,7 +43,7 @@ pub fn Reel.of_heat(chase: Chase) -> Reel {
     }
   })
 
-  Reel { quarry: :heat(gazelle), cheetah: chase.cheetah, frames, ending: chase.ending() }
+  Reel { quarry: :heat(gazelle), cheetah: heat.cheetah, frames, ending: heat.ending() }
 }
 
 pub fn Reel.dust(self) -> List<Patch> {

@@ -1,6 +1,6 @@
-import ./chase { Chase }
 import ./cheetah { Cheetah }
 import ./focus { Focus }
+import ./heat { Heat }
 import ./helpers { angle_from, champion, herder, tail_flicker, wire, wired }
 import ./herd { Herd }
 import ./hunt { Hunt }
@@ -25,27 +25,27 @@ fn searches_of(cheetah: Cheetah) -> List<(Int, Side, Int?)> {
 test "the first cheetah comes round after Ziggy and Hook, and still tags only Dash" {
   hunt = Hunt.played_out(Wiring.straight_aim().with_search(true))
   expect hunt.score() == Score { tags: 1, ticks: 214 }
-  expect searches_of(hunt.chase_of(:dash).cheetah).is_empty()
-  expect searches_of(hunt.chase_of(:hook).cheetah)[0] == (125, :left, 178)
+  expect searches_of(hunt.heat_of(:dash).cheetah).is_empty()
+  expect searches_of(hunt.heat_of(:hook).cheetah)[0] == (125, :left, 178)
 
-  ziggy = hunt.chase_of(:ziggy)
+  ziggy = hunt.heat_of(:ziggy)
   expect searches_of(ziggy.cheetah)[0] == (133, :right, 262)
   expect ziggy.ending() == :wound_down and ziggy.last_tick() == 500
-  unsought = Chase.played_out(:ziggy, Wiring.straight_aim())
+  unsought = Heat.played_out(:ziggy, Wiring.straight_aim())
   expect unsought.ending() == :lost and unsought.last_tick() == 192
 }
 
 test "a search wins Fibber's heat for a cheetah that would have given up" {
   (off, on) = (Hunt.played_out(tail_flicker()), Hunt.played_out(tail_flicker().with_search(true)))
-  expect off.chase_of(:fibber).ending() == :lost and off.chase_of(:fibber).last_tick() == 325
+  expect off.heat_of(:fibber).ending() == :lost and off.heat_of(:fibber).last_tick() == 325
   expect off.score() == Score { tags: 3, ticks: 472 }
-  expect searches_of(on.chase_of(:fibber).cheetah) == [(266, :right, 287)]
-  expect on.chase_of(:fibber).ending() == :tagged and on.chase_of(:fibber).last_tick() == 332
+  expect searches_of(on.heat_of(:fibber).cheetah) == [(266, :right, 287)]
+  expect on.heat_of(:fibber).ending() == :tagged and on.heat_of(:fibber).last_tick() == 332
   expect on.score() == Score { tags: 4, ticks: 804 }
 }
 
 test "a search has Steering and Speed but not the tail, and hands them back to empty wires" {
-  Cheetah { wiring, seen, .. } = Chase.played_out(:fibber, tail_flicker().with_search(true)).cheetah
+  Cheetah { wiring, seen, .. } = Heat.played_out(:fibber, tail_flicker().with_search(true)).cheetah
   expect seen[261].drift != 0
   expect wiring.orders(seen[..=266])
     == Orders { steering: 1000, tail: seen[261].drift, speed: -500 }

@@ -21,16 +21,16 @@ pub view Heats() {
     on.select={replay.watch(value)}
   >
     view label(quarry) {
-      if quarry is :heat(gazelle) { <Heat gazelle={gazelle}/> } else { <WholeHerd/> }
+      if quarry is :heat(gazelle) { <HeatTab gazelle={gazelle}/> } else { <WholeHerd/> }
     }
   </tabs.Tabs>
 }
 
-view Heat(gazelle: Gazelle) {
-  live chase = replay.shown.chase_of(gazelle)
-  live reel = Reel.of_heat(@chase)
-  live tick = min(replay.revealed, @chase.last_tick())
-  live ending = @chase.ending_by(@tick)
+view HeatTab(gazelle: Gazelle) {
+  live heat = replay.shown.heat_of(gazelle)
+  live reel = Reel.of_heat(@heat)
+  live tick = min(replay.revealed, @heat.last_tick())
+  live ending = @heat.ending_by(@tick)
 
   fn paint(sheet: Sheet) {
     if replay.is_released { paint_map(sheet, @reel, @tick) } else { paint_portrait(sheet, gazelle) }
@@ -40,7 +40,7 @@ view Heat(gazelle: Gazelle) {
   <b style.color={coat_of(gazelle)}>{gazelle.label}</b>
   <small class="result" class.tagged={@ending == :tagged}>
     if @ending is not none {
-      {result_text(@chase)}
+      {result_text(@heat)}
     } else if replay.is_released {
       "Running…"
     } else {

@@ -1,6 +1,6 @@
 import test_tabs { css, wait }
 import ../player { open_page, run_to_the_end, text_of, watch_heat }
-import ../rules/chase { Chase }
+import ../rules/heat { Heat }
 import ../rules/wiring { Wiring }
 
 with test_tabs
@@ -22,7 +22,7 @@ test "a miss is the nearest that the cheetah came, less its meter of reach" {
   results = tab.texts(css(".result"))
   expect results[0] == "Tagged in 4.28 s" and tab.count(css(".rosette")) == 1
   for at in 1..6 {
-    frames = Chase.played_out(Gazelle.all[at], Wiring.straight_aim()).frames
+    frames = Heat.played_out(Gazelle.all[at], Wiring.straight_aim()).frames
     ["Missed", "by", number, "m"] = results[at].words().list() else panic("it should be a miss")
     meters = number.to_float() else panic("it should be a number")
     expect frames.any(it => it.gap() <= 1.0 + meters) and frames.all(it => it.gap() > 0.9 + meters)

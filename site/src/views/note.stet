@@ -7,7 +7,7 @@ import ../rules/wiring { Wiring }
 import ../words/advice { finding_of, hint_for }
 import ../words/herd_advice { herd_finding_of, herd_hint_for }
 
-live first_escape = replay.shown.chases.first_where(chase => chase.ending() != :tagged)?.gazelle
+live first_escape = replay.shown.heats.first_where(heat => heat.ending() != :tagged)?.gazelle
 
 pub view Note() {
   live score = if replay.quarry == :herd { replay.herd_score } else { replay.score }
@@ -62,7 +62,7 @@ fn remark() -> Text {
   }
 
   :heat(gazelle) = replay.quarry else return herd_finding_of(replay.shown.herd)
-  if @first_escape is not none { return finding_of(replay.shown.chase_of(gazelle)) }
+  if @first_escape is not none { return finding_of(replay.shown.heat_of(gazelle)) }
   "All six, in {time_text(replay.score.ticks)} altogether! Falcons and robber flies steer by drift "
     + "too. Now for the harder job: picking one gazelle out of the herd."
 }

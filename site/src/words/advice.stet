@@ -1,5 +1,5 @@
 // What went wrong in a heat, and what to try next.
-import ../rules/chase { Chase }
+import ../rules/heat { Heat }
 import ../rules/reel { Reel }
 import ../rules/sight { Signal }
 import ../rules/ticks { time_text }
@@ -10,40 +10,36 @@ import ./searches { searches_of }
 const plain_level = 250
 
 // Says only what the recording shows.
-pub fn finding_of(chase: Chase) -> Text {
-  name = chase.gazelle.label
-  if chase.ending() == :tagged { return "It tagged {name} in {time_text(chase.last_tick())}." }
-  reel = Reel.of_heat(chase)
-  with_searches(cause_of(chase, reel), reel)
+pub fn finding_of(heat: Heat) -> Text {
+  name = heat.gazelle.label
+  if heat.ending() == :tagged { return "It tagged {name} in {time_text(heat.last_tick())}." }
+  reel = Reel.of_heat(heat)
+  with_searches(cause_of(heat, reel), reel)
 }
 
-fn cause_of(chase: Chase, reel: Reel) -> Text {
-  name = chase.gazelle.label
-  dodge = chase.frames.find_where(it => it.plan.move != :flee)
+fn cause_of(heat: Heat, reel: Reel) -> Text {
+  name = heat.gazelle.label
+  dodge = heat.frames.find_where(it => it.plan.move != :flee)
     else return "It never got near enough to make {name} dodge."
 
   // A gazelle that only bolts seems to slide too, if the cheetah weaves.
-  has_turned = chase.frames[dodge].plan.move != :bolt
-  if has_turned and only_aims(chase.cheetah.wiring) and head_start(reel, dodge) is some(ticks) {
+  has_turned = heat.frames[dodge].plan.move != :bolt
+  if has_turned and only_aims(heat.cheetah.wiring) and head_start(reel, dodge) is some(ticks) {
     return "{name} was sliding sideways {time_text(ticks)} before her bearing showed it. "
       + "Aiming at where she is means turning too late."
   }
 
-  ending = if chase.ending() == :lost {
-    "she left its field of view"
-  } else {
-    "its spring ran down"
-  }
+  ending = if heat.ending() == :lost { "she left its field of view" } else { "its spring ran down" }
 
-  skidding = chase.frames[dodge..].count(it => it.cheetah.push.is_skidding)
+  skidding = heat.frames[dodge..].count(it => it.cheetah.push.is_skidding)
   if skidding == 0 {
     return "After {name}'s first dodge it had grip to spare, but {ending}."
   }
 
   // A search turns as hard as it can, and the wires aren't to blame for that.
   var searching = 0
-  for tick in dodge..chase.frames.size {
-    if chase.frames[tick].cheetah.push.is_skidding and reel.search_at(tick - 1) is not none {
+  for tick in dodge..heat.frames.size {
+    if heat.frames[tick].cheetah.push.is_skidding and reel.search_at(tick - 1) is not none {
       searching += 1
     }
   }

@@ -31,13 +31,13 @@ test "a player who follows the hints never scores less, and ends with all six" {
 
 test "a finding names what happened" {
   // Counting from Ziggy's swerve, her drift is plain at tick 9 and her bearing at tick 26.
-  late = finding_of(Chase.played_out(:ziggy, Wiring.straight_aim()))
+  late = finding_of(Heat.played_out(:ziggy, Wiring.straight_aim()))
   expect late.starts_with("Ziggy was sliding sideways 0.34 s before")
 
-  shy = Chase.played_out(:hook, wired([wire(:bearing, :steering, -100)]))
+  shy = Heat.played_out(:hook, wired([wire(:bearing, :steering, -100)]))
   expect finding_of(shy) == "It never got near enough to make Hook dodge."
 
-  sliding = Chase.played_out(:dusty, wired(follow(:aim) + follow(:lead)))
+  sliding = Heat.played_out(:dusty, wired(follow(:aim) + follow(:lead)))
   ticks = sliding.frames.count(it => it.plan.since > 0 and it.cheetah.push.load() > 0.999999)
   expect finding_of(sliding)
     .starts_with("After Dusty's first dodge it skidded for {time_text(ticks)}")
@@ -45,12 +45,12 @@ test "a finding names what happened" {
 }
 
 test "a finding says what came of a search, and which skids were its doing" {
-  late = finding_of(Chase.played_out(:ziggy, Wiring.straight_aim().with_search(true)))
+  late = finding_of(Heat.played_out(:ziggy, Wiring.straight_aim().with_search(true)))
   expect late
-    == finding_of(Chase.played_out(:ziggy, Wiring.straight_aim()))
+    == finding_of(Heat.played_out(:ziggy, Wiring.straight_aim()))
       + " It searched once, and saw her again."
 
-  expect finding_of(Chase.played_out(:dusty, tail_flicker().with_search(true)))
+  expect finding_of(Heat.played_out(:dusty, tail_flicker().with_search(true)))
     == "After Dusty's first dodge it skidded for 4.70 s in all, 0.42 s of it while searching, and "
       + "its spring ran down. It searched twice, and saw her each time."
 }
@@ -63,7 +63,7 @@ test "aiming isn't blamed when nothing aims, or when she never swerves" {
       [wire(:bearing, :steering, 130, delay: 17), wire(:bearing, :speed, -140, delay: 13)][..],
     ),
   )
-  expect finding_of(Chase.played_out(gazelle, wired(wires)))
+  expect finding_of(Heat.played_out(gazelle, wired(wires)))
     .starts_with("After {gazelle.label}'s first dodge")
 }
 
@@ -75,8 +75,8 @@ test "all that a finding says is borne out by the wires and the tracks" (
 ) {
   searches = each(false, true)
   wiring = wired(if has_aim { follow(:aim) + wires } else { wires }).with_search(searches)
-  chase = Chase.played_out(gazelle, wiring)
-  (frames, finding) = (chase.frames, finding_of(chase))
+  heat = Heat.played_out(gazelle, wiring)
+  (frames, finding) = (heat.frames, finding_of(heat))
   (first, last) = (frames[0], frames[frames.size - 1])
   dodged = frames[(frames.find_where(it => it.plan.move != :flee) else frames.size)..]
 
@@ -132,8 +132,8 @@ test "a lead runs from her drift to her bearing on the same side" {
     (Gazelle.dusty, 70, 10, "0.44 s"),
     (Gazelle.fibber, 40, 17, "0.40 s"),
   )
-  chase = Chase.played_out(gazelle, wired([wire(:bearing, :steering, strength, delay: delay)]))
-  expect finding_of(chase).starts_with("{gazelle.label} was sliding sideways {lead} before")
+  heat = Heat.played_out(gazelle, wired([wire(:bearing, :steering, strength, delay: delay)]))
+  expect finding_of(heat).starts_with("{gazelle.label} was sliding sideways {lead} before")
 }
 
 // Steps through the replay from her first dodge, as a player would with an eye on the board.
@@ -162,11 +162,11 @@ test "a cheetah that only aims is given the lead that the board shows, or none i
   aim = wire(:bearing, :steering, 10 + Int(strength) % 20 * 10, delay: delay)
   wiring = wired([aim][..] + others.filter(it => it.route.motor != :steering)).with_search(searches)
   for gazelle in Gazelle.all {
-    chase = Chase.played_out(gazelle, wiring)
-    if chase.ending() != :tagged and lead_on_the_board(Reel.of_heat(chase)) is some(ticks) {
-      expect finding_of(chase).contains("sliding sideways {time_text(ticks)} before")
+    heat = Heat.played_out(gazelle, wiring)
+    if heat.ending() != :tagged and lead_on_the_board(Reel.of_heat(heat)) is some(ticks) {
+      expect finding_of(heat).contains("sliding sideways {time_text(ticks)} before")
     } else {
-      expect not finding_of(chase).contains("sliding")
+      expect not finding_of(heat).contains("sliding")
     }
   }
 }

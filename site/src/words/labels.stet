@@ -1,6 +1,6 @@
 // What the page calls things.
-import ../rules/chase { Chase }
 import ../rules/gazelles { Gazelle }
+import ../rules/heat { Heat }
 import ../rules/reel { Quarry }
 import ../rules/score { Score }
 import ../rules/sight { Signal }
@@ -38,9 +38,9 @@ pub table style_of(gazelle: Gazelle) -> Str {
 }
 
 // A miss is rounded up, so that it never reads as a miss by nothing.
-pub fn result_text(chase: Chase) -> Text {
-  if chase.ending() == :tagged { return "Tagged in {time_text(chase.last_tick())}" }
-  "Missed by {((chase.shortfall() * 10.0).ceil() / 10.0).to_fixed(1)} m"
+pub fn result_text(heat: Heat) -> Text {
+  if heat.ending() == :tagged { return "Tagged in {time_text(heat.last_tick())}" }
+  "Missed by {((heat.shortfall() * 10.0).ceil() / 10.0).to_fixed(1)} m"
 }
 
 pub fn herd_result_text(score: Score) -> Text {

@@ -2,14 +2,13 @@ import ./helpers { angle_from, expect_level, expect_within_grip, wire, wired }
 import ./vector { Vector }
 import ./wiring { Wire }
 
-test "a chase ends in a tag, a lost gazelle or a spent spring" {
-  expect Chase.played_out(:dash, Wiring.straight_aim()).ending() == :tagged
+test "a heat ends in a tag, a lost gazelle or a spent spring" {
+  expect Heat.played_out(:dash, Wiring.straight_aim()).ending() == :tagged
 
-  blind = Chase.played_out(:dash, Wiring())
+  blind = Heat.played_out(:dash, Wiring())
   expect blind.ending() == :lost and blind.frames.count(it => it.sighting is none) == 60
 
-  timid =
-    Chase.played_out(:dash, wired([wire(:bearing, :steering, 100), wire(:size, :speed, -200)]))
+  timid = Heat.played_out(:dash, wired([wire(:bearing, :steering, 100), wire(:size, :speed, -200)]))
   expect timid.ending() == :wound_down and timid.last_tick() == 500
 }
 
@@ -18,16 +17,16 @@ test "no track bends or quickens more than the ground under it allows" (
   wires: List<Wire>,
 ) {
   wiring = wired([wire(:bearing, :steering, 100)] + wires).with_search(each(false, true))
-  chase = Chase.played_out(gazelle, wiring)
-  expect_within_grip(chase.frames.map(it => it.cheetah.position), dust_of(gazelle))
-  expect_within_grip(chase.frames.map(it => it.gazelle.position), dust_of(gazelle))
+  heat = Heat.played_out(gazelle, wiring)
+  expect_within_grip(heat.frames.map(it => it.cheetah.position), dust_of(gazelle))
+  expect_within_grip(heat.frames.map(it => it.gazelle.position), dust_of(gazelle))
 }
 
-test "a chase records a sighting just when the gazelle is inside the cone" (
+test "a heat records a sighting just when the gazelle is inside the cone" (
   gazelle: Gazelle,
   wires: List<Wire>,
 ) {
-  for frame in Chase.played_out(gazelle, wired(wires)).frames {
+  for frame in Heat.played_out(gazelle, wired(wires)).frames {
     ahead = frame.line().dot(Vector.toward(frame.cheetah.heading))
     is_inside = frame.gap() <= 30.0 and ahead >= frame.gap() * 75.0.to_radians().cos()
     expect (frame.sighting is not none) == is_inside
@@ -35,19 +34,19 @@ test "a chase records a sighting just when the gazelle is inside the cone" (
 }
 
 test "a tag comes at the first tick within a meter" {
-  chase = Chase.played_out(:dash, Wiring.straight_aim())
-  expect chase.at(chase.last_tick()).gap() <= 1.0 < chase.at(chase.last_tick() - 1).gap()
+  heat = Heat.played_out(:dash, Wiring.straight_aim())
+  expect heat.at(heat.last_tick()).gap() <= 1.0 < heat.at(heat.last_tick() - 1).gap()
 }
 
 test "the signals are what the tracks show" (gazelle: Gazelle, wires: List<Wire>) {
-  chase = Chase.played_out(gazelle, wired([wire(:bearing, :steering, 100)] + wires))
-  for tick, now in chase.frames {
+  heat = Heat.played_out(gazelle, wired([wire(:bearing, :steering, 100)] + wires))
+  for tick, now in heat.frames {
     if now.sighting is none { continue }
-    before = if chase.at(tick - 1).sighting is none { now } else { chase.at(tick - 1) }
+    before = if heat.at(tick - 1).sighting is none { now } else { heat.at(tick - 1) }
     (size, last_size) = (2.0 * (0.75 / now.gap()).atan(), 2.0 * (0.75 / before.gap()).atan())
     nose = Vector.toward(now.cheetah.heading)
 
-    signals = chase.cheetah.seen[tick]
+    signals = heat.cheetah.seen[tick]
     expect_level(signals.bearing, angle_from(nose, now.line()) / 75.0.to_radians())
     expect_level(signals.drift, angle_from(before.line(), now.line()) / 0.02)
     expect_level(signals.size, size / 0.5)
@@ -56,7 +55,7 @@ test "the signals are what the tracks show" (gazelle: Gazelle, wires: List<Wire>
 }
 
 test "the closing speed that gazelles go by is how fast the gap shrinks" {
-  frames = Chase.played_out(Gazelle.all[each(0..6)], Wiring.straight_aim()).frames
+  frames = Heat.played_out(Gazelle.all[each(0..6)], Wiring.straight_aim()).frames
   for tick in 1..frames.size {
     (before, now) = (frames[tick - 1].line(), frames[tick].line())
     a_moment_ago = now + (before - now) * 0.001
@@ -66,15 +65,15 @@ test "the closing speed that gazelles go by is how fast the gap shrinks" {
 }
 
 // The cheetah is held at its mark, with Dash ahead until a tick and then out of view on its left.
-fn losing_her_after(last_seen: Int, searches: Bool) -> Chase {
+fn losing_her_after(last_seen: Int, searches: Bool) -> Heat {
   var cheetah = Cheetah(Wiring().with_search(searches)), frames = List<Frame>()
   loop {
     degrees = if frames.size <= last_seen { -70.0 } else { -100.0 }
     prey = Runner(Vector.toward(degrees.to_radians()) * 8.0, 0.0)
     cheetah.watch(prey.position)
     frames.push(snapshot(cheetah, prey, Plan { aim: 0.0, pace: 0.0 }))
-    chase = Chase { gazelle: :dash, cheetah, frames }
-    if chase.ending() is not none { return chase }
+    heat = Heat { gazelle: :dash, cheetah, frames }
+    if heat.ending() is not none { return heat }
   }
 }
 
@@ -84,6 +83,6 @@ test "it gives up 3 s after it last saw her with Search on, unless its spring ru
     (200, false, Ending.lost, 260),
     (400, true, Ending.wound_down, 500),
   )
-  chase = losing_her_after(last_seen, searches)
-  expect chase.ending() == ending and chase.last_tick() == tick
+  heat = losing_her_after(last_seen, searches)
+  expect heat.ending() == ending and heat.last_tick() == tick
 }

@@ -14,14 +14,14 @@ import ./vector { Vector }
 import ./wiring { Orders, Wiring }
 
 // Its spring runs down after this many ticks.
-pub const max_ticks = 10 * ticks_per_second
+pub const max_heat_ticks = 10 * ticks_per_second
 
-pub type Chase {
+pub type Heat {
   pub readonly gazelle: Gazelle,
   pub readonly cheetah: Cheetah,
   pub readonly frames: List<Frame>,
 }
-  claim 1 <= @frames.size <= max_ticks + 1 and @cheetah.seen.size == @frames.size
+  claim 1 <= @frames.size <= max_heat_ticks + 1 and @cheetah.seen.size == @frames.size
   // Whenever the gazelle was outside the field of view, nothing went into the wires.
   claim every tick in 0..@frames.size {
     is_in_view(@frames[tick].cheetah, @frames[tick].gazelle.position)
@@ -54,7 +54,7 @@ pub type Chase {
   claim every tick in 1..@frames.size { runs_by_plan(@gazelle, @frames[tick - 1], @frames[tick]) }
   // Each animal takes exactly one stride a tick, on the surface that's under it.
   claim every tick in 1..@frames.size { both_stride(@gazelle, @frames[tick - 1], @frames[tick]) }
-  // The first touch ends the chase, so there's no second one, and none goes unnoticed.
+  // The first touch ends the heat, so there's no second one, and none goes unnoticed.
   claim every tick in 0..@frames.size - 1 { not is_touch(@frames[tick]) }
 
 spec fn under(runner: Runner, gazelle: Gazelle) -> Surface {
@@ -77,25 +77,25 @@ spec fn both_stride(gazelle: Gazelle, before: Frame, after: Frame) -> Bool {
 
 // A gazelle that has been out of view for more than 0.4 s can't be followed. Whatever its wires
 // are, the cheetah moves as if it had none. With Search on it only turns to where it last saw her.
-pub proof fn cannot_follow_the_unseen(chase: Chase, tick: Int) {
-  require 1 <= tick < chase.frames.size
+pub proof fn cannot_follow_the_unseen(heat: Heat, tick: Int) {
+  require 1 <= tick < heat.frames.size
   require every earlier in max(0, tick - 21)..tick {
-    not is_in_view(chase.frames[earlier].cheetah, chase.frames[earlier].gazelle.position)
+    not is_in_view(heat.frames[earlier].cheetah, heat.frames[earlier].gazelle.position)
   }
 
-  spec orders = match (chase.cheetah.wiring.searches, her_side(chase.cheetah.seen[..tick])) {
+  spec orders = match (heat.cheetah.wiring.searches, her_side(heat.cheetah.seen[..tick])) {
     (false, _) => Orders {}
     (true, :left) => Orders { steering: -1000, speed: -500 }
     (true, :right) => Orders { steering: 1000, speed: -500 }
   }
 
-  claim obeys(orders, chase.gazelle, chase.frames[tick - 1], chase.frames[tick])
+  claim obeys(orders, heat.gazelle, heat.frames[tick - 1], heat.frames[tick])
 
-  prove chase.cheetah.wiring.deliveries(chase.cheetah.seen[..tick]) == Orders {}
+  prove heat.cheetah.wiring.deliveries(heat.cheetah.seen[..tick]) == Orders {}
 }
 
 // A heat is the same, tick for tick, whatever the focus is.
-pub proof fn heats_ignore_the_focus(one: Chase, other: Chase, tick: Int) {
+pub proof fn heats_ignore_the_focus(one: Heat, other: Heat, tick: Int) {
   require one.gazelle == other.gazelle and one.cheetah.wiring.wires == other.cheetah.wiring.wires
   require one.cheetah.wiring.searches == other.cheetah.wiring.searches
   require 0 <= tick < min(one.frames.size, other.frames.size)
@@ -107,17 +107,17 @@ pub proof fn heats_ignore_the_focus(one: Chase, other: Chase, tick: Int) {
 }
 
 // With Search on, it searches at just the ticks when she's out of view.
-pub proof fn searches_when_she_is_unseen(chase: Chase, tick: Int) {
-  require 0 <= tick < chase.frames.size
+pub proof fn searches_when_she_is_unseen(heat: Heat, tick: Int) {
+  require 0 <= tick < heat.frames.size
 
-  spec is_seen = is_in_view(chase.frames[tick].cheetah, chase.frames[tick].gazelle.position)
-  claim chase.cheetah.seen[tick].is_watching == is_seen
-  claim (chase.cheetah.wiring.search(chase.cheetah.seen[..=tick]) is not none)
-    == (chase.cheetah.wiring.searches and not is_seen)
+  spec is_seen = is_in_view(heat.frames[tick].cheetah, heat.frames[tick].gazelle.position)
+  claim heat.cheetah.seen[tick].is_watching == is_seen
+  claim (heat.cheetah.wiring.search(heat.cheetah.seen[..=tick]) is not none)
+    == (heat.cheetah.wiring.searches and not is_seen)
 }
 
 // A heat is the same with Search on or off, up to and including its first tick without her in view.
-pub proof fn search_waits_until_she_is_lost(one: Chase, other: Chase, tick: Int) {
+pub proof fn search_waits_until_she_is_lost(one: Heat, other: Heat, tick: Int) {
   require one.gazelle == other.gazelle and one.cheetah.wiring.wires == other.cheetah.wiring.wires
   require 0 <= tick < min(one.frames.size, other.frames.size)
   require every earlier in 0..tick { one.frames[earlier].sighting is not none }
@@ -129,7 +129,7 @@ pub proof fn search_waits_until_she_is_lost(one: Chase, other: Chase, tick: Int)
 }
 
 // Both animals at their marks.
-pub fn Chase.new(gazelle: Gazelle, wiring: Wiring) -> Chase {
+pub fn Heat.new(gazelle: Gazelle, wiring: Wiring) -> Heat {
   claim result.gazelle == gazelle and result.frames.size == 1
   claim result.cheetah.wiring == wiring
 
@@ -137,25 +137,25 @@ pub fn Chase.new(gazelle: Gazelle, wiring: Wiring) -> Chase {
   var cheetah = Cheetah(wiring)
   cheetah.watch(prey.position)
   first = snapshot(cheetah, prey, Plan { aim: prey.heading, pace: gazelle.pace })
-  Chase { gazelle, cheetah, frames: [first] }
+  Heat { gazelle, cheetah, frames: [first] }
 }
 
-pub fn Chase.played_out(gazelle: Gazelle, wiring: Wiring) -> Chase {
-  claim result.gazelle == gazelle and result.last_tick() <= max_ticks
+pub fn Heat.played_out(gazelle: Gazelle, wiring: Wiring) -> Heat {
+  claim result.gazelle == gazelle and result.last_tick() <= max_heat_ticks
   claim result.cheetah.wiring == wiring and result.ending() is not none
 
-  var chase = Chase(gazelle, wiring)
-  while chase.ending() is none { chase.advance() }
-  chase
+  var heat = Heat(gazelle, wiring)
+  while heat.ending() is none { heat.advance() }
+  heat
 }
 
-pub fn Chase.last_tick(self) -> Int { @frames.size - 1 }
+pub fn Heat.last_tick(self) -> Int { @frames.size - 1 }
 
-// The frame of a tick. Once the chase is over, everything stays where it was.
-pub fn Chase.at(self, tick: Int) -> Frame { @frames[tick.clamp(0, @last_tick())] }
+// The frame of a tick. Once the heat is over, everything stays where it was.
+pub fn Heat.at(self, tick: Int) -> Frame { @frames[tick.clamp(0, @last_tick())] }
 
 // How many meters the cheetah was short of a tag, at its nearest.
-pub fn Chase.shortfall(self) -> F64 {
+pub fn Heat.shortfall(self) -> F64 {
   var nearest = F64.infinity()
   for frame in @frames { nearest = min(nearest, frame.gap()) }
   max(0.0, nearest - reach)
@@ -167,9 +167,9 @@ pub fn is_touch(frame: Frame) -> Bool {
   frame.gap() <= reach
 }
 
-pub fn Chase.ending(self) -> Ending? {
+pub fn Heat.ending(self) -> Ending? {
   claim (result == :tagged) == is_touch(@frames[@last_tick()])
-  claim if result is none { @last_tick() < max_ticks }
+  claim if result is none { @last_tick() < max_heat_ticks }
 
   // A cheetah that can still see her gets its full ten seconds.
   claim if result == :wound_down { @last_tick() >= 500 }
@@ -185,16 +185,16 @@ pub fn Chase.ending(self) -> Ending? {
   if is_touch(@frames[@last_tick()]) { return :tagged }
   lately = @frames[max(0, @frames.size - @cheetah.wiring.patience())..]
   if lately.all(it => it.sighting is none) { return :lost }
-  if @last_tick() >= max_ticks { return :wound_down }
+  if @last_tick() >= max_heat_ticks { return :wound_down }
   none
 }
 
 // How it ended, if it had by this tick.
-pub fn Chase.ending_by(self, tick: Int) -> Ending? {
+pub fn Heat.ending_by(self, tick: Int) -> Ending? {
   if tick >= @last_tick() { @ending() } else { none }
 }
 
-fn Chase.advance(edit self) {
+fn Heat.advance(edit self) {
   proved require @ending() is none
 
   claim @cheetah.wiring == old @cheetah.wiring
