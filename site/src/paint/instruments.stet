@@ -1,14 +1,14 @@
 // Two dials that sit over the chase: what the cheetah sees, and how it's spending its grip.
 import browser
+import ../rules/frame { Frame }
 import ../rules/grip { Push, Surface }
-import ../rules/herd { HerdFrame }
 import ../rules/sight { half_view }
 import ./colors { alarm, cream, gold, ink }
 import ./profile { paint_profile }
 import ./sheet { Sheet, at }
 
 // The field of view, unrolled from its left edge to its right.
-pub fn paint_eye(sheet: Sheet, frame: HerdFrame) {
+pub fn paint_eye(sheet: Sheet, frame: Frame) {
   (middle, horizon) = (sheet.width / 2.0, sheet.height * 0.6)
   pixels_per_radian = middle / half_view
   sheet.box(at(0.0, 0.0), at(sheet.width, horizon), "#e9e4c4")

@@ -2,7 +2,7 @@
 // moves.
 import browser
 import math { pi }
-import ../rules/herd { HerdFrame }
+import ../rules/frame { Frame }
 import ../rules/reel { Reel }
 import ../rules/vector { Vector }
 import ../words/story { story_of }
@@ -94,7 +94,7 @@ fn is_off_stars(place: Vector, stars: [Star]) -> Bool {
 
 // Straight up or down. The sight lines cross the inside of the gazelle's turn, so signs keep off
 // it.
-fn outside_of_turn(frame: HerdFrame) -> Vector {
+fn outside_of_turn(frame: Frame) -> Vector {
   side =
     (frame.members.first_where(it => it.gazelle == frame.watched) else frame.members[0]).plan.side
   at(0.0, if side.sign * frame.cheetah.heading.cos() > 0.0 { -1.0 } else { 1.0 })

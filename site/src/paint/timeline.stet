@@ -1,7 +1,7 @@
 // A chase along a line of time, with a lane for each motor and one for the grip. The herd has one
 // more at the top, for who was watched.
 import browser
-import ../rules/herd { HerdFrame }
+import ../rules/frame { Frame }
 import ../rules/reel { Reel }
 import ../rules/sight { fraction }
 import ../rules/vector { Vector }
@@ -45,7 +45,7 @@ pub fn paint_timeline(sheet: Sheet, reel: Reel, revealed: Int) {
 }
 
 // Each spell is in its gazelle's color, and has her name if there's room.
-fn paint_band(sheet: Sheet, lane: Lane, frames: [HerdFrame]) {
+fn paint_band(sheet: Sheet, lane: Lane, frames: [Frame]) {
   sheet.pen.font = "600 11px system-ui, sans-serif"
   sheet.pen.text_baseline = :middle
   for spell in spells_of(frames) {

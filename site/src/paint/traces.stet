@@ -1,8 +1,8 @@
 // The marks that explain a chase: what the cheetah could see, where it looked, and where it ran.
 import browser
 import math { tau }
+import ../rules/frame { Frame }
 import ../rules/gazelles { Gazelle }
-import ../rules/herd { HerdFrame }
 import ../rules/sight { half_view, view_range }
 import ../rules/vector { Vector }
 import ./camera { Camera }
@@ -46,7 +46,7 @@ pub fn paint_field_of_view(sheet: Sheet, camera: Camera, eyes: Pose) {
 }
 
 // Lines that stay parallel mean a collision course, and lines that fan out mean an overshoot.
-pub fn paint_sight_lines(sheet: Sheet, camera: Camera, so_far: [HerdFrame], now: Poses) {
+pub fn paint_sight_lines(sheet: Sheet, camera: Camera, so_far: [Frame], now: Poses) {
   for tick in 0..so_far.size by ticks_between_sight_lines {
     frame = so_far[tick]
     seen = frame.sighting else continue
@@ -60,7 +60,7 @@ pub fn paint_sight_lines(sheet: Sheet, camera: Camera, so_far: [HerdFrame], now:
 
 // These have the same colors as the tracks, so they're edged with ink and end in a bead. From far
 // off there are fewer, so that they don't run together.
-pub fn paint_herd_sight_lines(sheet: Sheet, camera: Camera, so_far: [HerdFrame], now: Poses) {
+pub fn paint_herd_sight_lines(sheet: Sheet, camera: Camera, so_far: [Frame], now: Poses) {
   var past = List<Gaze>()
   for tick in 0..so_far.size by ticks_between_herd_sight_lines(camera) {
     frame = so_far[tick]
@@ -99,33 +99,33 @@ fn paint_gaze(sheet: Sheet, gaze: Gaze, width: F64, color: Str) {
 }
 
 // Six tracks would drown the sight lines, so they're thin and faint.
-pub fn paint_herd_tracks(sheet: Sheet, camera: Camera, so_far: [HerdFrame]) {
+pub fn paint_herd_tracks(sheet: Sheet, camera: Camera, so_far: [Frame]) {
   sheet.pen.global_alpha = 0.55
   paint_gazelle_tracks(sheet, so_far, camera.meters(1.25))
   sheet.pen.global_alpha = 1.0
   sheet.line(so_far.map(frame => frame.cheetah.position), camera.meters(2.5), gold)
 }
 
-pub fn paint_tracks(sheet: Sheet, camera: Camera, so_far: [HerdFrame]) {
+pub fn paint_tracks(sheet: Sheet, camera: Camera, so_far: [Frame]) {
   width = camera.meters(if camera.scale > 6.0 { 3.5 } else { 2.0 })
   paint_gazelle_tracks(sheet, so_far, width)
   sheet.line(so_far.map(frame => frame.cheetah.position), width, gold)
 }
 
-fn paint_gazelle_tracks(sheet: Sheet, so_far: [HerdFrame], width: F64) {
+fn paint_gazelle_tracks(sheet: Sheet, so_far: [Frame], width: F64) {
   for index, member in so_far[0].members {
     sheet.line(so_far.map(it => it.members[index].body.position), width, coat_of(member.gazelle))
   }
 }
 
-pub fn paint_old_track(sheet: Sheet, camera: Camera, frames: [HerdFrame]) {
+pub fn paint_old_track(sheet: Sheet, camera: Camera, frames: [Frame]) {
   for tick in 2..frames.size by 2 {
     sheet.dot(frames[tick].cheetah.position, camera.meters(2.0), ink)
   }
 }
 
 // Where the cheetah asked for more grip than there was, it scores the ground and kicks up a cloud.
-pub fn paint_skids(sheet: Sheet, so_far: [HerdFrame], clock: F64) {
+pub fn paint_skids(sheet: Sheet, so_far: [Frame], clock: F64) {
   for tick in 1..so_far.size {
     (from, to) = (so_far[tick - 1].cheetah, so_far[tick].cheetah)
     if not to.push.is_skidding { continue }

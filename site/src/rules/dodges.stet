@@ -1,6 +1,6 @@
 // How each gazelle chooses her dodge. She goes by the frames of the chase so far. She has no dice,
 // and can't see the cheetah's wires.
-import ./frame { Frame }
+import ./heat_frame { HeatFrame }
 import ./gazelles { Gazelle }
 import ./plan { Move, Plan }
 import ./side { Side }
@@ -16,9 +16,9 @@ const too_close = 2.0
 const plain_turn = 3.0
 
 // What a gazelle makes of the chase so far.
-type Situation { gazelle: Gazelle, tick: Int, now: Frame }
+type Situation { gazelle: Gazelle, tick: Int, now: HeatFrame }
 
-pub fn choose_plan(gazelle: Gazelle, so_far: [Frame]) -> Plan {
+pub fn choose_plan(gazelle: Gazelle, so_far: [HeatFrame]) -> Plan {
   require so_far.size >= 1
 
   // The herd plans by `plan_after`, so the habits that are proved of this hold there too.
@@ -28,7 +28,7 @@ pub fn choose_plan(gazelle: Gazelle, so_far: [Frame]) -> Plan {
 }
 
 // Her last plan is in the frame, so the latest frame is all of the chase that she needs.
-pub fn plan_after(gazelle: Gazelle, tick: Size, now: Frame) -> Plan {
+pub fn plan_after(gazelle: Gazelle, tick: Size, now: HeatFrame) -> Plan {
   situation = Situation { gazelle, tick, now }
   change = match gazelle {
     :dash => situation.bolt()

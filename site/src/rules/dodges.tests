@@ -81,7 +81,7 @@ test "Fibber goes back on her feint if it's believed, and carries on if it isn't
   is_believed = each(true, false)
   turn = if is_believed { feint.side.sign } else { 0.0 }
   tick = feint.since + 21
-  now = Frame {
+  now = HeatFrame {
     ..heat.at(tick),
     plan: feint,
     cheetah: heat.at(tick).cheetah.stride(:grass, 12.0, turn),

@@ -3,23 +3,23 @@
 part of dodges
 
 // For how many seconds she has kept to her plan.
-spec fn age(so_far: [Frame]) -> F64 {
+spec fn age(so_far: [HeatFrame]) -> F64 {
   require so_far.size >= 1
 
   F64(so_far.size - 1 - so_far[so_far.size - 1].plan.since) / 50.0
 }
 
 // The side that the cheetah isn't on.
-spec fn open_side(now: Frame) -> Side {
+spec fn open_side(now: HeatFrame) -> Side {
   from_cheetah = (now.gazelle.position - now.cheetah.position).angle()
   if turn_between(now.gazelle.heading, from_cheetah) > 0.0 { :right } else { :left }
 }
 
-spec fn arrives_within(now: Frame, time: F64) -> Bool {
+spec fn arrives_within(now: HeatFrame, time: F64) -> Bool {
   now.gap() < max(2.0, now.closing_speed() * time)
 }
 
-spec fn turns_after_her(now: Frame) -> Bool {
+spec fn turns_after_her(now: HeatFrame) -> Bool {
   match now.plan.side {
     :left => now.cheetah.push.sideways < -3.0
     :right => now.cheetah.push.sideways > 3.0
@@ -27,13 +27,13 @@ spec fn turns_after_her(now: Frame) -> Bool {
 }
 
 // Whether the plan is a new one, which aims this far to one side of her heading.
-spec fn begins(plan: Plan, so_far: [Frame], move: Move, side: Side, degrees: F64) -> Bool {
+spec fn begins(plan: Plan, so_far: [HeatFrame], move: Move, side: Side, degrees: F64) -> Bool {
   now = so_far.last() else return false
   (plan.move, plan.side, plan.since) == (move, side, so_far.size - 1)
     and identical(plan.aim, now.gazelle.heading + side.sign * degrees.to_radians())
 }
 
-pub proof fn dash_only_bolts(so_far: [Frame]) {
+pub proof fn dash_only_bolts(so_far: [HeatFrame]) {
   require so_far.size >= 1
 
   spec now = so_far[so_far.size - 1]
@@ -46,7 +46,7 @@ pub proof fn dash_only_bolts(so_far: [Frame]) {
   }
 }
 
-pub proof fn ziggy_cuts_back_when_followed(so_far: [Frame]) {
+pub proof fn ziggy_cuts_back_when_followed(so_far: [HeatFrame]) {
   require so_far.size >= 1
 
   spec now = so_far[so_far.size - 1]
@@ -60,7 +60,7 @@ pub proof fn ziggy_cuts_back_when_followed(so_far: [Frame]) {
   }
 }
 
-pub proof fn hook_times_a_square_turn(so_far: [Frame]) {
+pub proof fn hook_times_a_square_turn(so_far: [HeatFrame]) {
   require so_far.size >= 1
 
   spec now = so_far[so_far.size - 1]
@@ -73,7 +73,7 @@ pub proof fn hook_times_a_square_turn(so_far: [Frame]) {
   }
 }
 
-pub proof fn whirl_slows_and_circles(so_far: [Frame]) {
+pub proof fn whirl_slows_and_circles(so_far: [HeatFrame]) {
   require so_far.size >= 1
 
   spec now = so_far[so_far.size - 1]
@@ -87,7 +87,7 @@ pub proof fn whirl_slows_and_circles(so_far: [Frame]) {
   }
 }
 
-pub proof fn dusty_waits_for_dust_or_danger(so_far: [Frame]) {
+pub proof fn dusty_waits_for_dust_or_danger(so_far: [HeatFrame]) {
   require so_far.size >= 1
 
   spec now = so_far[so_far.size - 1]
@@ -100,7 +100,7 @@ pub proof fn dusty_waits_for_dust_or_danger(so_far: [Frame]) {
   }
 }
 
-pub proof fn fibber_reverses_a_believed_feint(so_far: [Frame]) {
+pub proof fn fibber_reverses_a_believed_feint(so_far: [HeatFrame]) {
   require so_far.size >= 1
 
   spec now = so_far[so_far.size - 1]

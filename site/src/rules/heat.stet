@@ -2,7 +2,7 @@
 import ./cheetah { Cheetah, obey }
 import ./dodges { choose_plan }
 import ./ending { Ending, reach }
-import ./frame { Frame }
+import ./heat_frame { HeatFrame }
 import ./gazelles { Gazelle, dust_of, start_of, surface_at }
 import ./grip { Surface }
 import ./plan { Plan }
@@ -19,7 +19,7 @@ pub const max_heat_ticks = 10 * ticks_per_second
 pub type Heat {
   pub readonly gazelle: Gazelle,
   pub readonly cheetah: Cheetah,
-  pub readonly frames: List<Frame>,
+  pub readonly frames: List<HeatFrame>,
 }
   claim 1 <= @frames.size <= max_heat_ticks + 1 and @cheetah.seen.size == @frames.size
   // Whenever the gazelle was outside the field of view, nothing went into the wires.
@@ -61,16 +61,16 @@ spec fn under(runner: Runner, gazelle: Gazelle) -> Surface {
   surface_at(dust_of(gazelle), runner.position)
 }
 
-spec fn obeys(orders: Orders, gazelle: Gazelle, before: Frame, after: Frame) -> Bool {
+spec fn obeys(orders: Orders, gazelle: Gazelle, before: HeatFrame, after: HeatFrame) -> Bool {
   moved = obey(orders, before.cheetah, before.tail, under(before.cheetah, gazelle))
   identical((after.cheetah, after.tail), moved)
 }
 
-spec fn runs_by_plan(gazelle: Gazelle, before: Frame, after: Frame) -> Bool {
+spec fn runs_by_plan(gazelle: Gazelle, before: HeatFrame, after: HeatFrame) -> Bool {
   identical(after.gazelle, after.plan.carried_out(before.gazelle, under(before.gazelle, gazelle)))
 }
 
-spec fn both_stride(gazelle: Gazelle, before: Frame, after: Frame) -> Bool {
+spec fn both_stride(gazelle: Gazelle, before: HeatFrame, after: HeatFrame) -> Bool {
   is_one_stride(before.cheetah, after.cheetah, under(before.cheetah, gazelle))
     and is_one_stride(before.gazelle, after.gazelle, under(before.gazelle, gazelle))
 }
@@ -152,7 +152,7 @@ pub fn Heat.played_out(gazelle: Gazelle, wiring: Wiring) -> Heat {
 pub fn Heat.last_tick(self) -> Int { @frames.size - 1 }
 
 // The frame of a tick. Once the heat is over, everything stays where it was.
-pub fn Heat.at(self, tick: Int) -> Frame { @frames[tick.clamp(0, @last_tick())] }
+pub fn Heat.at(self, tick: Int) -> HeatFrame { @frames[tick.clamp(0, @last_tick())] }
 
 // How many meters the cheetah was short of a tag, at its nearest.
 pub fn Heat.shortfall(self) -> F64 {
@@ -161,7 +161,7 @@ pub fn Heat.shortfall(self) -> F64 {
   max(0.0, nearest - reach)
 }
 
-pub fn is_touch(frame: Frame) -> Bool {
+pub fn is_touch(frame: HeatFrame) -> Bool {
   claim result == ((frame.gazelle.position - frame.cheetah.position).length() <= 1.0)
 
   frame.gap() <= reach
@@ -211,6 +211,6 @@ fn Heat.advance(edit self) {
   @frames.push(snapshot(@cheetah, prey, plan))
 }
 
-fn snapshot(cheetah: Cheetah, gazelle: Runner, plan: Plan) -> Frame {
-  Frame { cheetah: cheetah.body, tail: cheetah.tail, sighting: cheetah.sighting, gazelle, plan }
+fn snapshot(cheetah: Cheetah, gazelle: Runner, plan: Plan) -> HeatFrame {
+  HeatFrame { cheetah: cheetah.body, tail: cheetah.tail, sighting: cheetah.sighting, gazelle, plan }
 }

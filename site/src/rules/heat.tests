@@ -66,7 +66,7 @@ test "the closing speed that gazelles go by is how fast the gap shrinks" {
 
 // The cheetah is held at its mark, with Dash ahead until a tick and then out of view on its left.
 fn losing_her_after(last_seen: Int, searches: Bool) -> Heat {
-  var cheetah = Cheetah(Wiring().with_search(searches)), frames = List<Frame>()
+  var cheetah = Cheetah(Wiring().with_search(searches)), frames = List<HeatFrame>()
   loop {
     degrees = if frames.size <= last_seen { -70.0 } else { -100.0 }
     prey = Runner(Vector.toward(degrees.to_radians()) * 8.0, 0.0)

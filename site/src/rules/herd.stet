@@ -1,6 +1,7 @@
 // The cheetah after all six gazelles at once, recorded tick by tick.
 import ./cheetah { Cheetah, obey }
 import ./ending { Ending }
+import ./frame { Frame }
 import ./gazelles { Gazelle, herd_dust, surface_at }
 import ./member { Member }
 import ./runner { Runner, is_one_stride }
@@ -14,16 +15,7 @@ part herd_claims
 
 pub const max_herd_ticks = 30 * ticks_per_second
 
-// `sighting` is of the gazelle that's `watched`. The members are in the tabs' order.
-pub data HerdFrame {
-  cheetah: Runner,
-  tail: F64,
-  watched: Gazelle?,
-  sighting: Sighting?,
-  members: List<Member>,
-}
-
-pub type Herd { pub readonly cheetah: Cheetah, pub readonly frames: List<HerdFrame> }
+pub type Herd { pub readonly cheetah: Cheetah, pub readonly frames: List<Frame> }
   claim 1 <= @frames.size <= max_herd_ticks + 1 and @cheetah.seen.size == @frames.size
   claim every frame in @frames { has_everyone(frame.members) }
   claim is_as_recorded(@cheetah, @frames[@frames.size - 1])
@@ -64,7 +56,7 @@ pub fn Herd.last_tick(self) -> Int { @frames.size - 1 }
 
 pub fn Herd.ending(self) -> Ending? { ending_of(@frames, @cheetah.wiring) }
 
-fn ending_of(frames: [HerdFrame], wiring: Wiring) -> Ending? {
+fn ending_of(frames: [Frame], wiring: Wiring) -> Ending? {
   require frames.size >= 1
 
   spec is_swept = every member in frames[frames.size - 1].members { member.tagged_at is not none }
@@ -100,7 +92,7 @@ fn Herd.advance(edit self) {
 
 // The cheetah picks a gazelle and watches her. The tags come first, so one that has just been
 // tagged is never picked.
-fn look_over(edit cheetah: Cheetah, take members: List<Member>, had: Gazelle?) -> HerdFrame {
+fn look_over(edit cheetah: Cheetah, take members: List<Member>, had: Gazelle?) -> Frame {
   require members.size == 6
 
   watched = cheetah.wiring.focus.choose(cheetah.body, members.map(it => it.place()), had)
@@ -111,32 +103,7 @@ fn look_over(edit cheetah: Cheetah, take members: List<Member>, had: Gazelle?) -
     cheetah.watch_afresh(prey)
   }
 
-  HerdFrame {
-    cheetah: cheetah.body,
-    tail: cheetah.tail,
-    watched,
-    sighting: cheetah.sighting,
-    members,
-  }
-}
-
-// The score as it stands in this frame. Its time is that of the last tag.
-pub fn HerdFrame.score(self) -> Score {
-  // The score counts gazelles, so each gives one tag or none.
-  claim result.tags == @members.count(it => it.tagged_at is not none)
-  claim every member in @members {
-    if member.tagged_at is some(tick) { tick <= result.ticks }
-  }
-
-  claim result.ticks == 0 or any member in @members { member.tagged_at == result.ticks }
-
-  var score = Score {}
-  for member in @members {
-    tick = member.tagged_at else continue
-    score = Score { tags: score.tags + 1, ticks: max(score.ticks, tick) }
-  }
-
-  score
+  Frame { cheetah: cheetah.body, tail: cheetah.tail, watched, sighting: cheetah.sighting, members }
 }
 
 pub fn Herd.score_at(self, tick: Int) -> Score { @frames[tick.clamp(0, @last_tick())].score() }

@@ -20,7 +20,7 @@ fn pursued(wires: [Wire], focus: Focus, searches: Bool) -> Herd {
   Herd.played_out(wiring.with_focus(focus).with_search(searches))
 }
 
-fn line_to(frame: HerdFrame, gazelle: Gazelle) -> Vector {
+fn line_to(frame: Frame, gazelle: Gazelle) -> Vector {
   frame.members[Int(gazelle)].body.position - frame.cheetah.position
 }
 
@@ -123,7 +123,7 @@ fn around_the_cheetah(near: [(Gazelle, Vector)]) -> List<Member> {
   })
 }
 
-fn meet(edit cheetah: Cheetah, members: [Member], tick: Int) -> HerdFrame {
+fn meet(edit cheetah: Cheetah, members: [Member], tick: Int) -> Frame {
   look_over(edit cheetah, members.map(it => it.met_by(cheetah.body, tick)), :hook)
 }
 
@@ -142,7 +142,7 @@ test "two gazelles within a meter are two tags, and neither is watched" {
 }
 
 test "with tags at 3.00 and 7.50 s, and nobody untagged in view after 8.00 s, it ends at 9.20 s" {
-  var cheetah = Cheetah(Wiring()), frames = List<HerdFrame>()
+  var cheetah = Cheetah(Wiring()), frames = List<Frame>()
   var members = around_the_cheetah([(:dash, Vector { x: 12.0, y: 0.0 })])
   while frames.is_empty() or ending_of(frames, cheetah.wiring) is none {
     tick = frames.size

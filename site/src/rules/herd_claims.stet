@@ -5,13 +5,13 @@ spec fn has_everyone(members: [Member]) -> Bool {
   members.size == 6 and every at in 0..6 { Int(members[at].gazelle) == at }
 }
 
-spec fn is_as_recorded(cheetah: Cheetah, frame: HerdFrame) -> Bool {
+spec fn is_as_recorded(cheetah: Cheetah, frame: Frame) -> Bool {
   identical(frame.cheetah, cheetah.body)
     and identical(frame.tail, cheetah.tail)
     and identical(frame.sighting, cheetah.sighting)
 }
 
-spec fn starts(wiring: Wiring, first: HerdFrame, signals: Signals) -> Bool {
+spec fn starts(wiring: Wiring, first: Frame, signals: Signals) -> Bool {
   identical(first.cheetah, Runner(Vector {}, 0.0))
     and identical(first.tail, 0.0)
     and (every member in first.members { identical(member, Member(member.gazelle)) })
@@ -21,7 +21,7 @@ spec fn starts(wiring: Wiring, first: HerdFrame, signals: Signals) -> Bool {
 
 // The cheetah only does as its wiring says. Each gazelle runs by the tick before, in which there's
 // nothing of the wires or of who's watched, and is then tagged if she's within reach.
-spec fn runs(orders: Orders, tick: Int, before: HerdFrame, after: HerdFrame) -> Bool {
+spec fn runs(orders: Orders, tick: Int, before: Frame, after: Frame) -> Bool {
   require tick >= 1 and before.members.size == 6 and after.members.size == 6
 
   surface = surface_at(herd_dust, before.cheetah.position)
@@ -33,7 +33,7 @@ spec fn runs(orders: Orders, tick: Int, before: HerdFrame, after: HerdFrame) -> 
 }
 
 // The last look only counts if it was at the same gazelle.
-spec fn watches(wiring: Wiring, before: HerdFrame, after: HerdFrame, signals: Signals) -> Bool {
+spec fn watches(wiring: Wiring, before: Frame, after: Frame, signals: Signals) -> Bool {
   require after.members.size == 6
 
   last_look = if after.watched == before.watched { before.sighting } else { none }
@@ -41,7 +41,7 @@ spec fn watches(wiring: Wiring, before: HerdFrame, after: HerdFrame, signals: Si
 }
 
 // It watches the gazelle that its focus chooses, and the sighting is of her.
-spec fn picks(wiring: Wiring, had: Gazelle?, frame: HerdFrame) -> Bool {
+spec fn picks(wiring: Wiring, had: Gazelle?, frame: Frame) -> Bool {
   require frame.members.size == 6
 
   frame.watched == wiring.focus.choose(frame.cheetah, frame.members.map(it => it.place()), had)
@@ -127,13 +127,13 @@ pub proof fn search_waits_until_all_are_lost(one: Herd, other: Herd, tick: Int) 
   }
 }
 
-spec fn look_at(gazelle: Gazelle, frame: HerdFrame) -> Sighting? {
+spec fn look_at(gazelle: Gazelle, frame: Frame) -> Sighting? {
   require frame.members.size == 6
 
   look(frame.cheetah, frame.members[Int(gazelle)].body.position)
 }
 
-spec fn all_stride(before: HerdFrame, after: HerdFrame) -> Bool {
+spec fn all_stride(before: Frame, after: Frame) -> Bool {
   require before.members.size == 6 and after.members.size == 6
 
   strides(before.cheetah, after.cheetah)
@@ -157,7 +157,7 @@ pub proof fn is_tagged_at_first_touch(herd: Herd, gazelle: Gazelle, tick: Int) {
   if tick > 0 { is_tagged_at_first_touch(herd, gazelle, tick - 1) }
 }
 
-spec fn tags_by_touch(tick: Int, before: HerdFrame, after: HerdFrame) -> Bool {
+spec fn tags_by_touch(tick: Int, before: Frame, after: Frame) -> Bool {
   require before.members.size == 6 and after.members.size == 6
 
   every at in 0..6 {
@@ -167,7 +167,7 @@ spec fn tags_by_touch(tick: Int, before: HerdFrame, after: HerdFrame) -> Bool {
   }
 }
 
-spec fn touches(frame: HerdFrame, at: Int) -> Bool {
+spec fn touches(frame: Frame, at: Int) -> Bool {
   require 0 <= at < frame.members.size
 
   (frame.members[at].body.position - frame.cheetah.position).length() <= 1.0

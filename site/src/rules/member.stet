@@ -1,7 +1,7 @@
 // One gazelle of the herd, at one tick: how she runs, and when she's tagged.
 import ./dodges { plan_after }
 import ./ending { reach }
-import ./frame { Frame }
+import ./heat_frame { HeatFrame }
 import ./gazelles { Gazelle, herd_dust, herd_mark_of, surface_at }
 import ./plan { Plan }
 import ./runner { Runner, is_one_stride }
@@ -34,8 +34,8 @@ pub fn Member.place(self) -> Vector? {
 
 // The chase from her side, as a heat would record it. No dodge goes by the tail or the sighting, so
 // she can't tell whether she's watched.
-pub fn Member.facing(self, cheetah: Runner) -> Frame {
-  Frame { cheetah, tail: 0.0, sighting: none, gazelle: @body, plan: @plan }
+pub fn Member.facing(self, cheetah: Runner) -> HeatFrame {
+  HeatFrame { cheetah, tail: 0.0, sighting: none, gazelle: @body, plan: @plan }
 }
 
 // Herself a tick later. `cheetah` and `herd` are as they were at `tick`.

@@ -1,9 +1,10 @@
 // A chase as the replay shows it. A heat is a herd of one, so the same code can show either.
 import ./cheetah { Cheetah }
 import ./ending { Ending }
+import ./frame { Frame }
 import ./gazelles { Gazelle, Patch, dust_of, herd_dust }
 import ./heat { Heat, is_touch }
-import ./herd { Herd, HerdFrame }
+import ./herd { Herd }
 import ./hunt { Hunt }
 import ./member { Member }
 import ./side { Side }
@@ -15,7 +16,7 @@ pub type Quarry = heat(Gazelle) | herd
 // In the tabs' order.
 pub const quarries = Gazelle.all.map(it => Quarry.heat(it)) + [Quarry.herd]
 
-pub data Reel { quarry: Quarry, cheetah: Cheetah, frames: List<HerdFrame>, ending: Ending? }
+pub data Reel { quarry: Quarry, cheetah: Cheetah, frames: List<Frame>, ending: Ending? }
 
 pub fn Reel.new(hunt: Hunt, quarry: Quarry) -> Reel {
   if quarry is :heat(gazelle) {
@@ -34,7 +35,7 @@ pub fn Reel.of_heat(heat: Heat) -> Reel {
   frames = List.filled_by(heat.frames.size, tick => {
     frame = heat.frames[tick]
     tagged_at: Int? = if is_touch(frame) { tick } else { none }
-    HerdFrame {
+    Frame {
       cheetah: frame.cheetah,
       tail: frame.tail,
       watched: frame.sighting.map(_ => gazelle),
@@ -53,10 +54,10 @@ pub fn Reel.dust(self) -> List<Patch> {
 pub fn Reel.last_tick(self) -> Int { @frames.size - 1 }
 
 // The frame of a tick. Once the chase is over, everything stays where it was.
-pub fn Reel.at(self, tick: Int) -> read HerdFrame { @frames[tick.clamp(0, @last_tick())] }
+pub fn Reel.at(self, tick: Int) -> read Frame { @frames[tick.clamp(0, @last_tick())] }
 
 // Whatever is "by" a tick takes that tick in, while an `until` leaves its tick out.
-pub fn Reel.frames_by(self, tick: Int) -> [HerdFrame] { @frames[..=tick.clamp(0, @last_tick())] }
+pub fn Reel.frames_by(self, tick: Int) -> [Frame] { @frames[..=tick.clamp(0, @last_tick())] }
 
 pub fn Reel.seen_by(self, tick: Int) -> [Signals] { @cheetah.seen[..=tick.clamp(0, @last_tick())] }
 

@@ -1,6 +1,6 @@
 // Who was watched when, in a chase of the herd.
+import ../rules/frame { Frame }
 import ../rules/gazelles { Gazelle }
-import ../rules/herd { HerdFrame }
 import ./groups { groups_of }
 
 // Changes of gazelle that come within this many ticks of each other are rapid.
@@ -9,7 +9,7 @@ const rapid_ticks = 25
 // A run of ticks with the same gazelle. `until` is the first tick without her.
 pub data Spell { gazelle: Gazelle, from: Size, until: Size }
 
-pub fn spells_of(frames: [HerdFrame]) -> List<Spell> {
+pub fn spells_of(frames: [Frame]) -> List<Spell> {
   var spells = List<Spell>()
   for tick, frame in frames {
     gazelle = frame.watched else continue
@@ -31,7 +31,7 @@ data Change { left: Spell, taken: Spell }
 pub data Dither { from: Size, until: Size, changes: Int, among: List<Gazelle>, last: Gazelle }
 
 // A tag is a good reason to change, so no dither runs across one. So is a search, if Search is on.
-pub fn dithers_of(frames: [HerdFrame], searches: Bool) -> List<Dither> {
+pub fn dithers_of(frames: [Frame], searches: Bool) -> List<Dither> {
   spells = spells_of(frames)
   var changes = List<Change>()
   for at in 1..spells.size {
@@ -44,7 +44,7 @@ pub fn dithers_of(frames: [HerdFrame], searches: Bool) -> List<Dither> {
 }
 
 // Whether the next change follows straight on from this one, soon and with no tag between.
-fn is_rapid(frames: [HerdFrame], change: Change, next: Change) -> Bool {
+fn is_rapid(frames: [Frame], change: Change, next: Change) -> Bool {
   (from, until) = (change.taken.from, next.taken.from)
   next.left == change.taken
     and until - from <= rapid_ticks

@@ -1,8 +1,8 @@
 // The turning points of a chase.
 import ../rules/ending { Ending }
+import ../rules/frame { Frame }
 import ../rules/gazelles { Gazelle }
 import ../rules/grip { Surface }
-import ../rules/herd { HerdFrame }
 import ../rules/plan { Move }
 import ../rules/reel { Reel }
 import ../rules/side { Side }
@@ -133,7 +133,7 @@ fn Narrator.change_at(self, tick: Int) -> Happening? {
   if @reel.search_at(tick) is some(side) { :search(side) } else { :lost_sight }
 }
 
-fn is_skid(frame: HerdFrame) -> Bool { frame.cheetah.push.is_skidding }
+fn is_skid(frame: Frame) -> Bool { frame.cheetah.push.is_skidding }
 
 // A word or two, for the picture.
 pub fn Happening.label(self) -> Text {

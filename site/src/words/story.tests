@@ -10,11 +10,11 @@ import ../rules/wiring { Wire, Wiring }
 // for so many ticks.
 fn staged_story(quarry: Quarry, wiring: Wiring, spells: [(Gazelle?, F64, Int)]) -> List<Text> {
   start = Reel(Hunt(wiring), quarry)
-  var cheetah = Cheetah(wiring), frames = List<HerdFrame>()
+  var cheetah = Cheetah(wiring), frames = List<Frame>()
   for (watched, degrees, ticks) in spells {
     for _ in 0..ticks {
       cheetah.watch_afresh(watched.map(_ => Vector.toward(degrees.to_radians()) * 8.0))
-      frames.push(HerdFrame { ..start.at(0), watched })
+      frames.push(Frame { ..start.at(0), watched })
     }
   }
 
