@@ -18,17 +18,9 @@ const plain_turn = 3.0
 // What a gazelle makes of the chase so far.
 type Situation { gazelle: Gazelle, tick: Int, now: HeatFrame }
 
-pub fn choose_plan(gazelle: Gazelle, so_far: [HeatFrame]) -> Plan {
-  require so_far.size >= 1
-
-  // The herd plans by `plan_after`, so the habits that are proved of this hold there too.
-  claim identical(result, plan_after(gazelle, so_far.size - 1, so_far[so_far.size - 1]))
-
-  plan_after(gazelle, so_far.size - 1, so_far[so_far.size - 1])
-}
-
-// Her last plan is in the frame, so the latest frame is all of the chase that she needs.
-pub fn plan_after(gazelle: Gazelle, tick: Size, now: HeatFrame) -> Plan {
+// Her plan for the tick after this one, in a heat or in the herd. Her last plan is in the frame, so
+// the latest frame is all of the chase that she needs.
+pub fn choose_plan(gazelle: Gazelle, tick: Size, now: HeatFrame) -> Plan {
   situation = Situation { gazelle, tick, now }
   change = match gazelle {
     :dash => situation.bolt()

@@ -87,7 +87,7 @@ test "Fibber goes back on her feint if it's believed, and carries on if it isn't
     cheetah: heat.at(tick).cheetah.stride(:grass, 12.0, turn),
   }
 
-  swerve = choose_plan(:fibber, heat.frames[..tick] + [now])
+  swerve = choose_plan(:fibber, tick, now)
   expect swerve.move == :swerve and (swerve.side != feint.side) == is_believed
 }
 

@@ -3,11 +3,7 @@
 part of dodges
 
 // For how many seconds she has kept to her plan.
-spec fn age(so_far: [HeatFrame]) -> F64 {
-  require so_far.size >= 1
-
-  F64(so_far.size - 1 - so_far[so_far.size - 1].plan.since) / 50.0
-}
+spec fn age(tick: Size, now: HeatFrame) -> F64 { F64(tick - now.plan.since) / 50.0 }
 
 // The side that the cheetah isn't on.
 spec fn open_side(now: HeatFrame) -> Side {
@@ -27,91 +23,79 @@ spec fn turns_after_her(now: HeatFrame) -> Bool {
 }
 
 // Whether the plan is a new one, which aims this far to one side of her heading.
-spec fn begins(plan: Plan, so_far: [HeatFrame], move: Move, side: Side, degrees: F64) -> Bool {
-  now = so_far.last() else return false
-  (plan.move, plan.side, plan.since) == (move, side, so_far.size - 1)
+spec fn begins(
+  plan: Plan,
+  tick: Size,
+  now: HeatFrame,
+  move: Move,
+  side: Side,
+  degrees: F64,
+) -> Bool {
+  (plan.move, plan.side, plan.since) == (move, side, tick)
     and identical(plan.aim, now.gazelle.heading + side.sign * degrees.to_radians())
 }
 
-pub proof fn dash_only_bolts(so_far: [HeatFrame]) {
-  require so_far.size >= 1
-
-  spec now = so_far[so_far.size - 1]
-  spec plan = choose_plan(:dash, so_far)
+pub proof fn dash_only_bolts(tick: Size, now: HeatFrame) {
+  spec plan = choose_plan(:dash, tick, now)
   claim match now.plan.move {
-    :flee if age(so_far) > 1.5 and now.gap() < 6.0 =>
-      begins(plan, so_far, :bolt, plan.side, 0.0) and plan.pace > Gazelle.dash.pace
-    :bolt if age(so_far) > 0.8 => begins(plan, so_far, :flee, plan.side, 0.0)
+    :flee if age(tick, now) > 1.5 and now.gap() < 6.0 =>
+      begins(plan, tick, now, :bolt, plan.side, 0.0) and plan.pace > Gazelle.dash.pace
+    :bolt if age(tick, now) > 0.8 => begins(plan, tick, now, :flee, plan.side, 0.0)
     else => identical(plan, now.plan)
   }
 }
 
-pub proof fn ziggy_cuts_back_when_followed(so_far: [HeatFrame]) {
-  require so_far.size >= 1
-
-  spec now = so_far[so_far.size - 1]
-  spec plan = choose_plan(:ziggy, so_far)
+pub proof fn ziggy_cuts_back_when_followed(tick: Size, now: HeatFrame) {
+  spec plan = choose_plan(:ziggy, tick, now)
   claim match now.plan.move {
-    :flee if now.gap() < 6.6 => begins(plan, so_far, :swerve, open_side(now), 60.0)
-    :swerve if age(so_far) > 0.6 and turns_after_her(now) =>
-      begins(plan, so_far, :swerve, plan.side, 120.0) and plan.side != now.plan.side
-    :swerve if age(so_far) > 1.5 => begins(plan, so_far, :flee, plan.side, 0.0)
+    :flee if now.gap() < 6.6 => begins(plan, tick, now, :swerve, open_side(now), 60.0)
+    :swerve if age(tick, now) > 0.6 and turns_after_her(now) =>
+      begins(plan, tick, now, :swerve, plan.side, 120.0) and plan.side != now.plan.side
+    :swerve if age(tick, now) > 1.5 => begins(plan, tick, now, :flee, plan.side, 0.0)
     else => identical(plan, now.plan)
   }
 }
 
-pub proof fn hook_times_a_square_turn(so_far: [HeatFrame]) {
-  require so_far.size >= 1
-
-  spec now = so_far[so_far.size - 1]
-  spec plan = choose_plan(:hook, so_far)
+pub proof fn hook_times_a_square_turn(tick: Size, now: HeatFrame) {
+  spec plan = choose_plan(:hook, tick, now)
   claim match now.plan.move {
-    :flee if age(so_far) > 0.4 and arrives_within(now, 1.8) =>
-      begins(plan, so_far, :swerve, open_side(now), 90.0)
-    :swerve if age(so_far) > 1.4 => begins(plan, so_far, :flee, plan.side, 0.0)
+    :flee if age(tick, now) > 0.4 and arrives_within(now, 1.8) =>
+      begins(plan, tick, now, :swerve, open_side(now), 90.0)
+    :swerve if age(tick, now) > 1.4 => begins(plan, tick, now, :flee, plan.side, 0.0)
     else => identical(plan, now.plan)
   }
 }
 
-pub proof fn whirl_slows_and_circles(so_far: [HeatFrame]) {
-  require so_far.size >= 1
-
-  spec now = so_far[so_far.size - 1]
-  spec plan = choose_plan(:whirl, so_far)
+pub proof fn whirl_slows_and_circles(tick: Size, now: HeatFrame) {
+  spec plan = choose_plan(:whirl, tick, now)
   claim match now.plan.move {
-    :flee if age(so_far) > 0.4 and arrives_within(now, 2.4) =>
-      begins(plan, so_far, :circle, open_side(now), 60.0) and plan.pace < Gazelle.whirl.pace
-    :circle if age(so_far) > 2.8 => begins(plan, so_far, :flee, plan.side, 0.0)
+    :flee if age(tick, now) > 0.4 and arrives_within(now, 2.4) =>
+      begins(plan, tick, now, :circle, open_side(now), 60.0) and plan.pace < Gazelle.whirl.pace
+    :circle if age(tick, now) > 2.8 => begins(plan, tick, now, :flee, plan.side, 0.0)
     :circle => identical(plan, Plan { ..now.plan, aim: now.gazelle.heading + now.plan.side.sign })
     else => identical(plan, now.plan)
   }
 }
 
-pub proof fn dusty_waits_for_dust_or_danger(so_far: [HeatFrame]) {
-  require so_far.size >= 1
-
-  spec now = so_far[so_far.size - 1]
-  spec plan = choose_plan(:dusty, so_far)
+pub proof fn dusty_waits_for_dust_or_danger(tick: Size, now: HeatFrame) {
+  spec plan = choose_plan(:dusty, tick, now)
   spec near = if now.cheetah.push.surface == :dust { 6.0 } else { 2.0 }
   claim match now.plan.move {
-    :flee if now.gap() < near => begins(plan, so_far, :swerve, open_side(now), 140.0)
-    :swerve if age(so_far) > 2.0 => begins(plan, so_far, :flee, plan.side, 0.0)
+    :flee if now.gap() < near => begins(plan, tick, now, :swerve, open_side(now), 140.0)
+    :swerve if age(tick, now) > 2.0 => begins(plan, tick, now, :flee, plan.side, 0.0)
     else => identical(plan, now.plan)
   }
 }
 
-pub proof fn fibber_reverses_a_believed_feint(so_far: [HeatFrame]) {
-  require so_far.size >= 1
-
-  spec now = so_far[so_far.size - 1]
-  spec plan = choose_plan(:fibber, so_far)
+pub proof fn fibber_reverses_a_believed_feint(tick: Size, now: HeatFrame) {
+  spec plan = choose_plan(:fibber, tick, now)
   claim match now.plan.move {
-    :flee if age(so_far) > 0.4 and arrives_within(now, 2.0) =>
-      begins(plan, so_far, :feint, open_side(now), 35.0)
-    :feint if age(so_far) > 0.2 and turns_after_her(now) =>
-      begins(plan, so_far, :swerve, plan.side, 70.0) and plan.side != now.plan.side
-    :feint if age(so_far) > 0.4 => begins(plan, so_far, :swerve, now.plan.side, 70.0)
-    :swerve if age(so_far) > 0.6 => begins(plan, so_far, :flee, plan.side, 0.0)
+    :flee if age(tick, now) > 0.4 and arrives_within(now, 2.0) =>
+      begins(plan, tick, now, :feint, open_side(now), 35.0)
+    :feint if age(tick, now) > 0.2 and turns_after_her(now) =>
+      begins(plan, tick, now, :swerve, plan.side, 70.0) and plan.side != now.plan.side
+    :feint if age(tick, now) > 0.4 => begins(plan, tick, now, :swerve, now.plan.side, 70.0)
+    :swerve if age(tick, now) > 0.6 => begins(plan, tick, now, :flee, plan.side, 0.0)
     else => identical(plan, now.plan)
   }
 }

@@ -47,7 +47,7 @@ pub type Heat {
   // Each of the gazelle's plans follows from the frames before it, whatever the wiring is.
   claim identical(@frames[0].plan, Plan { aim: start_of(@gazelle).heading, pace: @gazelle.pace })
   claim every tick in 1..@frames.size {
-    identical(@frames[tick].plan, choose_plan(@gazelle, @frames[..tick]))
+    identical(@frames[tick].plan, choose_plan(@gazelle, tick - 1, @frames[tick - 1]))
   }
   // The gazelle starts from her mark, and runs by the plan that's recorded for each tick.
   claim identical(@frames[0].gazelle, start_of(@gazelle))
@@ -200,11 +200,14 @@ fn Heat.advance(edit self) {
   claim @cheetah.wiring == old @cheetah.wiring
   claim @gazelle == old @gazelle and @frames.size == old @frames.size + 1
   claim every tick in 0..old @frames.size { identical(@frames[tick], old @frames[tick]) }
-  claim identical(@frames[@last_tick()].plan, choose_plan(@gazelle, old @frames))
+  claim identical(
+    @frames[@last_tick()].plan,
+    choose_plan(@gazelle, old @last_tick(), old @frames[@last_tick()]),
+  )
 
   now = @at(@last_tick())
   dust = dust_of(@gazelle)
-  plan = choose_plan(@gazelle, @frames)
+  plan = choose_plan(@gazelle, @last_tick(), now)
   prey = plan.carried_out(now.gazelle, surface_at(dust, now.gazelle.position))
   @cheetah.run(surface_at(dust, now.cheetah.position))
   @cheetah.watch(prey.position)

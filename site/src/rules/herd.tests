@@ -97,7 +97,7 @@ test "each gazelle plans as she would in a heat, and some dodge unwatched" {
     hers = frames.map(it => it.members[at].facing(it.cheetah))
     for tick in 1..(frames[frames.size - 1].members[at].tagged_at else frames.size) {
       plan = hers[tick].plan
-      expect plan == choose_plan(gazelle, hers[..tick])
+      expect plan == choose_plan(gazelle, tick - 1, hers[tick - 1])
       if plan.move != :flee and plan.since == tick - 1 and frames[tick - 1].watched != gazelle {
         unwatched_dodges += 1
       }

@@ -1,5 +1,5 @@
 // One gazelle of the herd, at one tick: how she runs, and when she's tagged.
-import ./dodges { plan_after }
+import ./dodges { choose_plan }
 import ./ending { reach }
 import ./heat_frame { HeatFrame }
 import ./gazelles { Gazelle, herd_dust, herd_mark_of, surface_at }
@@ -45,7 +45,7 @@ pub fn Member.run(self, tick: Size, cheetah: Runner, herd: [Member]) -> Member {
 
   // She plans by her own rule, and carries out a dodge just as she would alone.
   claim if @tagged_at is none {
-    identical(result.plan, plan_after(@gazelle, tick, @facing(cheetah)))
+    identical(result.plan, choose_plan(@gazelle, tick, @facing(cheetah)))
       and if result.plan.move != :flee {
         identical(result.body, result.plan.carried_out(@body, result.body.push.surface))
       }
@@ -58,7 +58,7 @@ pub fn Member.run(self, tick: Size, cheetah: Runner, herd: [Member]) -> Member {
     return Member { ..self, body: @body.stride(surface, 0.0, 0.0) }
   }
 
-  plan = plan_after(@gazelle, tick, @facing(cheetah))
+  plan = choose_plan(@gazelle, tick, @facing(cheetah))
   course = if plan.move == :flee { @rejoining(plan, herd) } else { plan }
   Member { ..self, plan, body: course.carried_out(@body, surface) }
 }
