@@ -1,13 +1,10 @@
 import test_tabs { css, open_blank_tab }
-import ./player { champion_link, open_page, run_to_the_end, watch_heat, wires_of }
+import ./player { champion_link, open_page, open_phone, run_to_the_end, watch_heat, wires_of }
 
 with test_tabs
 
 test "on a phone, a finger makes a wire, a release shows the chase, and nothing sticks out" {
-  tab = open_blank_tab()
-  tab.add_touch_screen()
-  tab.resize(360, 640)
-  tab.visit("/")
+  tab = open_phone(width: 360, height: 640)
   tab.tap("Size")
   tab.tap("Speed")
   tab.finger_down("Drift", 20.0, 20.0)

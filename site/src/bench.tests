@@ -1,7 +1,8 @@
 import random
-import test_tabs { BrowserTab, css, open_blank_tab }
+import test_tabs { BrowserTab, css }
 import ./player {
-  add_wire, open_page, open_with_saved, run_to_the_end, text_of, try_click, wires_of,
+  add_wire, open_as_friend, open_page, open_with_saved, run_to_the_end, share, text_of, try_click,
+  wires_of,
 }
 
 with test_tabs
@@ -18,7 +19,7 @@ test "the wires outlast a reload, even when there are none" {
 
 test "a damaged saved wiring gives way to the first cheetah, whose changes are saved" {
   text = each(`"size.speed.100.5`, "42", `"size.speed.100.5~drift.ta"`, `"size.speed.900.5"`)
-  tab = open_with_saved("wiring", text)
+  tab = open_with_saved([("wiring", text)])
   expect wires_of(tab) == ["Bearing → Steering"]
   tab.type("Strength", "70")
   expect tab.stored(:local, "wiring") == `"bearing.steering.70.5"`
@@ -28,10 +29,8 @@ test "a friend who opens a link gets that cheetah, and can go on to change it" {
   tab = open_page()
   add_wire(tab, "Off-center", "Speed")
   tab.type("Strength", "-40")
-  tab.click("Share")
-  query = (tab.copied() else "").cut('?').1 else panic("a link should be copied")
 
-  friend = test_tabs.open_tab("/?{query}", browser: "friend")
+  friend = open_as_friend(share(tab))
   expect wires_of(friend) == ["Bearing → Steering", "Off-center → Speed"]
   friend.type("Delay", "10")
   friend.reload()
@@ -189,14 +188,14 @@ test "a full browser keeps the wires that it has, and saves again once there's r
 test "a damaged shelf shows the wirings that can still be read" {
   (text, shown) =
     each((`{"blueprints":["size.sp`, ""), (`{"blueprints":["smell.tail.10.5",""]}`, "None"))
-  tab = open_with_saved("shelf", text)
+  tab = open_with_saved([("shelf", text)])
   tab.type("Strength", "50")
   expect text_of(tab, "#shelf .parts") == shown
   expect tab.stored(:local, "wiring") == `"bearing.steering.50.5"`
 }
 
 test "a shelf that was saved as one list opens whole and in order, and takes newer wirings" {
-  tab = open_with_saved("shelf", `{"blueprints":["size.speed.20.5","size.speed.10.5"]}`)
+  tab = open_with_saved([("shelf", `{"blueprints":["size.speed.20.5","size.speed.10.5"]}`)])
   add_wire(tab, "Drift", "Tail")
   tab.click("Refit spare 1")
   tab.type("Strength", "30")
@@ -206,14 +205,12 @@ test "a shelf that was saved as one list opens whole and in order, and takes new
 }
 
 test "a wiring that an older page saved is set aside by a link" {
-  tab = open_blank_tab()
-  tab.store(:local, "wiring", `"drift.tail.100.5"`)
-  tab.visit("/?wires=size.speed.100.5")
+  tab = open_with_saved([("wiring", `"drift.tail.100.5"`)], address: "/?wires=size.speed.100.5")
   expect text_of(tab, "#shelf .parts") == "Drift → Tail +100%, 0.10 s"
 }
 
 test "a damaged key on the shelf hides no other, and a damaged place loses no wiring" {
-  tab = open_with_saved("shelf/replaced/size.speed.10.5", "9223372036854775807")
+  tab = open_with_saved([("shelf/replaced/size.speed.10.5", "9223372036854775807")])
   for key in ["shelf/", "shelf/fitted", "shelf/lost/size.speed.20.5", "shelf/fitted/size.sp"] {
     tab.store(:local, key, "1")
   }
@@ -239,6 +236,5 @@ test "a full browser says so until there's room, and still lists the wires that 
 
 test "a shared link leaves out Nearest, and has its wires in order" {
   tab = open_page("/?wires=nearest~search~drift.tail.-80.2~bearing.steering.100.5")
-  tab.click("Share")
-  expect (tab.copied() else "").ends_with("?wires=search~bearing.steering.100.5~drift.tail.-80.2")
+  expect share(tab).ends_with("?wires=search~bearing.steering.100.5~drift.tail.-80.2")
 }

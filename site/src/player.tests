@@ -1,19 +1,47 @@
 // What the page tests do again and again.
-import test_tabs { BrowserTab, css, open_blank_tab, open_tab }
+import test_tabs { BrowserTab, css, open_blank_tab }
+import ./rules/helpers {
+  champion_blueprint, herder_blueprint, readme_blueprint, tail_flicker_blueprint,
+}
 
-pub fn open_page(address: Str = "/") -> BrowserTab {
-  tab = open_tab(address)
+// Tabs share their storage unless they're in different browsers.
+pub fn open_page(address: Str = "/", browser: Str = "tab") -> BrowserTab {
+  open_prepared(address, browser, _ => {})
+}
+
+// Opens the page in a browser that has already saved these texts under these keys.
+pub fn open_with_saved(saves: [(Str, Str)], address: Str = "/") -> BrowserTab {
+  open_prepared(address, "tab", tab => {
+    for (key, text) in saves { tab.store(:local, key, text) }
+  })
+}
+
+pub fn open_phone(width: Int = 390, height: Int = 800) -> BrowserTab {
+  open_prepared("/", "tab", tab => {
+    tab.add_touch_screen()
+    tab.resize(width, height)
+  })
+}
+
+// Every frame has to be run, so a low rate keeps the tests quick.
+fn open_prepared(address: Str, browser: Str, prepare: fn(BrowserTab)) -> BrowserTab {
+  tab = open_blank_tab(browser: browser)
+  prepare(tab)
+  tab.visit(address)
   tab.set_frame_rate(5)
   tab
 }
 
-// Opens the page in a browser that has already saved this text.
-pub fn open_with_saved(key: Str, text: Str) -> BrowserTab {
-  tab = open_blank_tab()
-  tab.store(:local, key, text)
-  tab.visit("/")
-  tab.set_frame_rate(5)
-  tab
+// Presses Share, and returns what it copied.
+pub fn share(tab: BrowserTab) -> Text {
+  tab.click("Share")
+  tab.copied() else panic("a link should be copied")
+}
+
+// Opens a shared link in somebody else's browser.
+pub fn open_as_friend(link: Str) -> BrowserTab {
+  query = link.cut('?').1 else panic("the link should have a wiring")
+  open_page("/?{query}", browser: "friend")
 }
 
 pub fn text_of(tab: BrowserTab, selector: Str) -> Text { tab.texts(css(selector)).join(" | ") }
@@ -39,19 +67,13 @@ pub fn try_click(tab: BrowserTab, label: Str) -> Bool {
 
 pub fn wires_of(tab: BrowserTab) -> List<Text> { tab.texts(css(".wires button")) }
 
-pub const champion_link =
-  "/?wires=bearing.steering.120.3~drift.steering.140.5~drift.tail.150.5~size.speed.50.2"
+pub const champion_link = "/?wires={champion_blueprint}"
+pub const tail_flicker_link = "/?wires={tail_flicker_blueprint}"
+pub const readme_link = "/?wires={readme_blueprint}"
 
 // The page on its herd tab, with the cheetah that tags five of them still at its mark.
 pub fn open_herd() -> BrowserTab {
-  tab = open_page("{champion_link}~off_center.speed.-100.5")
+  tab = open_page("/?wires={herder_blueprint}")
   watch_heat(tab, "The herd")
   tab
 }
-
-// It tags three in the heats, and with Search on it tags Fibber too.
-pub const tail_flicker_link = "/?wires=bearing.steering.100.5~drift.steering.100.5~drift.tail.100.5"
-
-// It tags all six in the heats, and the whole herd.
-pub const readme_link = "/?wires=locked_on~bearing.steering.110.5~drift.steering.120.2"
-  + "~drift.tail.170.3~size.speed.30.4~off_center.speed.-20.4"

@@ -1,7 +1,9 @@
 // Several tabs at once, none of which may lose another's wiring.
 import random
-import test_tabs { BrowserTab, css, open_blank_tab, open_tab }
-import ./player { add_wire, open_page, run_to_the_end, text_of, try_click, wires_of }
+import test_tabs { BrowserTab, css }
+import ./player {
+  add_wire, open_page, open_with_saved, run_to_the_end, text_of, try_click, wires_of,
+}
 
 with test_tabs
 
@@ -67,15 +69,12 @@ test "with one tab, changes by hand set nothing aside, even on a later visit" {
 // others' writes. So these two tabs are in separate browsers, and hear only at `catch_up`.
 data Lagging { tabs: List<BrowserTab>, copies: List<Map<Text, Text>>, stored: Map<Text, Text> }
 
-fn open_apart(at: Int) -> BrowserTab {
-  tab = open_tab("/", browser: "copy {at}")
-  tab.set_frame_rate(5)
-  tab
-}
+fn browser_of(at: Int) -> Text { "copy {at}" }
 
 // The first cheetah has been run, and is on both boards.
 fn Lagging.new() -> Lagging {
-  var pair = Lagging { tabs: [open_apart(0), open_apart(1)], copies: [Map(), Map()], stored: Map() }
+  tabs = List.filled_by(2, at => open_page(browser: browser_of(at)))
+  var pair = Lagging { tabs, copies: [Map(), Map()], stored: Map() }
   run_to_the_end(pair.tabs[0])
   pair.catch_up()
   pair
@@ -174,7 +173,7 @@ fn Lagging.try_move(edit self, at: Int, move: Move, strength: Int) -> Bool {
     :reload => tab.reload()
     :reopen => {
       tab.close()
-      @tabs[at] = open_apart(at)
+      @tabs[at] = open_page(browser: browser_of(at))
     }
   }
 
@@ -218,12 +217,12 @@ test "in two tabs at random, however late they hear of each other, no unrun wiri
 }
 
 test "a saved shelf lists all but the wiring on the board, oldest first, even once that's tuned" {
-  tab = open_blank_tab()
-  tab.store(:local, "wiring", `"size.speed.30.5"`)
-  tab.store(:local, "shelf/fitted/size.speed.20.5", "1")
-  tab.store(:local, "shelf/replaced/size.speed.10.5", "2")
-  tab.store(:local, "shelf/fitted/size.speed.30.5", "3")
-  tab.visit("/")
+  tab = open_with_saved([
+    ("wiring", `"size.speed.30.5"`),
+    ("shelf/fitted/size.speed.20.5", "1"),
+    ("shelf/replaced/size.speed.10.5", "2"),
+    ("shelf/fitted/size.speed.30.5", "3"),
+  ])
   expect wires_of(tab) == ["Size → Speed"] and tab.value("Strength") == "30"
 
   listed = "Size → Speed +20%, 0.10 s | Size → Speed +10%, 0.10 s"

@@ -1,17 +1,8 @@
 import random
-import test_tabs { BrowserTab, css, open_blank_tab }
-import ./player { run_to_the_end, text_of }
+import test_tabs { BrowserTab, css }
+import ./player { open_phone, run_to_the_end, text_of }
 
 with test_tabs
-
-fn open_phone() -> BrowserTab {
-  tab = open_blank_tab()
-  tab.add_touch_screen()
-  tab.resize(390, 800)
-  tab.visit("/")
-  tab.set_frame_rate(5)
-  tab
-}
 
 // From here, the page has room to scroll either way.
 fn bring_to_middle(tab: BrowserTab, control: Str) {

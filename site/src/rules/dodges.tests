@@ -1,6 +1,5 @@
-import ./blueprint
 import ./heat { Heat }
-import ./helpers { champion, wire, wired }
+import ./helpers { champion, wire, wired, wiring_of }
 import ./vector { Vector }
 import ./wiring { Wire, Wiring }
 
@@ -64,8 +63,7 @@ test "Dusty turns once the cheetah is on dust" {
 }
 
 test "Dusty turns on grass too, but not before the cheetah is within two meters" {
-  sprinter = blueprint.parse("bearing.steering.90.5~drift.steering.80.5~size.speed.190.5")
-    else panic("it should be readable")
+  sprinter = wiring_of("bearing.steering.90.5~drift.steering.80.5~size.speed.190.5")
   heat = Heat.played_out(:dusty, sprinter)
   turn = dodges(heat)[0].since
   expect heat.at(turn).cheetah.push.surface == :grass

@@ -1,3 +1,4 @@
+import ./blueprint { parse }
 import ./gazelles { Patch }
 import ./sight { Signal }
 import ./vector { Vector }
@@ -14,23 +15,27 @@ pub fn wired(wires: [Wire]) -> Wiring {
   wiring
 }
 
-// One of the wirings that tag all six gazelles.
-pub fn champion() -> Wiring {
-  wired([
-    wire(:bearing, :steering, 120, delay: 3),
-    wire(:drift, :steering, 140),
-    wire(:drift, :tail, 150),
-    wire(:size, :speed, 50, delay: 2),
-  ])
-}
+// The cheetahs that many tests use. Each is written once, as a link or a save has it.
+
+// One of the wirings that tag all six gazelles in the heats.
+pub const champion_blueprint =
+  "bearing.steering.120.3~drift.steering.140.5~drift.tail.150.5~size.speed.50.2"
 
 // The same with a brake, which tags five of the herd.
-pub fn herder() -> Wiring { wired(champion().wires + [wire(:off_center, :speed, -100)]) }
+pub const herder_blueprint = "{champion_blueprint}~off_center.speed.-100.5"
 
 // It tags three in the heats, and with Search on it tags Fibber too.
-pub fn tail_flicker() -> Wiring {
-  wired([wire(:bearing, :steering, 100), wire(:drift, :steering, 100), wire(:drift, :tail, 100)])
-}
+pub const tail_flicker_blueprint = "bearing.steering.100.5~drift.steering.100.5~drift.tail.100.5"
+
+// The example in README.md, which tags all six in the heats, and the whole herd.
+pub const readme_blueprint = "locked_on~bearing.steering.110.5~drift.steering.120.2"
+  + "~drift.tail.170.3~size.speed.30.4~off_center.speed.-20.4"
+
+pub fn champion() -> Wiring { wiring_of(champion_blueprint) }
+pub fn herder() -> Wiring { wiring_of(herder_blueprint) }
+pub fn tail_flicker() -> Wiring { wiring_of(tail_flicker_blueprint) }
+
+pub fn wiring_of(blueprint: Str) -> Wiring { parse(blueprint) else panic("it should be readable") }
 
 // This measures a track as a surveyor would, without the pushes that the runners report.
 pub fn expect_within_grip(track: [Vector], dust: [Patch]) {

@@ -3,7 +3,8 @@ import ./focus { Focus }
 import ./helpers { angle_from, champion, expect_level, expect_within_grip, herder, wire, wired }
 import ./wiring { Wire }
 
-// The ticket allows the first cheetah two tags at most, and the heats' champion five.
+// The herd has to be the harder job. However it watches, the first cheetah may tag two at most, and
+// the heats' champion five.
 test "no wires tag nobody, the first cheetah two, the champion three, and with a brake five" {
   (wiring, tags) = each(
     (Wiring(), [0, 0, 0]),
@@ -24,7 +25,7 @@ fn line_to(frame: Frame, gazelle: Gazelle) -> Vector {
   frame.members[Int(gazelle)].body.position - frame.cheetah.position
 }
 
-// A plain account of the ticket's rules, which goes only by the tracks.
+// A plain account of README.md's rules for the herd, which goes only by the tracks.
 test "the tags, the watch, the signals and the end are what the tracks show" (
   wires: List<Wire>,
   focus: Focus,

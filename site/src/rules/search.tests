@@ -1,7 +1,7 @@
 import ./cheetah { Cheetah }
 import ./focus { Focus }
 import ./heat { Heat }
-import ./helpers { angle_from, champion, herder, tail_flicker, wire, wired }
+import ./helpers { angle_from, champion, herder, readme_blueprint, tail_flicker, wired, wiring_of }
 import ./herd { Herd }
 import ./hunt { Hunt }
 import ./reel { Reel, quarries }
@@ -64,14 +64,7 @@ test "in the herd, it comes round to the left after Dusty" {
 }
 
 test "a cheetah that always has someone to watch scores the same with Search on" {
-  wiring = wired([
-    wire(:bearing, :steering, 110),
-    wire(:drift, :steering, 120, delay: 2),
-    wire(:drift, :tail, 170, delay: 3),
-    wire(:size, :speed, 30, delay: 4),
-    wire(:off_center, :speed, -20, delay: 4),
-  ])
-  hunt = Hunt.played_out(wiring.with_focus(:locked_on).with_search(each(false, true)))
+  hunt = Hunt.played_out(wiring_of(readme_blueprint).with_search(each(false, true)))
   expect hunt.score() == Score { tags: 6, ticks: 942 }
   expect hunt.herd.score() == Score { tags: 6, ticks: 381 }
 }
@@ -108,8 +101,8 @@ fn drawn(has_aim: Bool, wires: [Wire], focus: Focus) -> Wiring {
   wired(if has_aim { herder().wires[..3] + wires } else { wires }).with_focus(focus)
 }
 
-// A plain account of the ticket's rules, which takes her side from the tracks.
-test "in every chase, the motors are told and it gives up as the ticket says" (
+// A plain account of README.md's rules for Search, which takes her side from the tracks.
+test "in every chase, a search turns to her side at half brake, and gives up after 3 s" (
   has_aim: Bool,
   wires: List<Wire>,
   focus: Focus,

@@ -1,5 +1,5 @@
 import test_tabs { BrowserTab, css }
-import ../player { open_page, run_to_the_end, text_of, wires_of }
+import ../player { open_as_friend, open_page, run_to_the_end, share, text_of, wires_of }
 
 with test_tabs
 
@@ -14,9 +14,7 @@ test "a change of focus is a change of cheetah, which is saved, shared, refitted
 
   tab.reload()
   expect focus_of(tab) == "Locked on"
-  tab.click("Share")
-  query = (tab.copied() else "").cut('?').1 else panic("a link should be copied")
-  friend = test_tabs.open_tab("/?{query}", browser: "friend")
+  friend = open_as_friend(share(tab))
   expect focus_of(friend) == "Locked on" and wires_of(friend) == ["Bearing → Steering"]
 
   tab.click("Refit run 1")

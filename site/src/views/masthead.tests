@@ -1,5 +1,5 @@
 import test_tabs { css }
-import ../player { add_wire, open_page, wires_of }
+import ../player { add_wire, open_as_friend, open_page, wires_of }
 
 type Refuser {}
 
@@ -17,10 +17,10 @@ test "a link that the browser won't copy is shown instead" with test_tabs, Copie
 
   add_wire(tab, "Drift", "Tail")
   tab.click("Share")
-  query = tab.value("Copy this link").cut('?').1 else panic("a link should be shown")
+  link = tab.value("Copy this link")
   tab.press("escape")
   expect tab.count(css("dialog")) == 0
 
-  friend = test_tabs.open_tab("/?{query}", browser: "friend")
+  friend = open_as_friend(link)
   expect wires_of(friend) == ["Bearing → Steering", "Drift → Tail"]
 }

@@ -1,6 +1,9 @@
 import json
 import test_tabs { css }
-import ../player { add_wire, open_page, open_with_saved, run_to_the_end, text_of, wires_of }
+import ../player {
+  add_wire, champion_link, open_page, open_with_saved, run_to_the_end, text_of, wires_of,
+}
+import ../rules/helpers { champion_blueprint, herder_blueprint }
 import ../rules/score { Score }
 
 with test_tabs
@@ -25,9 +28,7 @@ test "a finished run is logged once, kept after a reload, and can be refitted" {
 }
 
 test "a clean sweep's time is the sum of its six tags" {
-  tab = open_page(
-    "/?wires=bearing.steering.120.3~drift.steering.140.5~drift.tail.150.5~size.speed.50.2"
-  )
+  tab = open_page(champion_link)
   run_to_the_end(tab)
   var total = 0.0
   for result in tab.texts(css(".result")) {
@@ -41,7 +42,7 @@ test "a clean sweep's time is the sum of its six tags" {
 
 test "a logbook that can't be read says so, and is set aside for a new one" {
   cut_short = `{"entries":[{"number":1,"bluepr`
-  tab = open_with_saved("logbook", cut_short)
+  tab = open_with_saved([("logbook", cut_short)])
   expect tab.is_visible("The saved logbook couldn't be read. Your next run starts a new one.")
   run_to_the_end(tab)
   tab.reload()
@@ -54,7 +55,7 @@ test "a run with impossible wires isn't shown, and a wrong score is put right at
     `{"number":1,"blueprint":"bearing.steering.100.5","score":{"tags":5,"ticks":500}}`,
     `{"number":2,"blueprint":"smell.tail.100.5","score":{"tags":99,"ticks":-5}}`,
   ]
-  tab = open_with_saved("logbook", `{"entries":[` + entries.join(",") + "]}")
+  tab = open_with_saved([("logbook", `{"entries":[` + entries.join(",") + "]}")])
   expect text_of(tab, "#logbook td") == first_row
   run_to_the_end(tab)
   expect text_of(tab, "#logbook td") == first_row
@@ -65,7 +66,7 @@ test "a wrong saved score isn't shown, and doesn't take Best from a real one" {
     `{"number":1,"blueprint":"bearing.steering.100.5","score":{"tags":1,"ticks":214}}`,
     `{"number":2,"blueprint":"","score":{"tags":6,"ticks":0}}`,
   ]
-  tab = open_with_saved("logbook", `{"entries":[` + entries.join(",") + "]}")
+  tab = open_with_saved([("logbook", `{"entries":[` + entries.join(",") + "]}")])
   expect text_of(tab, "#logbook td:first-child") == "2 | 1 Best heats Best herd"
   expect text_of(tab, "#logbook td:nth-child(3)") == "0 | 1"
 }
@@ -85,7 +86,7 @@ test "each column sorts either way by the numbers that it shows, with any dash l
   blueprints = ["drift.steering.100.5", "", "bearing.steering.100.5", "size.tail.10.5"]
   entries =
     List.filled_by(4, at => Entry { number: at + 8, blueprint: blueprints[at], score: Score {} })
-  tab = open_with_saved("logbook", "\{\"entries\":{json.encode(entries)}}")
+  tab = open_with_saved([("logbook", "\{\"entries\":{json.encode(entries)}}")])
   for (label, column) in [
     ("Run", 1), ("Heats", 3), ("Time to tag", 4), ("Herd", 5), ("Last tag", 6),
   ] {
@@ -98,10 +99,8 @@ test "each column sorts either way by the numbers that it shows, with any dash l
   }
 }
 
-const champion = "bearing.steering.120.3~drift.steering.140.5~drift.tail.150.5~size.speed.50.2"
-
 test "an old link's heats are the same under each focus, and each makes its own entry" {
-  tab = open_page("/?wires={champion}")
+  tab = open_page(champion_link)
   expect text_of(tab, "#focus [aria-pressed=true]") == "Nearest"
   for focus in ["Nearest", "Straight ahead", "Locked on"] {
     tab.click(css("#focus button", text: focus))
@@ -125,9 +124,9 @@ fn old_book(blueprints: [Str]) -> Text {
 }
 
 test "a full book from before the herd keeps every run, and then drops the oldest that's no best" {
-  braked = "{champion}~off_center.speed.-100.5"
   others = List.filled_by(10, at => "size.tail.{at * 10}.5")
-  tab = open_with_saved("logbook", old_book([champion[..], braked[..]] + others.map(it => it[..])))
+  book = old_book([champion_blueprint[..], herder_blueprint[..]] + others.map(it => it[..]))
+  tab = open_with_saved([("logbook", book)])
   expect tab.texts(css("#logbook .focus")) == List.filled(12, "Nearest")
   expect tab.texts(css("#logbook tr:last-child td"))[2..6] == ["6", "17.84 s", "3", "5.32 s"]
 
@@ -137,13 +136,13 @@ test "a full book from before the herd keeps every run, and then drops the oldes
 }
 
 test "sorted by a score, equal tags go by time" {
-  braked = "{champion}~off_center.speed.-100.5"
-  tab = open_with_saved("logbook", old_book([
-    "straight_ahead~{braked}",
-    champion,
-    "locked_on~{braked}",
-    braked,
-  ]))
+  book = old_book([
+    "straight_ahead~{herder_blueprint}",
+    champion_blueprint,
+    "locked_on~{herder_blueprint}",
+    herder_blueprint,
+  ])
+  tab = open_with_saved([("logbook", book)])
   for _ in 0..2 { tab.click("Herd") }
   expect text_of(tab, "#logbook td:nth-child(6)") == "7.40 s | 7.44 s | 7.86 s | 5.32 s"
   tab.click("Heats")

@@ -1,6 +1,7 @@
 import test_tabs { css }
 import ../player {
-  add_wire, open_page, readme_link, run_to_the_end, tail_flicker_link, text_of, wires_of,
+  add_wire, open_as_friend, open_page, readme_link, run_to_the_end, share, tail_flicker_link,
+  text_of, wires_of,
 }
 
 with test_tabs
@@ -15,9 +16,7 @@ test "turning Search on is a change of cheetah, which is saved, shared, refitted
 
   tab.reload()
   expect tab.is_checked("Search")
-  tab.click("Share")
-  query = (tab.copied() else "").cut('?').1 else panic("a link should be copied")
-  friend = test_tabs.open_tab("/?{query}", browser: "friend")
+  friend = open_as_friend(share(tab))
   expect friend.is_checked("Search") and wires_of(friend) == ["Bearing → Steering"]
 
   tab.click("Refit run 1")
