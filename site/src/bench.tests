@@ -1,8 +1,8 @@
 import random
 import test_tabs { BrowserTab, css }
 import ./player {
-  add_wire, open_as_friend, open_page, open_with_saved, run_to_the_end, share, text_of, try_click,
-  wires_of,
+  add_wire, logbook_column, open_as_friend, open_page, open_with_saved, run_to_the_end, share,
+  text_of, try_click, wires_of,
 }
 
 with test_tabs
@@ -63,7 +63,7 @@ test "two tabs write in the same logbook, and neither disturbs the other's wires
   first.click("Skip to the end")
   second.click("Skip to the end")
   expect wires_of(first) == ["Bearing → Steering"]
-  expect text_of(second, "#logbook td:first-child") == "2 Best heats | 1 Best herd"
+  expect logbook_column(second, "Run") == ["2 Best heats", "1 Best herd"]
 }
 
 const own_wires = "Bearing → Steering +100%, 0.10 s | Drift → Tail +100%, 0.10 s"

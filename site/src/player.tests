@@ -67,6 +67,20 @@ pub fn try_click(tab: BrowserTab, label: Str) -> Bool {
 
 pub fn wires_of(tab: BrowserTab) -> List<Text> { tab.texts(css(".wires button")) }
 
+// The cells under one of the logbook's headings, from the top row down.
+pub fn logbook_column(tab: BrowserTab, heading: Str) -> List<Text> {
+  at = tab.texts(css("#logbook th")).find_where(it => it == heading)
+    else panic("the logbook should have that heading")
+  tab.texts(css("#logbook td:nth-child({at + 1})"))
+}
+
+// What the board shows at the terminal with this name.
+pub fn reading_at(tab: BrowserTab, terminal: Str) -> Text {
+  [reading] = tab.texts(css(".terminal[aria-label='{terminal}'] .reading"))
+    else panic("the board should have one such terminal")
+  reading
+}
+
 pub const champion_link = "/?wires={champion_blueprint}"
 pub const tail_flicker_link = "/?wires={tail_flicker_blueprint}"
 pub const readme_link = "/?wires={readme_blueprint}"

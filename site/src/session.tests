@@ -1,7 +1,7 @@
 // A player's session at random, checked after every step against a plain account of it.
 import random
 import test_tabs { BrowserTab, css }
-import ./player { add_wire, open_page, text_of, watch_heat, wires_of }
+import ./player { add_wire, logbook_column, open_page, text_of, watch_heat, wires_of }
 import ./rules/focus { Focus }
 import ./rules/gazelles { Gazelle }
 import ./rules/heat { Heat }
@@ -132,12 +132,10 @@ test "the score and the logbook always belong to the wires on the board" {
     expect wires_of(tab).sorted() == account.wires.map(it => it.route.label())
     tags = if account.stage == :finished { tags_of(account.build()) } else { 0 }
     expect text_of(tab, "#score") == "{tags} of 6 tagged"
-    expect tab.texts(css("#logbook td:nth-child(3)"))
-      == account.logged.reversed().map(it => "{tags_of(it)}")
+    expect logbook_column(tab, "Heats") == account.logged.reversed().map(it => "{tags_of(it)}")
     expect text_of(tab, "#focus [aria-pressed=true]") == account.focus.label
     expect tab.is_checked("Search") == account.searches
-    expect tab.texts(css("#logbook td:nth-child(5)"))
-      == account.logged.reversed().map(it => "{herd_tags_of(it)}")
+    expect logbook_column(tab, "Herd") == account.logged.reversed().map(it => "{herd_tags_of(it)}")
   }
 
   expect taken.size == Step.all.size and account.logged.size >= 3

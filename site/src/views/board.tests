@@ -95,8 +95,9 @@ test "on a phone, Off-center's name takes one line, like the others" {
   tab = open_page()
   tab.resize(360, 640)
   run_to_the_end(tab)
-  names = tab.bounding_boxes(css(".terminal b"))
-  expect names[4].height.is_near(names[0].height, 0.5)
+  long = tab.bounding_box(css(".terminal b", text: "Off-center"))
+  short = tab.bounding_box(css(".terminal b", text: "Bearing"))
+  expect long.height.is_near(short.height, 0.5)
 }
 
 fn expect_words_inside_terminals(tab: BrowserTab) {

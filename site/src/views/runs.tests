@@ -1,7 +1,8 @@
 import json
 import test_tabs { css }
 import ../player {
-  add_wire, champion_link, open_page, open_with_saved, run_to_the_end, text_of, wires_of,
+  add_wire, champion_link, logbook_column, open_page, open_with_saved, run_to_the_end, text_of,
+  wires_of,
 }
 import ../rules/helpers { champion_blueprint, herder_blueprint }
 import ../rules/score { Score }
@@ -24,7 +25,7 @@ test "a finished run is logged once, kept after a reload, and can be refitted" {
   tab.click("Refit run 1")
   expect wires_of(tab) == ["Bearing → Steering"] and tab.is_disabled("Refit run 1")
   run_to_the_end(tab)
-  expect text_of(tab, "#logbook td:first-child") == "2 Best heats | 1 Best herd"
+  expect logbook_column(tab, "Run") == ["2 Best heats", "1 Best herd"]
 }
 
 test "a clean sweep's time is the sum of its six tags" {
@@ -37,7 +38,8 @@ test "a clean sweep's time is the sum of its six tags" {
 
   expect text_of(tab, "#score") == "6 of 6 tagged"
   expect text_of(tab, "#note").starts_with("All six, in {total.to_fixed(2)} s")
-  expect tab.texts(css("#logbook td"))[2..4] == ["6", "{total.to_fixed(2)} s"]
+  expect logbook_column(tab, "Heats") == ["6"]
+  expect logbook_column(tab, "Time to tag") == ["{total.to_fixed(2)} s"]
 }
 
 test "a logbook that can't be read says so, and is set aside for a new one" {
@@ -46,7 +48,7 @@ test "a logbook that can't be read says so, and is set aside for a new one" {
   expect tab.is_visible("The saved logbook couldn't be read. Your next run starts a new one.")
   run_to_the_end(tab)
   tab.reload()
-  expect text_of(tab, "#logbook td:first-child") == "1 Best heats Best herd"
+  expect logbook_column(tab, "Run") == ["1 Best heats Best herd"]
   expect tab.stored(:local, "logbook.unread") == cut_short
 }
 
@@ -67,8 +69,8 @@ test "a wrong saved score isn't shown, and doesn't take Best from a real one" {
     `{"number":2,"blueprint":"","score":{"tags":6,"ticks":0}}`,
   ]
   tab = open_with_saved([("logbook", `{"entries":[` + entries.join(",") + "]}")])
-  expect text_of(tab, "#logbook td:first-child") == "2 | 1 Best heats Best herd"
-  expect text_of(tab, "#logbook td:nth-child(3)") == "0 | 1"
+  expect logbook_column(tab, "Run") == ["2", "1 Best heats Best herd"]
+  expect logbook_column(tab, "Heats") == ["0", "1"]
 }
 
 test "sorted by time, a run that tagged nobody isn't the quickest" {
@@ -79,7 +81,7 @@ test "sorted by time, a run that tagged nobody isn't the quickest" {
   add_wire(tab, "Drift", "Steering")
   run_to_the_end(tab)
   tab.click("Time to tag")
-  expect text_of(tab, "#logbook td:nth-child(4)") == "4.28 s | 14.78 s | –"
+  expect logbook_column(tab, "Time to tag") == ["4.28 s", "14.78 s", "–"]
 }
 
 test "each column sorts either way by the numbers that it shows, with any dash last" {
@@ -87,12 +89,10 @@ test "each column sorts either way by the numbers that it shows, with any dash l
   entries =
     List.filled_by(4, at => Entry { number: at + 8, blueprint: blueprints[at], score: Score {} })
   tab = open_with_saved([("logbook", "\{\"entries\":{json.encode(entries)}}")])
-  for (label, column) in [
-    ("Run", 1), ("Heats", 3), ("Time to tag", 4), ("Herd", 5), ("Last tag", 6),
-  ] {
+  for heading in ["Run", "Heats", "Time to tag", "Herd", "Last tag"] {
     for direction in [1.0, -1.0] {
-      tab.click(label)
-      cells = tab.texts(css("#logbook td:nth-child({column})"))
+      tab.click(heading)
+      cells = logbook_column(tab, heading)
       ranks = cells.map(it => it.cut(' ').0.to_float().map(n => n * direction) else F64.infinity())
       expect ranks.size == 4 and ranks == ranks.sorted()
     }
@@ -110,8 +110,8 @@ test "an old link's heats are the same under each focus, and each makes its own 
   }
 
   expect text_of(tab, "#logbook .focus") == "Locked on | Straight ahead | Nearest"
-  expect text_of(tab, "#logbook td:nth-child(3)") == "6 | 6 | 6"
-  expect text_of(tab, "#logbook td:nth-child(4)") == "17.84 s | 17.84 s | 17.84 s"
+  expect logbook_column(tab, "Heats") == ["6", "6", "6"]
+  expect logbook_column(tab, "Time to tag") == ["17.84 s", "17.84 s", "17.84 s"]
 }
 
 // As the page saved it before there was a herd.
@@ -128,11 +128,15 @@ test "a full book from before the herd keeps every run, and then drops the oldes
   book = old_book([champion_blueprint[..], herder_blueprint[..]] + others.map(it => it[..]))
   tab = open_with_saved([("logbook", book)])
   expect tab.texts(css("#logbook .focus")) == List.filled(12, "Nearest")
-  expect tab.texts(css("#logbook tr:last-child td"))[2..6] == ["6", "17.84 s", "3", "5.32 s"]
+  for (heading, oldest) in [
+    ("Heats", "6"), ("Time to tag", "17.84 s"), ("Herd", "3"), ("Last tag", "5.32 s"),
+  ] {
+    expect logbook_column(tab, heading).last() == oldest
+  }
 
   run_to_the_end(tab)
-  expect text_of(tab, "#logbook td:first-child")
-    == "13 | 12 | 11 | 10 | 9 | 8 | 7 | 6 | 5 | 4 | 2 Best herd | 1 Best heats"
+  expect logbook_column(tab, "Run")
+    == ["13", "12", "11", "10", "9", "8", "7", "6", "5", "4", "2 Best herd", "1 Best heats"]
 }
 
 test "sorted by a score, equal tags go by time" {
@@ -144,7 +148,7 @@ test "sorted by a score, equal tags go by time" {
   ])
   tab = open_with_saved([("logbook", book)])
   for _ in 0..2 { tab.click("Herd") }
-  expect text_of(tab, "#logbook td:nth-child(6)") == "7.40 s | 7.44 s | 7.86 s | 5.32 s"
+  expect logbook_column(tab, "Last tag") == ["7.40 s", "7.44 s", "7.86 s", "5.32 s"]
   tab.click("Heats")
-  expect text_of(tab, "#logbook td:nth-child(4)") == "18.38 s | 18.38 s | 18.38 s | 17.84 s"
+  expect logbook_column(tab, "Time to tag") == ["18.38 s", "18.38 s", "18.38 s", "17.84 s"]
 }

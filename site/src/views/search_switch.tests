@@ -1,7 +1,7 @@
 import test_tabs { css }
 import ../player {
-  add_wire, open_as_friend, open_page, readme_link, run_to_the_end, share, tail_flicker_link,
-  text_of, wires_of,
+  add_wire, logbook_column, open_as_friend, open_page, readme_link, run_to_the_end, share,
+  tail_flicker_link, text_of, wires_of,
 }
 
 with test_tabs
@@ -36,7 +36,8 @@ test "an old link turns Search off, and with it on that cheetah tags one more" {
   tab.click("Search")
   run_to_the_end(tab)
   expect text_of(tab, "#score") == "4 of 6 tagged"
-  expect text_of(tab, "#logbook td:is(:nth-child(3), :nth-child(4))") == "4 | 16.08 s | 3 | 9.44 s"
+  expect logbook_column(tab, "Heats") == ["4", "3"]
+  expect logbook_column(tab, "Time to tag") == ["16.08 s", "9.44 s"]
 }
 
 test "equal scores with Search off and on are two entries, and the logbook says which is which" {
@@ -46,9 +47,10 @@ test "equal scores with Search off and on are two entries, and the logbook says 
   run_to_the_end(tab)
   tab.reload()
   expect text_of(tab, "#logbook .focus") == "Locked on, Search on | Locked on"
-  cells = tab.texts(css("#logbook td"))
-  for row in [0, 7] {
-    expect cells[row + 2..row + 6] == ["6", "18.84 s", "6", "7.62 s"]
+  for (heading, both) in [
+    ("Heats", "6"), ("Time to tag", "18.84 s"), ("Herd", "6"), ("Last tag", "7.62 s"),
+  ] {
+    expect logbook_column(tab, heading) == [both, both]
   }
 }
 

@@ -1,5 +1,5 @@
 import test_tabs { css, wait }
-import ../player { open_herd, open_page, run_to_the_end, text_of, watch_heat }
+import ../player { open_herd, open_page, reading_at, run_to_the_end, text_of, watch_heat }
 import ../rules/herd { Herd }
 import ../rules/wiring { Wiring }
 
@@ -54,7 +54,7 @@ test "on the board, Drift and Looming are zero on the first tick with another ga
   change = frames.find_where(it => it.watched != frames[0].watched) else panic("it should change")
   for tick in change - 1..=change + 1 {
     tab.type("Replay time", "{tick}")
-    readings = tab.texts(css(".reading"))
-    expect (readings[1] == "0%" and readings[3] == "0%") == (tick == change) and readings[2] != "0%"
+    is_blanked = reading_at(tab, "Drift") == "0%" and reading_at(tab, "Looming") == "0%"
+    expect is_blanked == (tick == change) and reading_at(tab, "Size") != "0%"
   }
 }
