@@ -1,6 +1,7 @@
 // A gazelle from the side, in mid-leap. She's one unit long, and centered on the origin.
 import browser
 import ../rules/gazelles { Gazelle }
+import ../rules/reel { Quarry }
 import ../rules/vector { Vector }
 import ./colors { coat_of, cream, ink, steel }
 import ./sheet { Sheet, at }
@@ -32,13 +33,21 @@ pub fn paint_profile(sheet: Sheet, gazelle: Gazelle) {
   sheet.dot(at(0.295, -0.265), 0.015, ink)
 }
 
-// Her picture against the sun, for while she waits for her heat.
-pub fn paint_portrait(sheet: Sheet, gazelle: Gazelle) {
+// A picture against the sun, for while they wait for the cheetah.
+pub fn paint_portrait(sheet: Sheet, quarry: Quarry) {
+  if quarry is :heat(gazelle) {
+    paint_lone_portrait(sheet, gazelle)
+  } else {
+    paint_herd_portrait(sheet)
+  }
+}
+
+fn paint_lone_portrait(sheet: Sheet, gazelle: Gazelle) {
   paint_backdrop(sheet, 0.14 + 0.144 * F64(Int(gazelle)))
   paint_leap(sheet, gazelle, at(sheet.width / 2.0, sheet.height * 0.58), sheet.height * 1.08)
 }
 
-pub fn paint_herd_portrait(sheet: Sheet) {
+fn paint_herd_portrait(sheet: Sheet) {
   paint_backdrop(sheet, 0.5)
   for index, gazelle in Gazelle.all {
     across = 0.17 + 0.132 * F64(index)

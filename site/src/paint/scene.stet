@@ -10,7 +10,7 @@ import ./pose { poses_at, tick_of }
 import ./sheet { Sheet, at }
 import ./signs { paint_signs }
 import ./traces {
-  paint_field_of_view, paint_herd_sight_lines, paint_herd_tracks, paint_old_track,
+  bold_tracks, faint_tracks, paint_field_of_view, paint_herd_sight_lines, paint_old_track,
   paint_sight_lines, paint_skids, paint_tracks,
 }
 
@@ -30,11 +30,11 @@ pub fn paint_scene(sheet: Sheet, reel: Reel, previous: Reel, clock: F64, shows_a
     paint_old_track(sheet, camera, previous.frames)
     paint_skids(sheet, so_far, clock)
     if reel.quarry == :herd {
-      paint_herd_tracks(sheet, camera, so_far)
+      paint_tracks(sheet, camera, so_far, faint_tracks)
       paint_herd_sight_lines(sheet, camera, so_far, poses)
     } else {
       paint_sight_lines(sheet, camera, so_far, poses)
-      paint_tracks(sheet, camera, so_far)
+      paint_tracks(sheet, camera, so_far, bold_tracks(camera))
     }
   })
 
@@ -68,7 +68,7 @@ pub fn paint_map(sheet: Sheet, reel: Reel, tick: Int) {
   now = reel.at(tick)
   in_meters(sheet, camera, () => {
     paint_ground(sheet, camera, reel.dust())
-    paint_tracks(sheet, camera, reel.frames_by(tick))
+    paint_tracks(sheet, camera, reel.frames_by(tick), bold_tracks(camera))
     for member in now.members {
       paint_pin(sheet, camera, member.body.position, coat_of(member.gazelle))
     }

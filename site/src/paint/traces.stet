@@ -20,6 +20,9 @@ const overrun = 2.5
 const sight_line_spacing = 22.0
 const typical_stride = 0.2
 
+// A camera is far off at this many pixels to a meter, or fewer.
+const far_off_scale = 6.0
+
 const puff_ticks = 22.0
 
 type Gaze { gazelle: Gazelle, eyes: Vector, prey: Vector }
@@ -98,24 +101,31 @@ fn paint_gaze(sheet: Sheet, gaze: Gaze, width: F64, color: Str) {
   sheet.dot(gaze.prey, width, color)
 }
 
-// Six tracks would drown the sight lines, so they're thin and faint.
-pub fn paint_herd_tracks(sheet: Sheet, camera: Camera, so_far: [Frame]) {
-  sheet.pen.global_alpha = 0.55
-  paint_gazelle_tracks(sheet, so_far, camera.meters(1.25))
-  sheet.pen.global_alpha = 1.0
-  sheet.line(so_far.map(frame => frame.cheetah.position), camera.meters(2.5), gold)
+// The widths are in pixels.
+pub data TrackStyle { cheetah_width: F64, gazelle_width: F64, gazelle_opacity: F64 = 1.0 }
+
+// The herd's six tracks would drown the sight lines, so they're thin and faint.
+pub const faint_tracks = TrackStyle {
+  cheetah_width: 2.5,
+  gazelle_width: 1.25,
+  gazelle_opacity: 0.55,
 }
 
-pub fn paint_tracks(sheet: Sheet, camera: Camera, so_far: [Frame]) {
-  width = camera.meters(if camera.scale > 6.0 { 3.5 } else { 2.0 })
-  paint_gazelle_tracks(sheet, so_far, width)
-  sheet.line(so_far.map(frame => frame.cheetah.position), width, gold)
+// From far off, as on a tab's map, they're thinner so that the turns can still be made out.
+pub fn bold_tracks(camera: Camera) -> TrackStyle {
+  width = if camera.scale > far_off_scale { 3.5 } else { 2.0 }
+  TrackStyle { cheetah_width: width, gazelle_width: width }
 }
 
-fn paint_gazelle_tracks(sheet: Sheet, so_far: [Frame], width: F64) {
+pub fn paint_tracks(sheet: Sheet, camera: Camera, so_far: [Frame], style: TrackStyle) {
+  sheet.pen.global_alpha = style.gazelle_opacity
   for index, member in so_far[0].members {
-    sheet.line(so_far.map(it => it.members[index].body.position), width, coat_of(member.gazelle))
+    track = so_far.map(it => it.members[index].body.position)
+    sheet.line(track, camera.meters(style.gazelle_width), coat_of(member.gazelle))
   }
+
+  sheet.pen.global_alpha = 1.0
+  sheet.line(so_far.map(it => it.cheetah.position), camera.meters(style.cheetah_width), gold)
 }
 
 pub fn paint_old_track(sheet: Sheet, camera: Camera, frames: [Frame]) {

@@ -2,12 +2,11 @@
 import icons { Icon }
 import widgets/tabs
 import ../paint/colors { coat_of }
-import ../paint/profile { paint_herd_portrait, paint_portrait }
+import ../paint/profile { paint_portrait }
 import ../paint/scene { paint_map }
 import ../paint/sheet { Sheet }
 import ../replay
-import ../rules/gazelles { Gazelle }
-import ../rules/reel { Reel, quarries }
+import ../rules/reel { Quarry, Reel, quarries }
 import ../words/labels { herd_result_text, name_of, result_text, style_of }
 import ./canvas { Canvas }
 
@@ -20,55 +19,42 @@ pub view Heats() {
     selected={replay.quarry}
     on.select={replay.watch(value)}
   >
-    view label(quarry) {
-      if quarry is :heat(gazelle) { <HeatTab gazelle={gazelle}/> } else { <WholeHerd/> }
-    }
+    view label(quarry) { <TabFace quarry={quarry}/> }
   </tabs.Tabs>
 }
 
-view HeatTab(gazelle: Gazelle) {
-  live heat = replay.shown.heat_of(gazelle)
-  live reel = Reel.of_heat(@heat)
-  live tick = min(replay.revealed, @heat.last_tick())
-  live ending = @heat.ending_by(@tick)
-
-  fn paint(sheet: Sheet) {
-    if replay.is_released { paint_map(sheet, @reel, @tick) } else { paint_portrait(sheet, gazelle) }
-  }
-
-  <Canvas class="map" aria-hidden="true" shows={(replay.edition, @tick)} on.paint={paint(value)}/>
-  <b style.color={coat_of(gazelle)}>{gazelle.label}</b>
-  <small class="result" class.tagged={@ending == :tagged}>
-    if @ending is not none {
-      {result_text(@heat)}
-    } else if replay.is_released {
-      "Running…"
-    } else {
-      {style_of(gazelle)}
-    }
-  </small>
-  if @ending == :tagged { <span class="rosette"><Icon name={icons.check}/></span> }
-}
-
-view WholeHerd() {
-  live reel = Reel(replay.shown, :herd)
+view TabFace(quarry: Quarry) {
+  live reel = Reel(replay.shown, quarry)
   live tick = min(replay.revealed, @reel.last_tick())
   live ending = @reel.ending_by(@tick)
 
   fn paint(sheet: Sheet) {
-    if replay.is_released { paint_map(sheet, @reel, @tick) } else { paint_herd_portrait(sheet) }
+    if replay.is_released { paint_map(sheet, @reel, @tick) } else { paint_portrait(sheet, quarry) }
   }
 
   <Canvas class="map" aria-hidden="true" shows={(replay.edition, @tick)} on.paint={paint(value)}/>
-  <b>{name_of(:herd)}</b>
-  <small id="herd-result" class.tagged={@ending == :tagged}>
+  <b style.color={if quarry is :heat(gazelle) { coat_of(gazelle) } else { none }}>
+    {name_of(quarry)}
+  </b>
+  <small
+    id={if quarry == :herd { "herd-result" } else { none }}
+    class.result={quarry != :herd}
+    class.tagged={@ending == :tagged}
+  >
     if @ending is not none {
-      {herd_result_text(replay.herd_score)}
+      {result_of(quarry)}
     } else if replay.is_released {
       "Running…"
     } else {
-      "All at once"
+      {style_of(quarry)}
     }
   </small>
   if @ending == :tagged { <span class="rosette"><Icon name={icons.check}/></span> }
+}
+
+fn result_of(quarry: Quarry) -> Text {
+  match quarry {
+    :heat(gazelle) => result_text(replay.shown.heat_of(gazelle))
+    :herd => herd_result_text(replay.herd_score)
+  }
 }

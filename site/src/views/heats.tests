@@ -1,5 +1,6 @@
 import test_tabs { css, wait }
 import ../player { open_page, run_to_the_end, text_of, watch_heat }
+import ../rules/gazelles { Gazelle }
 import ../rules/heat { Heat }
 import ../rules/wiring { Wiring }
 

@@ -28,13 +28,14 @@ pub table habit_of(gazelle: Gazelle) -> Str {
   :fibber => "fakes one way, and goes the other if the cheetah believes her."
 }
 
-pub table style_of(gazelle: Gazelle) -> Str {
-  :dash   => "Bolts"
-  :ziggy  => "Zigzags"
-  :hook   => "Turns square"
-  :whirl  => "Circles"
-  :dusty  => "Uses the dust"
-  :fibber => "Feints"
+pub table style_of(quarry: Quarry) -> Str {
+  :heat(:dash)   => "Bolts"
+  :heat(:ziggy)  => "Zigzags"
+  :heat(:hook)   => "Turns square"
+  :heat(:whirl)  => "Circles"
+  :heat(:dusty)  => "Uses the dust"
+  :heat(:fibber) => "Feints"
+  :herd          => "All at once"
 }
 
 // A miss is rounded up, so that it never reads as a miss by nothing.
