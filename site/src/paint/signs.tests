@@ -16,7 +16,7 @@ test "no sign covers a star, on a phone or a wide screen" {
       size = at(width, 304.0)
       for camera in [Camera.directed(reel, F64(tick), size), Camera.over_all(reel, size)] {
         stars = stars_of(camera, reel, F64(tick))
-        for sign in signs_of(camera, reel, F64(tick), stars) {
+        for sign in lay_out(notices_of(reel, F64(tick)), camera, stars) {
           for star in stars {
             expect (nearest_on(sign, star.center) - star.center).length() > 36.0 * star.size + 9.5
             pairs += 1

@@ -16,8 +16,9 @@ type Lane { top: F64, height: F64, step: F64 }
 // Paints the ticks up to `revealed`.
 pub fn paint_timeline(sheet: Sheet, reel: Reel, revealed: Int) {
   step = sheet.width / F64(max(reel.last_tick(), 1))
-  bands = if reel.quarry == :herd { 1.0 } else { 0.0 }
-  height = sheet.height / (bands + 4.0)
+  first_motor_lane = if reel.quarry == :herd { 1 } else { 0 }
+  grip_lane = first_motor_lane + Motor.all.size
+  height = sheet.height / F64(grip_lane + 1)
   frames = reel.frames_by(revealed)
   for tick, frame in frames {
     // On whole pixels, the bars meet without a seam.
@@ -34,13 +35,8 @@ pub fn paint_timeline(sheet: Sheet, reel: Reel, revealed: Int) {
 
   if reel.quarry == :herd { paint_band(sheet, Lane { top: 0.0, height, step }, frames) }
   for motor in Motor.all {
-    paint_motor(
-      sheet,
-      Lane { top: (bands + F64(Int(motor))) * height, height, step },
-      reel,
-      motor,
-      frames.size,
-    )
+    top = F64(first_motor_lane + Int(motor)) * height
+    paint_motor(sheet, Lane { top, height, step }, reel, motor, frames.size)
   }
 }
 
