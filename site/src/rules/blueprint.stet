@@ -1,7 +1,7 @@
 // A wiring as text, to save or to put in a link, such as "bearing.steering.100.5~drift.tail.-80.2".
 // Any focus but Nearest goes first, and then Search if it's on, as in
 // "locked_on~search~bearing.steering.100.5". So a blueprint from before either switch means Nearest
-// with Search off, and is still written the same.
+// with Search off.
 import ./focus { Focus }
 import ./sight { Signal }
 import ./wiring { Delay, Motor, Route, Strength, Wire, Wiring, strength_step }
@@ -12,23 +12,17 @@ const search_word = "search"
 
 // The same wires give the same text, in whatever order they were added.
 pub fn write(wiring: Wiring) -> Text {
-  claim if wiring.focus == :nearest and not wiring.searches {
-    result.bytes == in_order(wiring).map(spelling).join("~")
-  }
+  spec spelled = in_order(wiring).map(spelling).join("~")
+  claim result.bytes.ends_with(spelled)
+  claim if wiring.focus == :nearest and not wiring.searches { result.bytes == spelled }
 
-  wires = write_wires(wiring)
+  wires = in_order(wiring).map(write_wire).join("~")
   rest = if wiring.searches { put_first(search_word, wires) } else { wires }
   if wiring.focus == :nearest { rest } else { put_first(wiring.focus.name, rest) }
 }
 
 fn put_first(word: Str, rest: Str) -> Text {
   if rest.is_empty() { word } else { "{word}~{rest}" }
-}
-
-fn write_wires(wiring: Wiring) -> Text {
-  claim result.bytes == in_order(wiring).map(spelling).join("~")
-
-  in_order(wiring).map(write_wire).join("~")
 }
 
 fn in_order(wiring: Wiring) -> List<Wire> {
@@ -41,13 +35,7 @@ fn write_wire(wire: Wire) -> Text {
 
 // Gives none for anything that couldn't have been made on the board.
 pub fn parse(text: Str) -> Wiring? {
-  // A blueprint of wires alone reads as it always has, and means Nearest with Search off.
-  claim if text.is_empty() { result == Wiring() }
-  claim every meant: List<Wire> {
-    if spells(text.parts('~'), meant) and fits_the_board(meant) {
-      result?.wires == meant and result?.focus == :nearest and result?.searches == false
-    }
-  }
+  claim reads_plain_wires(text, result)
 
   (first, rest) = text.cut('~')
   focus = Focus.from_name(first) else return parse_after_focus(text)
@@ -61,11 +49,10 @@ fn parse_after_focus(text: Str) -> Wiring? {
 }
 
 fn parse_wires(text: Str) -> Wiring? {
+  // parse's claim is only about a blueprint with no switches. `reads_back` needs the same of the
+  // wires that follow them.
+  claim reads_plain_wires(text, result)
   claim if result is some(wiring) { wiring.focus == :nearest and not wiring.searches }
-  claim if text.is_empty() { result == Wiring() }
-  claim every meant: List<Wire> {
-    if spells(text.parts('~'), meant) and fits_the_board(meant) { result?.wires == meant }
-  }
 
   var wiring = Wiring()
   if text.is_empty() { return wiring }
@@ -93,6 +80,15 @@ fn parse_wire(text: Str) -> Wire? {
     route: Route { signal: try Signal.from_name(signal), motor: try Motor.from_name(motor) },
     strength: percent,
     delay: try Delay.of(try delay.to_int()),
+  }
+}
+
+// A text of wires alone reads as just those wires, and means Nearest with Search off.
+spec fn reads_plain_wires(text: Str, found: Wiring?) -> Bool {
+  (if text.is_empty() { found == Wiring() }) and every meant: List<Wire> {
+    if spells(text.parts('~'), meant) and fits_the_board(meant) {
+      found?.wires == meant and found?.focus == :nearest and found?.searches == false
+    }
   }
 }
 

@@ -137,11 +137,10 @@ pub fn Logbook.record(edit self, hunt: Hunt) {
       or (is_new and old @entries.size == 12 and at < 3)
   }
 
-  claim @entries.size >= old @entries.size
+  claim @entries.size
+    == if hunt.is_over() and is_new { min(old @entries.size + 1, 12) } else { old @entries.size }
 
-  if hunt.is_over() {
-    @enter(write(hunt.wiring), hunt.score(), herd: hunt.herd.score())
-  }
+  if hunt.is_over() { @enter(write(hunt.wiring), hunt.score(), hunt.herd.score()) }
 }
 
 spec fn is_of(entry: Entry, hunt: Hunt) -> Bool {
@@ -152,43 +151,19 @@ spec fn is_of(entry: Entry, hunt: Hunt) -> Bool {
 
 // A wiring always scores the same, so it's only entered once. A full book makes room by forgetting
 // an entry.
-fn Logbook.enter(edit self, blueprint: Str, score: Score, herd: Score = Score {}) {
-  spec is_new = every entry in old @entries { entry.blueprint != blueprint }
-  claim any entry in @entries {
-    entry.blueprint == blueprint and entry.score == score and entry.herd == herd
-  }
-
-  claim @entries.size == if is_new { min(old @entries.size + 1, 12) } else { old @entries.size }
-
-  // No other entry is made up or altered, and none is lost while there's room.
-  claim every entry in @entries { entry.blueprint == blueprint or (old @entries).has(entry) }
-  claim if not is_new or old @entries.size < 12 {
-    every entry in old @entries { entry.blueprint == blueprint or @entries.has(entry) }
-  }
-
-  // Each best stays until it's beaten, and only one of the three oldest can go.
-  claim if old @best(:heats) is some(best) {
-    best.blueprint == blueprint or score.beats(best.score) or @entries.has(best)
-  }
-
-  claim if old @best(:herd) is some(best) {
-    best.blueprint == blueprint or herd.beats(best.herd) or @entries.has(best)
-  }
-
-  claim every at, entry in old @entries { at < 3 or not is_new or @entries.has(entry) }
-
+fn Logbook.enter(edit self, blueprint: Str, score: Score, herd: Score) {
   if @entries.find_where(entry => entry.blueprint == blueprint) is some(at) {
     @entries[at] = Entry { ..@entries[at], score, herd }
     return
   }
 
   newest = Entry { number: (@entries.last()?.number else 0) + 1, blueprint, score, herd }
-  if @entries.size == max_entries { _ = @entries.remove(oldest_to_spare(@entries + [newest])) }
+  if @entries.size == max_entries { _ = @entries.remove(entry_to_drop(@entries + [newest])) }
   @entries.push(newest)
 }
 
-// The first entry that's neither best.
-fn oldest_to_spare(entries: [Entry]) -> Size {
+// Where the oldest entry that's neither best is.
+fn entry_to_drop(entries: [Entry]) -> Size {
   require entries.size >= 3
 
   claim result < 3 and not is_best(entries, result, :heats) and not is_best(entries, result, :herd)

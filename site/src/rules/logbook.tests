@@ -1,6 +1,8 @@
 import ./helpers { wired }
 import ./wiring { Wire, Wiring }
 
+const no_tags = Score {}
+
 test "a hunt is entered once it has been run, and not while it's at its marks" {
   var book = Logbook()
   book.record(Hunt(Wiring.straight_aim()))
@@ -13,7 +15,7 @@ test "a hunt is entered once it has been run, and not while it's at its marks" {
 test "a full book keeps its best entry and the latest ones" {
   var book = Logbook()
   for run in 1..=20 {
-    book.enter("wiring {run}", Score { tags: if run == 2 { 5 } else { 1 } })
+    book.enter("wiring {run}", Score { tags: if run == 2 { 5 } else { 1 } }, no_tags)
   }
 
   expect book.entries.map(it => it.number) == [2, 10, 11, 12, 13, 14, 15, 16, 17, 18, 19, 20]
@@ -21,7 +23,7 @@ test "a full book keeps its best entry and the latest ones" {
 
 test "no tagging score that was ever recorded beats either best" (scores: List<(Score, Score)>) {
   var book = Logbook()
-  for run, (heats, herd) in scores { book.enter("wiring {run}", heats, herd: herd) }
+  for run, (heats, herd) in scores { book.enter("wiring {run}", heats, herd) }
   for (heats, herd) in scores {
     if heats.tags > 0 {
       expect book.best(:heats) is some(best) and not heats.beats(best.score)
@@ -38,7 +40,7 @@ fn full_book() -> Logbook {
   var book = Logbook()
   for run in 1..=12 {
     (heats, herd) = (if run == 1 { 4 } else { 1 }, if run == 2 { 4 } else { 1 })
-    book.enter("wiring {run}", Score { tags: heats }, herd: Score { tags: herd })
+    book.enter("wiring {run}", Score { tags: heats }, Score { tags: herd })
   }
 
   book
@@ -47,30 +49,33 @@ fn full_book() -> Logbook {
 test "a full book drops its oldest run that's neither best, once the new run is counted" {
   (heats, herd, dropped) = each((1, 1, 3), (4, 4, 3), (5, 1, 1), (1, 5, 2), (5, 5, 1))
   var book = full_book()
-  book.enter("newest", Score { tags: heats }, herd: Score { tags: herd })
+  book.enter("newest", Score { tags: heats }, Score { tags: herd })
   expect book.entries.map(it => it.number)
     == List.filled_by(13, at => at + 1).filter(it => it != dropped)
 }
 
 test "a run that tagged nobody isn't a best, and isn't kept as one" {
   var book = Logbook()
-  for run in 1..=13 { book.enter("wiring {run}", Score {}) }
+  for run in 1..=13 { book.enter("wiring {run}", no_tags, no_tags) }
   expect book.best(:heats) is none and book.best(:herd) is none and book.entries[0].number == 2
 }
 
 test "the earlier of two equal runs is the best, and the oldest goes once it's beaten" {
   var book = Logbook()
-  for run in 1..=13 { book.enter("wiring {run}", Score { tags: 1, ticks: 200 }) }
+  for run in 1..=13 {
+    book.enter("wiring {run}", Score { tags: 1, ticks: 200 }, no_tags)
+  }
+
   expect book.best(:heats)?.number == 1 and book.entries[1].number == 3
-  book.enter("quicker", Score { tags: 1, ticks: 199 })
+  book.enter("quicker", Score { tags: 1, ticks: 199 }, no_tags)
   expect book.best(:heats)?.number == 14 and book.entries[0].number == 3
 }
 
 test "running a wiring again puts a wrong score right, and keeps its place" {
   var book = Logbook()
-  book.enter("first", Score { tags: 5, ticks: 500 })
-  book.enter("second", Score { tags: 2, ticks: 400 })
-  book.enter("first", Score { tags: 1, ticks: 214 })
+  book.enter("first", Score { tags: 5, ticks: 500 }, no_tags)
+  book.enter("second", Score { tags: 2, ticks: 400 }, no_tags)
+  book.enter("first", Score { tags: 1, ticks: 214 }, no_tags)
   expect book.entries.map(it => (it.number, it.score.tags)) == [(1, 1), (2, 2)]
 }
 
@@ -129,6 +134,6 @@ test "a herd's score that's missing, as in an old save, or wrong, is the one tha
 test "a book with an absurd run number is numbered again, and can still be added to" {
   number = each(Int.max_value(), 0, -7)
   var book = Logbook.read(saved([run_of(number, "")])) else panic("it should be readable")
-  book.enter("size.speed.10.5", Score {})
+  book.enter("size.speed.10.5", no_tags, no_tags)
   expect book.entries.map(it => it.number) == [1, 2]
 }
