@@ -12,7 +12,7 @@ import ./rules/wiring { Wire }
 with test_tabs
 
 // With so few to choose from, a session often comes back to a wiring.
-const spares = [
+const stock = [
   wire(:bearing, :steering, 100),
   wire(:drift, :steering, 100),
   wire(:drift, :steering, 140),
@@ -34,7 +34,7 @@ type Step =
 type Stage = at_marks | running | finished
 
 data Account {
-  wires: List<Wire> = [spares[0]],
+  wires: List<Wire> = [stock[0]],
   focus: Focus = :nearest,
   searches: Bool = false,
   stage: Stage = :at_marks,
@@ -52,18 +52,18 @@ fn Account.rewire(edit self, wires: List<Wire>) {
 
 // Returns false if the page doesn't offer that step just now.
 fn Account.try_step(edit self, tab: BrowserTab, step: Step, choice: Int) -> Bool {
-  spare = spares[choice % spares.size]
-  others = @wires.filter(it => it.route != spare.route)
+  picked = stock[choice % stock.size]
+  others = @wires.filter(it => it.route != picked.route)
   match step {
     :solder => {
-      add_wire(tab, spare.route.signal.label, spare.route.motor.label)
-      tab.type("Strength", "{spare.strength}")
-      if not @wires.has(spare) { @rewire(others + [spare]) }
+      add_wire(tab, picked.route.signal.label, picked.route.motor.label)
+      tab.type("Strength", "{picked.strength}")
+      if not @wires.has(picked) { @rewire(others + [picked]) }
     }
     :cut => {
       if others == @wires { return false }
-      tab.click(css(".wires button", text: spare.route.label()))
-      tab.click("Cut {spare.route.label()}")
+      tab.click(css(".wires button", text: picked.route.label()))
+      tab.click("Cut {picked.route.label()}")
       @rewire(others)
     }
     :focus => {
